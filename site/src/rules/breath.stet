@@ -1,0 +1,180 @@
+// The singer's breath: how much air is left, how much pressure is held, and what comes out next.
+
+// The rules count time in whole ticks.
+pub const ticks_a_second = 100
+
+pub const full_air = 100
+pub const full_pressure = 100
+
+pub type Air = Int where 0 <= it <= full_air
+pub type Pressure = Int where 0 <= it <= full_pressure
+
+// How hard the face tries to keep its mouth shut.
+pub type Hold = Int where 0 <= it <= 100
+
+// `cost` is the air that a burst takes with the mouth open, though a gasp takes just what is left.
+// `ticks` is how long it lasts.
+pub table Kind | label: Str    | cost: Size | ticks: Size {
+  belly        | "Belly laugh" | 8          | 24
+  chuckle      | "Chuckle"     | 6          | 18
+  giggle       | "Giggle"      | 4          | 13
+  snort        | "Snort"       | 6          | 27
+  blast        | "Blast"       | 16         | 62
+  wheeze       | "Wheeze"      | 6          | 34
+  gasp         | "Gasp"        | 6          | 66
+}
+
+// Each of these is the least air or pressure at which its kind of burst comes out.
+pub const wheeze_air = 7
+pub const chuckle_air = 30
+pub const belly_air = 65
+pub const giggle_pressure = 10
+pub const snort_pressure = 55
+pub const blast_pressure = 85
+
+pub fn kind_for(air: Air, pressure: Pressure) -> Kind {
+  if air < wheeze_air { return :gasp }
+  if air < chuckle_air { return :wheeze }
+  if pressure >= blast_pressure { return :blast }
+  if pressure >= snort_pressure { return :snort }
+  if pressure >= giggle_pressure { return :giggle }
+  if air >= belly_air { :belly } else { :chuckle }
+}
+
+// A burst is suppressed unless the lips are open.
+pub type Lips = open | clenched | sealed
+
+pub table lips_for(hold: Hold) -> Lips {
+  0..=39  => :open
+  40..=69 => :clenched
+  else    => :sealed
+}
+
+// What the breath made of one urge to laugh.
+pub data Puff { kind: Kind, lips: Lips }
+
+// After a blast, the lips won't close for this many bursts.
+const bursts_after_blast = 3
+
+// Each gasp wins back less air than the one before, until the lungs have been full again.
+const first_gulp = 60
+const last_gulp = 18
+const gulp_loss = 14
+
+// The singer starts to recover after this much silence, by one unit every few ticks.
+const ticks_before_recovery = 40
+const ticks_between_units = 2
+
+pub type Breath {
+  pub readonly air: Air = full_air,
+  pub readonly pressure: Pressure = 0,
+  // How many more ticks the latest burst will sound for.
+  pub readonly busy_ticks: Size = 0,
+  ticks_to_recovery: Size = 0,
+  // The air that a gasp has yet to draw in.
+  gulp: Air = 0,
+  next_gulp: Air = first_gulp,
+  loose_bursts: Size = 0,
+}
+  // The lungs are only ever empty during a gasp, which refills them before it ends. So the singer
+  // is never left without air for the next burst.
+  claim @air > 0 or @gulp > 0
+  claim @gulp <= @busy_ticks and @air + @gulp <= full_air
+  claim last_gulp <= @next_gulp <= first_gulp
+
+pub fn Breath.new() -> Breath {
+  claim result.air == 100 and result.pressure == 0 and result.is_free()
+
+  Breath {}
+}
+
+// There's one voice, so a burst has to end before the next can start.
+pub fn Breath.is_free(self) -> Bool { @busy_ticks == 0 }
+
+pub fn Breath.is_rested(self) -> Bool { @is_free() and @air == full_air and @pressure == 0 }
+
+pub fn Breath.spend(edit self, hold: Hold) -> Puff {
+  require @is_free()
+  claim result.kind == kind_for(old @air, old @pressure)
+  claim @busy_ticks == result.kind.ticks
+
+  // Every burst spends air, and only a gasp spends the last of it.
+  claim @air < old @air
+  claim (@air == 0) == (result.kind == :gasp)
+
+  // Suppressed bursts build pressure, and no others do.
+  claim if result.lips == :open {
+    @pressure <= old @pressure
+  } else {
+    @pressure > old @pressure or @pressure == 100
+  }
+
+  claim result.lips == :open or result.lips == lips_for(hold)
+  claim if old @loose_bursts == 0 and result.kind is not (:blast | :gasp) {
+    result.lips == lips_for(hold)
+  }
+
+  kind = kind_for(@air, @pressure)
+  is_forced_open = @loose_bursts > 0 or kind is :blast | :gasp
+  puff = Puff { kind, lips: if is_forced_open { :open } else { lips_for(hold) } }
+
+  @pressure = pressure_after(puff, @pressure, hold)
+  @loose_bursts = if kind == :blast { bursts_after_blast } else { max(@loose_bursts - 1, 0) }
+  @busy_ticks = kind.ticks
+  @ticks_to_recovery = ticks_before_recovery
+  if kind == :gasp {
+    @air = 0
+    @gulp = @next_gulp
+    @next_gulp = max(@next_gulp - gulp_loss, last_gulp)
+  } else {
+    @air -= if puff.lips == :open { kind.cost } else { kind.cost / 2 }
+  }
+
+  puff
+}
+
+fn pressure_after(puff: Puff, pressure: Pressure, hold: Hold) -> Pressure {
+  match puff.kind {
+    :blast => 0
+    :gasp => pressure
+    else => if puff.lips == :open {
+      max(pressure - 12, 0)
+    } else {
+      min(pressure + hold / 6 - 3, full_pressure)
+    }
+  }
+}
+
+pub fn Breath.tick(edit self) {
+  claim @busy_ticks == max(old @busy_ticks - 1, 0)
+
+  // Time alone never costs air or builds pressure.
+  claim old @air <= @air <= old @air + 1 and @pressure <= old @pressure
+
+  // Nobody breathes in while they're laughing out.
+  claim if old @busy_ticks > 0 and old @gulp == 0 { @air == old @air }
+
+  if @busy_ticks > 0 {
+    @busy_ticks -= 1
+    if @gulp > 0 {
+      @gulp -= 1
+      @air += 1
+    }
+  } else if @ticks_to_recovery > 1 {
+    @ticks_to_recovery -= 1
+  } else {
+    @recover()
+  }
+}
+
+fn Breath.recover(edit self) {
+  require @is_free()
+
+  @ticks_to_recovery = ticks_between_units
+  @pressure = max(@pressure - 1, 0)
+  @air = min(@air + 1, full_air)
+  if @air == full_air {
+    @next_gulp = first_gulp
+    @loose_bursts = 0
+  }
+}
