@@ -1,0 +1,58 @@
+// One burst of laughter, and how the caption spells it.
+import ./breath { Air, Hold, Kind, Lips }
+
+pub table Syllable | shortcut: Str | loud: Str | giggle: Str | snort: Str | blast: Str | wheeze: Str
+    | gasp: Str {
+  ha  | "A" | "HA"  | "hya" | "snark"  | "BWAAH" | "hhhah" | "HAAAH"
+  hee | "S" | "HEE" | "tee" | "sneerk" | "PFEEE" | "hhhee" | "HEEEP"
+  ho  | "D" | "HO"  | "hyo" | "snork"  | "BWOOH" | "hhhoh" | "HOOOH"
+  heh | "F" | "HEH" | "keh" | "snerk"  | "PFEHH" | "hhheh" | "HEHHH"
+  hoo | "G" | "HOO" | "woo" | "snoork" | "PFOOO" | "hhhoo" | "WHOOP"
+}
+
+// From the bottom of a singer's range to the top.
+pub type Pitch = Int where 0 <= it <= 100
+
+pub type Singer = diva | baron | pip
+
+// What the puppeteer has chosen, apart from the syllable.
+pub data Strings { singer: Singer = :diva, pitch: Pitch = 50, hold: Hold = 0 }
+
+pub data Burst {
+  syllable: Syllable,
+  kind: Kind,
+  lips: Lips = :open,
+  strings: Strings = Strings {},
+  // The air that was left just before it.
+  air: Air = 100,
+  // When it started, in ticks from the start of its fit.
+  starts_at: Size = 0,
+}
+
+pub fn Burst.opens_fit(self) -> Bool { @starts_at == 0 }
+
+pub fn Burst.spelling(self) -> Str {
+  // It's one word, so a reader can count the bursts.
+  claim not result.is_empty() and not result.has(' ')
+
+  if @lips == :sealed and hummed(@kind) is some(hum) { return hum }
+  match @kind {
+    :belly => @syllable.loud
+    :chuckle => @syllable.name
+    :giggle => @syllable.giggle
+    :snort => @syllable.snort
+    :blast => @syllable.blast
+    :wheeze => @syllable.wheeze
+    :gasp => @syllable.gasp
+  }
+}
+
+// No vowel gets through sealed lips. A blast or a gasp forces them open.
+table hummed(kind: Kind) -> Str? {
+  :belly          => "HMPH"
+  :chuckle        => "hm"
+  :giggle         => "mmf"
+  :snort          => "sngk"
+  :wheeze         => "fffs"
+  :blast or :gasp => none
+}

@@ -1,0 +1,102 @@
+// The whole performance: the breath, the tears on the floor, and the caption.
+import ./breath { Breath, Kind }
+import ./burst { Burst, Strings, Syllable }
+
+pub port Speaker {
+  // A browser keeps its sound off until the person has pressed something.
+  is_on() -> Bool
+  play(burst: Burst)
+}
+
+// The tears are measured in millimeters.
+pub const deepest_tears = 1500
+pub type Depth = Int where 0 <= it <= deepest_tears
+const drained_each_tick = 2
+
+// A fit is over after this much silence.
+const ticks_to_calm_down = 250
+
+table tears_from(kind: Kind) -> Size {
+  :chuckle or :giggle => 6
+  :belly              => 10
+  :snort              => 14
+  :wheeze             => 20
+  :gasp               => 30
+  :blast              => 50
+}
+
+pub type Show {
+  pub readonly breath: Breath = Breath(),
+  pub readonly tears: Depth = 0,
+  // Every burst that has been played, in order.
+  pub readonly caption: List<Burst> = [],
+  fit_ticks: Size = 0,
+  ticks_to_calm: Size = 0,
+}
+  // Whenever the singer can be heard, the fit is going on.
+  claim @breath.is_free() or @ticks_to_calm > 0
+
+pub fn Show.new() -> Show {
+  claim result.caption.is_empty() and result.tears == 0
+
+  Show {}
+}
+
+pub fn Show.is_in_fit(self) -> Bool { @ticks_to_calm > 0 }
+
+// Whether time has nothing left to change.
+pub fn Show.is_at_rest(self) -> Bool { @breath.is_rested() and not @is_in_fit() and @tears == 0 }
+
+// Plays a burst and captions it. If the voice is busy or the sound is off, this does neither, and
+// returns false.
+pub fn Show.laugh(edit self, syllable: Syllable, strings: Strings) -> Bool {
+  // The caption gains exactly the bursts that are played, and none is played unheard.
+  claim @caption == old @caption + Speaker.play.calls.map(call => call.args.burst)
+  claim before Speaker.play(_) { last Speaker.is_on returned true }
+
+  claim result == (old @breath.is_free() and Speaker.is_on returned true)
+  claim Speaker.play.calls.size == if result { 1 } else { 0 }
+  claim before Speaker.play(played) {
+    played.kind == breath.kind_for(old @breath.air, old @breath.pressure)
+      and played.syllable == syllable
+      and played.strings == strings
+  }
+
+  claim if result { @breath.air < old @breath.air }
+  claim if result {
+    @is_in_fit() and (@tears > old @tears or @tears == deepest_tears)
+  }
+
+  claim if not result { identical(self, old self) }
+
+  if not @breath.is_free() or not Speaker.is_on() { return false }
+  if not @is_in_fit() { @fit_ticks = 0 }
+
+  air = @breath.air
+  puff = @breath.spend(strings.hold)
+  next = Burst { syllable, kind: puff.kind, lips: puff.lips, strings, air, starts_at: @fit_ticks }
+  @ticks_to_calm = ticks_to_calm_down
+  @tears = min(@tears + tears_from(puff.kind), deepest_tears)
+  Speaker.play(next)
+  @caption.push(next)
+  true
+}
+
+pub fn Show.tick(edit self) {
+  claim @caption == old @caption
+  claim if old @is_in_fit() { @tears == old @tears } else { @tears < old @tears or @tears == 0 }
+
+  if @is_in_fit() {
+    @fit_ticks += 1
+    if @breath.is_free() { @ticks_to_calm -= 1 }
+  } else {
+    @tears = max(@tears - drained_each_tick, 0)
+  }
+
+  @breath.tick()
+}
+
+// The burst that can be heard now.
+pub fn Show.sounding(self) -> Burst? {
+  if @breath.is_free() { none } else { @caption.last() }
+}

@@ -1,0 +1,68 @@
+import ./speakers { FakeSpeaker }
+
+with Speaker = FakeSpeaker {}
+
+fn pass(edit show: Show, ticks: Int) {
+  for _ in 0..ticks { show.tick() }
+}
+
+test "a burst is refused until the one before it has ended" {
+  var show = Show()
+  expect show.laugh(:ha, Strings {})
+  pass(edit show, 23)
+  expect show.sounding()?.syllable == :ha
+  expect not show.laugh(:hee, Strings {})
+  pass(edit show, 1)
+  expect show.sounding() is none
+  expect show.laugh(:ho, Strings {})
+  expect show.caption.map(it => it.syllable) == [:ha, :ho]
+  expect Speaker.play.calls.size == 2
+}
+
+test "with the sound off, nothing is spent or captioned"
+    with Speaker = FakeSpeaker { is_working: false } {
+  var show = Show()
+  expect not show.laugh(:ha, Strings {})
+  expect show == Show() and Speaker.play.calls.is_empty()
+}
+
+test "the tears stay until the fit is over, and then they drain" {
+  var show = Show()
+  expect show.laugh(:ha, Strings {})
+  pass(edit show, 24 + 249)
+  expect show.tears == 10 and show.is_in_fit()
+  pass(edit show, 2)
+  expect show.tears == 8 and not show.is_at_rest()
+  pass(edit show, 4)
+  expect show.tears == 0 and show.is_at_rest()
+}
+
+test "a long fit fills the room, and no more" {
+  var show = Show()
+  for _ in 0..6000 {
+    _ = show.laugh(:ha, Strings {})
+    show.tick()
+  }
+
+  expect show.tears == 1500
+}
+
+test "each burst is timed from the start of its fit" {
+  var show = Show()
+  for gap in [30, 100, 400, 25, 0] {
+    expect show.laugh(:ha, Strings {})
+    pass(edit show, gap)
+  }
+
+  expect show.caption.map(it => Int(it.starts_at)) == [0, 30, 130, 0, 25]
+}
+
+test "the caption is what the speaker played" (steps: List<(Syllable, Strings, u8)>) {
+  var show = Show()
+  for (syllable, strings, gap) in steps {
+    _ = show.laugh(syllable, strings)
+    pass(edit show, gap)
+  }
+
+  expect show.caption == Speaker.play.calls.map(call => call.args.burst)
+}

@@ -1,0 +1,10 @@
+import ./burst { Burst }
+import ./show { Speaker }
+
+// A test reads what this was asked to play from `Speaker.play.calls`.
+pub data FakeSpeaker { is_working: Bool = true }
+
+pub FakeSpeaker is Speaker {
+  fn is_on(self) -> Bool { @is_working }
+  fn play(self, _burst: Burst) {}
+}
