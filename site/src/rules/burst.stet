@@ -31,6 +31,15 @@ pub data Burst {
 
 pub fn Burst.opens_fit(self) -> Bool { @starts_at == 0 }
 
+// How far the mouth is shut, from 0 to 1.
+pub fn Burst.closure(self) -> F64 {
+  match @lips {
+    :open => 0.0
+    :clenched => F64(@strings.hold - 15) / 100.0
+    :sealed => 1.0
+  }
+}
+
 pub fn Burst.spelling(self) -> Str {
   // It's one word, so a reader can count the bursts.
   claim not result.is_empty() and not result.has(' ')
