@@ -1,0 +1,46 @@
+// The syllables that the puppeteer has asked for, which wait until the voice is free.
+import ./burst { Syllable }
+
+// What's holding a key down: a key of the keyboard, by its code, or a mouse or finger, by its id.
+pub type Grip = keyboard(Text) | pointer(Int)
+
+// Presses beyond this are dropped, so the laugh stops soon after the hands do.
+const most_waiting = 3
+
+// A key has to be down this long before it repeats, so a tap makes just one burst.
+const ticks_before_repeat = 24
+
+data Held { grip: Grip, syllable: Syllable, ticks_to_repeat: Size = ticks_before_repeat }
+
+pub type Cues { waiting: List<Syllable> = [], held: List<Held> = [] }
+  claim @waiting.size <= most_waiting
+
+pub fn Cues.new() -> Cues { Cues {} }
+
+pub fn Cues.is_empty(self) -> Bool { @waiting.is_empty() and @held.is_empty() }
+
+pub fn Cues.is_held(self, syllable: Syllable) -> Bool { @held.any(it => it.syllable == syllable) }
+
+pub fn Cues.tap(edit self, syllable: Syllable) {
+  if @waiting.size < most_waiting { @waiting.push(syllable) }
+}
+
+pub fn Cues.press(edit self, grip: Grip, syllable: Syllable) {
+  @release(grip)
+  @held.push(Held { grip, syllable })
+  @tap(syllable)
+}
+
+pub fn Cues.release(edit self, grip: Grip) { @held.retain(it => it.grip != grip) }
+
+pub fn Cues.tick(edit self) {
+  for edit held in @held { held.ticks_to_repeat = max(held.ticks_to_repeat - 1, 0) }
+}
+
+// Presses come first, in order. After them, the keys that are held take turns.
+pub fn Cues.next(edit self) -> Syllable? {
+  if not @waiting.is_empty() { return @waiting.remove(0) }
+  turn = @held.remove(try @held.find_where(it => it.ticks_to_repeat == 0))
+  @held.push(turn)
+  turn.syllable
+}
