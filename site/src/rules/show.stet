@@ -4,6 +4,7 @@ import ./burst { Burst, Strings, Syllable }
 
 pub port Speaker {
   // A browser keeps its sound off until the person has pressed something.
+  switch_on()
   is_on() -> Bool
   play(burst: Burst)
 }

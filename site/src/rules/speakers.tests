@@ -5,6 +5,7 @@ import ./show { Speaker }
 pub data FakeSpeaker { is_working: Bool = true }
 
 pub FakeSpeaker is Speaker {
+  fn switch_on(self) {}
   fn is_on(self) -> Bool { @is_working }
   fn play(self, _burst: Burst) {}
 }

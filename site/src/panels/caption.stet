@@ -1,0 +1,26 @@
+// Spells out the laugh, one syllable for each burst.
+import ../rules/burst { Burst }
+import ../theater
+
+pub view Caption() {
+  live count = theater.show.caption.size
+
+  <section class="caption" aria-label="Caption">
+    <div class="words" role="log" tabindex="0" aria-label="The laugh" follow={@count}>
+      if @count == 0 {
+        <p class="invitation">"Tap a key to laugh. Hold it down to lose control."</p>
+      }
+      for i, burst in theater.show.caption key i { <Word burst={burst}/> }
+    </div>
+    <p class="count">{@count.with_noun("burst", "bursts")}</p>
+  </section>
+}
+
+view Word(burst: Burst) {
+  // An empty block starts each fit on a new line.
+  if burst.opens_fit() { <div class="fit"></div> }
+  <span class="syllable {burst.kind.name}" style.top="{(50 - burst.strings.pitch) / 7}px">
+    {burst.spelling()}
+  </span>
+  " "
+}

@@ -1,0 +1,55 @@
+// The five syllables, on the screen and on the keyboard.
+import ../rules/burst { Syllable }
+import ../theater
+
+pub fn key_down(event: KeyEvent) {
+  // While Command is down, a Mac doesn't report the other keys as they're let go.
+  if event.meta { theater.drop_cues() }
+  if event.in_text_field or event.ctrl or event.alt or event.meta { return }
+  syllable = syllable_for(event) else return
+  event.prevent_default()
+  if not event.repeat { theater.press(:keyboard(event.code), syllable) }
+}
+
+pub fn key_up(event: KeyEvent) { theater.release(:keyboard(event.code)) }
+
+// A keyboard that has no Latin letters goes by where its keys are.
+fn syllable_for(event: KeyEvent) -> Syllable? {
+  letter: Text = if event.key.size == 1 {
+    event.key.upper_ascii()
+  } else {
+    try event.code.strip_prefix("Key")
+  }
+
+  Syllable.all.first_where(syllable => syllable.shortcut == letter)
+}
+
+expect syllable_for(KeyEvent { key: "ы", code: "KeyS" }) == :hee
+expect syllable_for(KeyEvent { key: "a", code: "KeyQ" }) == :ha
+expect syllable_for(KeyEvent { key: "q", code: "KeyA" }) is none
+
+pub view Keys() {
+  <div class="keys" role="group" aria-label="Syllables">
+    for syllable in Syllable.all { <Key syllable={syllable}/> }
+  </div>
+}
+
+view Key(syllable: Syllable) {
+  <button
+    class="key {syllable.name}"
+    class.down={theater.cues.is_held(syllable)}
+    aria-label={syllable.name}
+    aria-keyshortcuts={syllable.shortcut}
+    on.pointerdown={if event.button == 0 { theater.press(:pointer(event.id), syllable) }}
+    // With this, the key follows a pointer that slides off it, and so hears it lift.
+    on.pointermove={}
+    on.pointerup={theater.release(:pointer(event.id))}
+    on.pointercancel={theater.release(:pointer(event.id))}
+    on.contextmenu.prevent={}
+    // A click with no count came from Enter, Space or a screen reader.
+    on.click={if event.click_count == 0 { theater.tap(syllable) }}
+  >
+    {syllable.name}
+    <kbd>{syllable.shortcut}</kbd>
+  </button>
+}

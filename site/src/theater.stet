@@ -1,0 +1,68 @@
+// The page's state, and the clock that drives it.
+import ./rules/breath { ticks_a_second }
+import ./rules/burst { Strings, Syllable }
+import ./rules/cues { Cues, Grip }
+import ./rules/show { Show, Speaker }
+
+const tick_ms = 1000.0 / F64(ticks_a_second)
+
+// A hidden tab gets no frames, so a long gap between two counts as a short one.
+const longest_frame_ms = 100.0
+
+pub var show = Show()
+pub var cues = Cues()
+pub var strings = Strings {}
+
+pub fn tap(syllable: Syllable) {
+  Speaker.switch_on()
+  @cues.tap(syllable)
+  laugh_if_cued()
+}
+
+pub fn press(grip: Grip, syllable: Syllable) {
+  Speaker.switch_on()
+  @cues.press(grip, syllable)
+  laugh_if_cued()
+}
+
+pub fn release(grip: Grip) {
+  // A touch screen only allows sound once a finger has lifted.
+  if grip is :pointer(_) { Speaker.switch_on() }
+  @cues.release(grip)
+}
+
+pub fn drop_cues() { @cues = Cues() }
+
+fn laugh_if_cued() {
+  if not @show.breath.is_free() or not Speaker.is_on() { return }
+  syllable = @cues.next() else return
+  _ = @show.laugh(syllable, @strings)
+}
+
+fn tick() {
+  @show.tick()
+  @cues.tick()
+  laugh_if_cued()
+}
+
+task keep_time {
+  run while not @show.is_at_rest() or not @cues.is_empty()
+
+  var ticked_to = await Window.next_frame()
+  loop {
+    now = await Window.next_frame()
+    ticked_to = max(ticked_to, now - longest_frame_ms)
+    while ticked_to + tick_ms <= now {
+      ticked_to += tick_ms
+      tick()
+    }
+  }
+}
+
+// A key that's let go in another window is never reported.
+task let_go_on_leaving {
+  loop {
+    await Window.wait_for(["blur"])
+    drop_cues()
+  }
+}
