@@ -14,7 +14,7 @@
 
 body { min-height: 100dvh; background: #3d1838 radial-gradient(circle at 40% 30%, #6a2750, #3d1838 75%); }
 
-main { display: grid; gap: 12px; max-width: 1500px; margin: auto; padding: 12px 20px 16px; background: none; color: var(--paper); }
+main { display: grid; grid-template-rows: auto 1fr; min-height: 100dvh; gap: 12px; max-width: 1500px; margin: auto; padding: 12px 20px 16px; background: none; color: var(--paper); }
 
 h1 { margin: 0; color: var(--gold); font-size: clamp(1.3rem, 3vw, 2.1rem); font-weight: 800; text-shadow: 0 3px var(--ink); }
 

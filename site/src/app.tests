@@ -87,3 +87,13 @@ test "a new fit starts a new line, and the old one stays" {
   tab.press("s")
   expect caption_of(tab) == "HA HA HEE" and tab.count(css(".fit + .syllable")) == 2
 }
+
+test "the singer's eyes screw up for a laugh, and the face comes back to rest" {
+  tab = open_tab("/")
+  resting = tab.attribute(css(".lips"), "d")
+  tab.press("a")
+  wait(150ms)
+  expect tab.count(css(".shut")) == 2 and tab.attribute(css(".lips"), "d") != resting
+  wait(2s)
+  expect tab.count(css(".shut")) == 0 and tab.attribute(css(".lips"), "d") == resting
+}
