@@ -14,7 +14,34 @@
 
 body { min-height: 100dvh; background: #3d1838 radial-gradient(circle at 40% 30%, #6a2750, #3d1838 75%); }
 
-main { display: grid; grid-template-rows: auto 1fr; min-height: 100dvh; gap: 12px; max-width: 1500px; margin: auto; padding: 12px 20px 16px; background: none; color: var(--paper); }
+main {
+  display: grid;
+  grid-template: auto 1fr / minmax(0, 1fr) 310px;
+  gap: 10px 16px;
+  max-width: 1640px;
+  margin: auto;
+  padding: 10px 20px 14px;
+  background: none;
+  color: var(--paper);
+}
+
+main > header { grid-column: 1 / -1; min-height: 46px; }
+
+/* The stage, the caption and the keys always fit the window together. */
+.theater { display: grid; grid-template: 1fr auto auto / minmax(0, 1fr); gap: 12px; height: clamp(440px, 100dvh - 80px, 1000px); }
+
+aside { display: flex; flex-direction: column; gap: 10px; }
+
+.panel { display: grid; gap: 2px; padding: 10px 14px; border: var(--outline); border-radius: 18px; background: var(--paper); color: var(--ink); }
+.panel input[type="range"] { width: 100%; margin: 0; }
+
+.reading { display: flex; justify-content: space-between; margin: 0; font-size: 0.875rem; font-variant-numeric: tabular-nums; }
+.reading > :first-child { font-size: inherit; font-weight: 700; }
+
+@media (max-width: 860px) {
+  main { grid-template-columns: minmax(0, 1fr); padding-inline: 10px; }
+  .theater { height: clamp(330px, 100dvh - 200px, 100vw + 200px); }
+}
 
 h1 { margin: 0; color: var(--gold); font-size: clamp(1.3rem, 3vw, 2.1rem); font-weight: 800; text-shadow: 0 3px var(--ink); }
 

@@ -1,5 +1,6 @@
 import ./panels/caption { Caption }
 import ./panels/keys { Keys }
+import ./panels/sliders { Sliders }
 import ./rules/show { Show, Speaker }
 import ./stage/stage { Stage }
 import ./voice/speaker { WebSpeaker }
@@ -9,11 +10,19 @@ with Speaker = WebSpeaker {}
 // Nothing on the page plays a burst but the one function that also captions it.
 claim never uses Speaker.play except [Show.laugh]
 
+fn key_down(event: KeyEvent) {
+  keys.key_down(event)
+  sliders.key_down(event)
+}
+
 view Page() {
-  <main class="light" on.keydown={keys.key_down(event)} on.keyup={keys.key_up(event)}>
+  <main class="light" on.keydown={key_down(event)} on.keyup={keys.key_up(event)}>
     <header><h1>"The Laughing Machine"</h1></header>
-    <Stage/>
-    <Caption/>
-    <Keys/>
+    <div class="theater">
+      <Stage/>
+      <Caption/>
+      <Keys/>
+    </div>
+    <aside><Sliders/></aside>
   </main>
 }

@@ -1,6 +1,7 @@
 // The page's state, and the clock that drives it.
+import ./hands
 import ./rules/breath { ticks_a_second }
-import ./rules/burst { Strings, Syllable }
+import ./rules/burst { Syllable }
 import ./rules/cues { Cues, Grip }
 import ./rules/show { Show, Speaker }
 
@@ -11,7 +12,7 @@ const longest_frame_ms = 100.0
 
 pub var show = Show()
 pub var cues = Cues()
-pub var strings = Strings {}
+var last_syllable = Syllable.ha
 
 pub fn tap(syllable: Syllable) {
   Speaker.switch_on()
@@ -25,6 +26,9 @@ pub fn press(grip: Grip, syllable: Syllable) {
   laugh_if_cued()
 }
 
+// Pressing the stage is like pressing the latest key again, so one hand can play.
+pub fn tickle(grip: Grip) { press(grip, copy @last_syllable) }
+
 pub fn release(grip: Grip) {
   // A touch screen only allows sound once a finger has lifted.
   if grip is :pointer(_) { Speaker.switch_on() }
@@ -36,7 +40,8 @@ pub fn drop_cues() { @cues = Cues() }
 fn laugh_if_cued() {
   if not @show.breath.is_free() or not Speaker.is_on() { return }
   syllable = @cues.next() else return
-  _ = @show.laugh(syllable, @strings)
+  @last_syllable = syllable
+  _ = @show.laugh(syllable, hands.strings)
 }
 
 fn tick() {

@@ -1,10 +1,13 @@
 .stage {
   position: relative;
-  min-height: 260px;
   overflow: hidden;
   border: var(--outline);
   border-radius: 22px;
   background: #2d9c96;
+  cursor: pointer;
+  touch-action: none;
+  -webkit-user-select: none;
+  user-select: none;
 }
 
 svg {
@@ -17,3 +20,23 @@ svg {
   stroke-linecap: round;
   stroke-linejoin: round;
 }
+
+.directions { position: absolute; inset: 0; pointer-events: none; }
+
+.sign {
+  position: absolute;
+  padding: 0.1em 0.7em;
+  border-radius: 1em;
+  background: #33162ed0;
+  font-size: clamp(0.65rem, 1.2vw, 0.85rem);
+  font-weight: 700;
+}
+
+.top { top: 6px; left: 50%; translate: -50%; }
+.bottom { bottom: 4px; left: 50%; translate: -50%; }
+.left { top: 50%; left: 14px; translate: 0 -50%; }
+.right { top: 50%; right: 14px; translate: 0 -50%; }
+
+.bead { position: absolute; width: 22px; height: 22px; border: var(--outline); border-radius: 50%; background: var(--gold); }
+.bead.pitch { left: 0; translate: -50% 50%; }
+.bead.hold { bottom: 0; translate: -50% 50%; }

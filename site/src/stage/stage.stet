@@ -1,9 +1,10 @@
 // The picture of the singer in the room.
+import ../hands
 import ../theater
 import ./pose { pose_for }
 import ./puppet { Puppet }
 
-live target = pose_for(theater.show.breath, theater.strings, theater.show.sounding())
+live target = pose_for(theater.show.breath, hands.strings, theater.show.sounding())
 var drawn = @target
 
 task follow_target {
@@ -26,7 +27,18 @@ task settle {
 }
 
 pub view Stage() {
-  <div class="stage">
+  <div
+    class="stage"
+    on.pointerdown={
+      hands.point(event)
+      if event.button == 0 { theater.tickle(:pointer(event.id)) }
+    }
+    on.pointermove={hands.point(event)}
+    on.pointerleave={hands.let_go()}
+    on.pointerup={theater.release(:pointer(event.id))}
+    on.pointercancel={theater.release(:pointer(event.id))}
+    on.contextmenu.prevent={}
+  >
     <svg
       viewBox="-230 0 460 520"
       preserveAspectRatio="xMidYMax meet"
@@ -35,5 +47,18 @@ pub view Stage() {
     >
       <Puppet pose={@drawn}/>
     </svg>
+    <Directions/>
+  </div>
+}
+
+// Signs at the edges say what the pointer does, and two beads show where the strings are.
+view Directions() {
+  <div class="directions" aria-hidden="true">
+    <span class="bead pitch" style.bottom="{hands.strings.pitch}%"></span>
+    <span class="bead hold" style.left="{hands.strings.hold}%"></span>
+    <span class="sign top">"↑ high"</span>
+    <span class="sign bottom">"↓ low"</span>
+    <span class="sign left">"← let it out"</span>
+    <span class="sign right">"hold it in →"</span>
   </div>
 }

@@ -1,0 +1,68 @@
+import test_tabs { BrowserTab, css, open_tab, wait }
+import ./audience { caption_of, hold_key }
+import ./rules/show { Speaker }
+import ./rules/speakers { FakeSpeaker }
+
+with test_tabs, Speaker = FakeSpeaker {}
+
+// The shares are of the stage's width and height, from its top left corner.
+fn point_on_stage(tab: BrowserTab, across: F64, down: F64) {
+  box = tab.bounding_box(css(".stage"))
+  tab.point_at(css(".stage"), across * box.width, down * box.height)
+}
+
+fn sliders_of(tab: BrowserTab) -> Text { "{tab.value(css("#pitch"))} {tab.value(css("#hold"))}" }
+
+test "the pointer sets the pitch and the hold of what's played" {
+  tab = open_tab("/")
+  point_on_stage(tab, 0.9, 0.25)
+  tab.press("a")
+  expect Speaker.play.calls[0].args.burst.strings == Strings { pitch: 75, hold: 90 }
+  expect sliders_of(tab) == "75 90" and tab.is_visible("lips sealed")
+  expect caption_of(tab) == "HMPH"
+}
+
+test "when the mouse leaves, the strings go back to where the sliders put them" {
+  tab = open_tab("/")
+  tab.type(css("#hold"), "55")
+  point_on_stage(tab, 0.1, 0.8)
+  expect sliders_of(tab) == "20 10" and tab.is_visible("letting it out")
+  tab.hover(css("h1"))
+  expect sliders_of(tab) == "50 55" and tab.is_visible("trying not to")
+}
+
+test "a finger leaves the strings where it lifts" {
+  tab = open_tab("/")
+  tab.tap(css(".stage"))
+  wait(1s)
+  expect sliders_of(tab) == "50 50" and caption_of(tab) == "HA"
+}
+
+test "pressing the stage repeats the last syllable, even if the drag goes off its edge" {
+  tab = open_tab("/")
+  tab.press("d")
+  wait(300ms)
+  point_on_stage(tab, 0.2, 0.5)
+  tab.pointer_down()
+  point_on_stage(tab, -0.01, -0.05)
+  wait(350ms)
+  expect sliders_of(tab) == "100 0"
+  tab.pointer_up()
+  wait(1s)
+  expect caption_of(tab) == "HO HO HO"
+}
+
+test "the arrow keys move the strings, and stop at their ends" {
+  tab = open_tab("/")
+  for arrow in ["left", "right", "right", "up", "down", "down"] { tab.press(arrow) }
+  expect sliders_of(tab) == "40 20"
+  tab.press_in(css("#pitch"), "right")
+  expect tab.value(css("#hold")) == "20"
+}
+
+test "a laugh that's held in snorts, and then blows the lips open" {
+  tab = open_tab("/")
+  tab.type(css("#hold"), "100")
+  hold_key(tab, "a", 2600ms)
+  expect caption_of(tab) == "HMPH mmf mmf mmf mmf sngk sngk BWAAH HA ha ha hm"
+}
