@@ -1,4 +1,5 @@
 import ./panels/caption { Caption }
+import ./panels/gauges { Gauges }
 import ./panels/keys { Keys }
 import ./panels/sliders { Sliders }
 import ./rules/show { Show, Speaker }
@@ -23,6 +24,6 @@ view Page() {
       <Caption/>
       <Keys/>
     </div>
-    <aside><Sliders/></aside>
+    <aside><Gauges/><Sliders/></aside>
   </main>
 }

@@ -1,0 +1,48 @@
+// The air and the pressure, and a map of how they choose the next burst.
+import ../rules/breath { Kind, kind_for }
+import ../rules/regions { air_end, pressure_end, region_of }
+import ../theater
+
+live air = theater.show.breath.air
+live pressure = theater.show.breath.pressure
+live next_kind = kind_for(@air, @pressure)
+
+pub view Gauges() {
+  <section class="panel" aria-label="Breath">
+    <p class="reading"><label for="air">"Air"</label><span>"{@air}"</span></p>
+    <meter id="air" max={breath.full_air} value={@air}></meter>
+    <p class="reading"><label for="pressure">"Pressure"</label><span>"{@pressure}"</span></p>
+    <meter id="pressure" max={breath.full_pressure} value={@pressure}></meter>
+    <VoiceMap/>
+  </section>
+}
+
+fn map_x(units: Int) -> Int { 3 * units }
+fn map_y(units: Int) -> Int { 2 * (pressure_end - units) }
+
+view VoiceMap() {
+  <svg viewBox="-20 -9 332 234" role="img" aria-label="Next burst: {@next_kind.label}">
+    for kind in Kind.all { <Patch kind={kind}/> }
+    <text class="axis" x={map_x(air_end) / 2} y="215">"more air →"</text>
+    <text class="axis" transform="translate(-11 {map_y(0) / 2}) rotate(-90)">
+      "more pressure →"
+    </text>
+    <circle class="marker" cx={map_x(@air) + 1} cy={map_y(@pressure) - 1} r="7"/>
+  </svg>
+}
+
+view Patch(kind: Kind) {
+  live region = region_of(kind)
+  live left = map_x(@region.air.0)
+  live top = map_y(@region.pressure.1)
+  live width = map_x(@region.air.1) - @left
+  live height = map_y(@region.pressure.0) - @top
+  live turn = if @width < 40 { -90 } else { 0 }
+
+  <g class="patch {kind.name}" class.next={kind == @next_kind}>
+    <rect x={@left} y={@top} width={@width} height={@height} rx="6"/>
+    <text transform="translate({@left + @width / 2} {@top + @height / 2}) rotate({@turn})">
+      {kind.label}
+    </text>
+  </g>
+}
