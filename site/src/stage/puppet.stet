@@ -1,8 +1,9 @@
 // The singer, from shoes to hat.
 import ./face { Face, sides }
+import ./flood { Fountains }
 import ./pose { Pose }
 
-pub view Puppet(pose: Pose) {
+pub view Puppet(pose: Pose, is_weeping: Bool) {
   // The belly is as round as the lungs are full, and the neck stretches for the high notes.
   live girth = 78.0 + 58.0 * pose.belly
   live head_y = 244.0 - 44.0 * pose.neck - pose.hop
@@ -16,7 +17,10 @@ pub view Puppet(pose: Pose) {
     <g transform="translate(0 {410.0 - 0.4 * pose.hop})">
       <ellipse class="torso" rx={@girth} ry="78"/>
     </g>
-    <g transform="translate(0 {@head_y}) rotate({pose.tilt} 0 90)"><Face pose={pose}/></g>
+    <g transform="translate(0 {@head_y}) rotate({pose.tilt} 0 90)">
+      <Face pose={pose}/>
+      if is_weeping { <Fountains/> }
+    </g>
     for side in sides {
       <g transform="scale({side} 1)">
         <Arm raised={pose.hands_up} girth={@girth} head_y={@head_y}/>

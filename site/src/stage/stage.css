@@ -32,6 +32,7 @@ svg {
   font-weight: 700;
 }
 
+.depth { bottom: 8px; right: 8px; background: #0f5c9c; }
 .top { top: 6px; left: 50%; translate: -50%; }
 .bottom { bottom: 4px; left: 50%; translate: -50%; }
 .left { top: 50%; left: 14px; translate: 0 -50%; }

@@ -1,8 +1,11 @@
 // The picture of the singer in the room.
 import ../hands
+import ../rules/show { deepest_tears }
 import ../theater
+import ./flood { Flood, Ruler }
 import ./pose { pose_for }
 import ./puppet { Puppet }
+import ./room { Curtains, Room }
 
 live target = pose_for(theater.show.breath, hands.strings, theater.show.sounding())
 var drawn = @target
@@ -27,6 +30,8 @@ task settle {
 }
 
 pub view Stage() {
+  live tears = theater.show.tears
+
   <div
     class="stage"
     on.pointerdown={
@@ -45,9 +50,14 @@ pub view Stage() {
       role="img"
       aria-label="The singer"
     >
-      <Puppet pose={@drawn}/>
+      <Room uproar={F64(@tears) / F64(deepest_tears)}/>
+      <Ruler/>
+      <Puppet pose={@drawn} is_weeping={not theater.show.breath.is_free()}/>
+      <Flood depth={@tears}/>
     </svg>
+    <Curtains/>
     <Directions/>
+    <span class="sign depth">"Tears: {@tears / 10} cm"</span>
   </div>
 }
 
