@@ -13,11 +13,10 @@
   font-size: clamp(1.05rem, 2vw, 1.4rem);
   font-weight: 700;
   line-height: 2.25rem;
-  text-align: center;
   word-spacing: 0.1em;
 }
 
-.invitation { display: grid; place-items: center; height: 100%; margin: 0; line-height: 1.3; }
+.invitation { display: grid; place-items: center; height: 100%; margin: 0; line-height: 1.3; text-align: center; }
 
 .syllable {
   position: relative;

@@ -13,7 +13,7 @@ meter {
 #pressure { --level: #ff6259; }
 meter::-webkit-meter-inner-element { display: block; }
 meter::-webkit-meter-bar { height: 12px; border: 0; border-radius: 0; background: none; }
-meter::-webkit-meter-optimum-value { border-radius: 0; background: var(--level); }
+meter::-webkit-meter-optimum-value { min-height: 12px; border-radius: 0; background: var(--level); }
 meter::-moz-meter-bar { background: var(--level); }
 
 svg { width: 100%; max-width: 360px; margin: 4px auto 0; }
