@@ -45,6 +45,10 @@ aside { display: flex; flex-direction: column; gap: 10px; }
 
 h1 { margin: 0; color: var(--gold); font-size: clamp(1.3rem, 3vw, 2.1rem); font-weight: 800; text-shadow: 0 3px var(--ink); }
 
+.diva { --skin: #ffd2a8; --clothes: #9a4fd6; --lips: #c2184a; }
+.baron { --skin: #e8ae7c; --clothes: #463a63; --lips: var(--ink); }
+.pip { --skin: #b5764c; --clothes: #f2792b; --lips: var(--ink); }
+
 /* Each kind of burst has one color, wherever it's shown. */
 .belly { --kind: #ffa53d; }
 .chuckle { --kind: #e8c840; }

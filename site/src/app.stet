@@ -1,4 +1,5 @@
 import ./panels/caption { Caption }
+import ./panels/cast { Cast }
 import ./panels/gauges { Gauges }
 import ./panels/keys { Keys }
 import ./panels/sliders { Sliders }
@@ -24,6 +25,6 @@ view Page() {
       <Caption/>
       <Keys/>
     </div>
-    <aside><Gauges/><Sliders/></aside>
+    <aside><Cast/><Gauges/><Sliders/></aside>
   </main>
 }

@@ -90,10 +90,10 @@ test "a new fit starts a new line, and the old one stays" {
 
 test "the singer's eyes screw up for a laugh, and the face comes back to rest" {
   tab = open_tab("/")
-  resting = tab.attribute(css(".lips"), "d")
+  resting = tab.attribute(css(".stage .lips"), "d")
   tab.press("a")
   wait(150ms)
-  expect tab.count(css(".shut")) == 2 and tab.attribute(css(".lips"), "d") != resting
+  expect tab.count(css(".shut")) == 2 and tab.attribute(css(".stage .lips"), "d") != resting
   wait(2s)
-  expect tab.count(css(".shut")) == 0 and tab.attribute(css(".lips"), "d") == resting
+  expect tab.count(css(".shut")) == 0 and tab.attribute(css(".stage .lips"), "d") == resting
 }

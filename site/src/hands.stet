@@ -1,5 +1,5 @@
 // What the puppeteer is doing with the strings.
-import ./rules/burst { Strings }
+import ./rules/burst { Singer, Strings }
 
 // A mouse holds the strings only while it's over the stage. If it left them at the stage's edge,
 // then reaching for a button would always change the voice.
@@ -24,6 +24,7 @@ fn percent(share: F64) -> Int { (100.0 * share).round().to_int_clamped(0, 100) }
 
 pub fn let_go() { @under_mouse = none }
 
+pub fn choose(singer: Singer) { leave_at(Strings { ..@resting, singer }) }
 pub fn set_pitch(pitch: Int) { leave_at(Strings { ..@strings, pitch: pitch.clamp(0, 100) }) }
 pub fn set_hold(hold: Int) { leave_at(Strings { ..@strings, hold: hold.clamp(0, 100) }) }
 

@@ -66,3 +66,13 @@ test "a laugh that's held in snorts, and then blows the lips open" {
   hold_key(tab, "a", 2600ms)
   expect caption_of(tab) == "HMPH mmf mmf mmf mmf sngk sngk BWAAH HA ha ha hm"
 }
+
+test "a singer who takes over in the middle of a laugh is seen and heard" {
+  tab = open_tab("/")
+  tab.key_down("a")
+  tab.click("The Baron")
+  wait(400ms)
+  expect Speaker.play.calls.map(call => call.args.burst.strings.singer) == [:diva, :baron]
+  expect tab.count(css(".puppet.baron")) == 1
+  expect tab.texts(css("[aria-pressed=true]")) == ["The Baron"]
+}

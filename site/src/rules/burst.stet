@@ -13,7 +13,11 @@ pub table Syllable | shortcut: Str | loud: Str | giggle: Str | snort: Str | blas
 // From the bottom of a singer's range to the top.
 pub type Pitch = Int where 0 <= it <= 100
 
-pub type Singer = diva | baron | pip
+pub table Singer | billing: Str {
+  diva           | "The Diva"
+  baron          | "The Baron"
+  pip            | "Little Pip"
+}
 
 // What the puppeteer has chosen, apart from the syllable.
 pub data Strings { singer: Singer = :diva, pitch: Pitch = 50, hold: Hold = 0 }

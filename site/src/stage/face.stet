@@ -71,13 +71,15 @@ view Mouth(jaw: F64, grin: F64) {
   live outline = mouth_outline(jaw, grin)
 
   <g transform="translate(0 {58.0 - 20.0 * jaw})">
-    <clipPath id="inside-mouth"><path d={@outline}/></clipPath>
-    <path class="throat" d={@outline}/>
-    <g clip-path="url(#inside-mouth)">
-      <ellipse class="tongue" cy="14" rx="7" ry="16" opacity={(3.0 * jaw - 1.8).clamp(0.0, 1.0)}/>
-      <ellipse class="tongue" cy={20.0 + 50.0 * jaw} rx="34" ry={10.0 + 16.0 * jaw}/>
-      <ellipse class="teeth" cy={-32.0 + 20.0 * grin} rx="74" ry="29"/>
-    </g>
+    if jaw > 0.0 {
+      <clipPath id="inside-mouth"><path d={@outline}/></clipPath>
+      <path class="throat" d={@outline}/>
+      <g clip-path="url(#inside-mouth)">
+        <ellipse class="tongue" cy="14" rx="7" ry="16" opacity={(3.0 * jaw - 1.8).clamp(0.0, 1.0)}/>
+        <ellipse class="tongue" cy={20.0 + 50.0 * jaw} rx="34" ry={10.0 + 16.0 * jaw}/>
+        <ellipse class="teeth" cy={-32.0 + 20.0 * grin} rx="74" ry="29"/>
+      </g>
+    }
     <path class="lips" d={@outline}/>
   </g>
 }

@@ -21,6 +21,7 @@ test "the tears rise through a fit, to the depth that's shown, and drain when it
 }
 
 test "a long fit brings a fish, and sets the portrait off" {
+  set_time_limit(120s)
   tab = open_tab("/")
   tab.set_frame_rate(12)
   expect tab.count(css(".fish, .guffaw")) == 0

@@ -1,9 +1,6 @@
 .puppet {
-  --skin: #ffd2a8;
-  --clothes: #8e4fd0;
-  --lips: #c2184a;
   /* Pressure turns the face red, and a lack of air turns it blue. */
-  --face: color-mix(in srgb, color-mix(in srgb, var(--skin), #ff4040 var(--flush)), #8f9cf5 var(--pallor));
+  --face: color-mix(in srgb, color-mix(in srgb, var(--skin), #ff4040 var(--flush)), #7f9dff var(--pallor));
 }
 
 .shadow { fill: var(--ink); stroke: none; opacity: 0.25; }

@@ -1,14 +1,20 @@
 // The singer, from shoes to hat.
-import ./face { Face, sides }
+import ../rules/burst { Singer }
+import ./costumes { DressedHead, Outfit }
+import ./face { sides }
 import ./flood { Fountains }
 import ./pose { Pose }
 
-pub view Puppet(pose: Pose, is_weeping: Bool) {
+pub view Puppet(singer: Singer, pose: Pose, is_weeping: Bool) {
   // The belly is as round as the lungs are full, and the neck stretches for the high notes.
   live girth = 78.0 + 58.0 * pose.belly
   live head_y = 244.0 - 44.0 * pose.neck - pose.hop
 
-  <g class="puppet" style.--flush="{pose.flush * 70.0}%" style.--pallor="{pose.pallor * 70.0}%">
+  <g
+    class="puppet {singer.name}"
+    style.--flush="{pose.flush * 70.0}%"
+    style.--pallor="{pose.pallor * 70.0}%"
+  >
     <ellipse class="shadow" cy="500" rx={@girth + 30.0} ry="13"/>
     <rect class="neck" x="-32" y={@head_y} width="64" height={380.0 - @head_y}/>
     for side in sides {
@@ -16,9 +22,10 @@ pub view Puppet(pose: Pose, is_weeping: Bool) {
     }
     <g transform="translate(0 {410.0 - 0.4 * pose.hop})">
       <ellipse class="torso" rx={@girth} ry="78"/>
+      <g transform="scale({@girth / 100.0} 1)"><Outfit singer={singer}/></g>
     </g>
     <g transform="translate(0 {@head_y}) rotate({pose.tilt} 0 90)">
-      <Face pose={pose}/>
+      <DressedHead singer={singer} pose={pose}/>
       if is_weeping { <Fountains/> }
     </g>
     for side in sides {

@@ -48,11 +48,15 @@ pub view Stage() {
       viewBox="-230 0 460 520"
       preserveAspectRatio="xMidYMax meet"
       role="img"
-      aria-label="The singer"
+      aria-label="{hands.strings.singer.billing}, on stage"
     >
       <Room uproar={F64(@tears) / F64(deepest_tears)}/>
       <Ruler/>
-      <Puppet pose={@drawn} is_weeping={not theater.show.breath.is_free()}/>
+      <Puppet
+        singer={hands.strings.singer}
+        pose={@drawn}
+        is_weeping={not theater.show.breath.is_free()}
+      />
       <Flood depth={@tears}/>
     </svg>
     <Curtains/>
