@@ -7,8 +7,9 @@
 }
 
 .words {
-  height: 5rem;
-  padding: 0.25rem 1rem;
+  align-content: safe center;
+  height: 5.25rem;
+  padding: 0.5rem 1rem;
   overflow: hidden auto;
   font-size: clamp(1.05rem, 2vw, 1.4rem);
   font-weight: 700;

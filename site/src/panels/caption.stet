@@ -2,11 +2,20 @@
 import ../rules/burst { Burst }
 import ../theater
 
+const far_down = 100_000_000
+
 pub view Caption() {
   live count = theater.show.caption.size
 
+  task show_latest {
+    restart on @count
+
+    await next_draw()
+    Window.scroll("words", 0, far_down)
+  }
+
   <section class="caption" aria-label="Caption">
-    <div class="words" role="log" tabindex="0" aria-label="The laugh" follow={@count}>
+    <div class="words" role="log" tabindex="0" aria-label="The laugh" id="words">
       if @count == 0 {
         <p class="invitation">"Tap a key to laugh. Hold it down to lose control."</p>
       }

@@ -9,12 +9,17 @@ live next_kind = kind_for(@air, @pressure)
 
 pub view Gauges() {
   <section class="panel" aria-label="Breath">
-    <p class="reading"><label for="air">"Air"</label><span>"{@air}"</span></p>
-    <meter id="air" max={breath.full_air} value={@air}></meter>
-    <p class="reading"><label for="pressure">"Pressure"</label><span>"{@pressure}"</span></p>
-    <meter id="pressure" max={breath.full_pressure} value={@pressure}></meter>
+    <Gauge name="Air" units={@air} full={breath.full_air} color="#38aeea"/>
+    <Gauge name="Pressure" units={@pressure} full={breath.full_pressure} color="#ff6259"/>
     <VoiceMap/>
   </section>
+}
+
+view Gauge(name: Str, units: Int, full: Int, color: Literal) {
+  <p class="reading" aria-hidden="true"><b>{name}</b><span>"{units}"</span></p>
+  <div class="gauge" role="meter" aria-label={name} aria-valuemax={full} aria-valuenow={units}>
+    <div style.width="{100 * units / full}%" style.background-color={color}></div>
+  </div>
 }
 
 fn map_x(units: Int) -> Int { 3 * units }

@@ -32,12 +32,8 @@ svg {
   font-weight: 700;
 }
 
-.depth { bottom: 8px; right: 8px; background: #0f5c9c; }
+.depth { top: 6px; right: 8px; background: #0f5c9c; }
 .top { top: 6px; left: 50%; translate: -50%; }
 .bottom { bottom: 4px; left: 50%; translate: -50%; }
 .left { top: 50%; left: 14px; translate: 0 -50%; }
 .right { top: 50%; right: 14px; translate: 0 -50%; }
-
-.bead { position: absolute; width: 22px; height: 22px; border: var(--outline); border-radius: 50%; background: var(--gold); }
-.bead.pitch { left: 0; translate: -50% 50%; }
-.bead.hold { bottom: 0; translate: -50% 50%; }

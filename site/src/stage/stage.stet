@@ -65,11 +65,9 @@ pub view Stage() {
   </div>
 }
 
-// Signs at the edges say what the pointer does, and two beads show where the strings are.
+// Signs at the edges say what the pointer does.
 view Directions() {
   <div class="directions" aria-hidden="true">
-    <span class="bead pitch" style.bottom="{hands.strings.pitch}%"></span>
-    <span class="bead hold" style.left="{hands.strings.hold}%"></span>
     <span class="sign top">"↑ high"</span>
     <span class="sign bottom">"↓ low"</span>
     <span class="sign left">"← let it out"</span>
