@@ -29,6 +29,7 @@ pub data Burst {
   strings: Strings = Strings {},
   // The air that was left just before it.
   air: Air = 100,
+  is_underwater: Bool = false,
   // When it started, in ticks from the start of its fit.
   starts_at: Size = 0,
 }

@@ -12,6 +12,7 @@ pub port Speaker {
 // The tears are measured in millimeters.
 pub const deepest_tears = 1500
 pub type Depth = Int where 0 <= it <= deepest_tears
+const mouth_height = 1300
 const drained_each_tick = 2
 
 // A fit is over after this much silence.
@@ -45,6 +46,8 @@ pub fn Show.new() -> Show {
 
 pub fn Show.is_in_fit(self) -> Bool { @ticks_to_calm > 0 }
 
+pub fn Show.is_underwater(self) -> Bool { @tears >= mouth_height }
+
 // Whether time has nothing left to change.
 pub fn Show.is_at_rest(self) -> Bool { @breath.is_rested() and not @is_in_fit() and @tears == 0 }
 
@@ -75,7 +78,16 @@ pub fn Show.laugh(edit self, syllable: Syllable, strings: Strings) -> Bool {
 
   air = @breath.air
   puff = @breath.spend(strings.hold)
-  next = Burst { syllable, kind: puff.kind, lips: puff.lips, strings, air, starts_at: @fit_ticks }
+  next = Burst {
+    syllable,
+    kind: puff.kind,
+    lips: puff.lips,
+    strings,
+    air,
+    is_underwater: @is_underwater(),
+    starts_at: @fit_ticks,
+  }
+
   @ticks_to_calm = ticks_to_calm_down
   @tears = min(@tears + tears_from(puff.kind), deepest_tears)
   Speaker.play(next)

@@ -47,6 +47,15 @@ test "a long fit fills the room, and no more" {
   expect show.tears == 1500
 }
 
+test "the voice is underwater just when the tears are 130 cm deep" {
+  var show = Show()
+  while show.tears < 1500 {
+    depth = copy show.tears
+    if show.laugh(:ha, Strings {}) { expect show.sounding()?.is_underwater == (depth >= 1300) }
+    show.tick()
+  }
+}
+
 test "each burst is timed from the start of its fit" {
   var show = Show()
   for gap in [30, 100, 400, 25, 0] {

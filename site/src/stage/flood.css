@@ -1,5 +1,7 @@
 .fountain { fill: none; stroke: #b5ecff; stroke-width: 11; stroke-dasharray: 7 33; animation: spurt 160ms linear infinite; }
 
+.bubble { fill: #fff4; stroke: white; stroke-width: 3; animation: rise 700ms ease-out infinite; }
+
 .ruler { fill: var(--paper); stroke-width: 3; }
 .ruler text { fill: var(--ink); stroke: none; font-size: 13px; font-weight: 700; text-anchor: end; dominant-baseline: central; }
 
@@ -18,6 +20,11 @@
 
 @keyframes spurt {
   to { stroke-dashoffset: -40; }
+}
+
+@keyframes rise {
+  70% { opacity: 1; }
+  to { translate: 0 -150px; scale: 1.6; opacity: 0; }
 }
 
 @keyframes roll {

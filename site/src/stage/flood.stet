@@ -16,6 +16,19 @@ pub view Fountains() {
   }
 }
 
+// These rise from the mouth, once it's under the tears.
+pub view Bubbles() {
+  for bubble in -3..=3 {
+    <g transform="translate(0 285) rotate({bubble * 22})">
+      <circle
+        class="bubble"
+        r={9 + bubble * bubble % 7}
+        style.animation-delay="{(bubble * 3).floor_mod(7) * -100}ms"
+      />
+    </g>
+  }
+}
+
 pub view Ruler() {
   <g class="ruler" transform="translate(-300 0)">
     <rect x="-20" y={surface_y(deepest_tears) - 12.0} width="46" height="330" rx="4"/>

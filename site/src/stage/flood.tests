@@ -20,11 +20,12 @@ test "the tears rise through a fit, to the depth that's shown, and drain when it
   expect tab.is_visible("Tears: 0 cm") and tab.count(css(".water.dry")) == 1
 }
 
-test "a long fit brings a fish, and sets the portrait off" {
+test "a long fit brings a fish and bubbles, and sets the portrait off" {
   set_time_limit(120s)
   tab = open_tab("/")
   tab.set_frame_rate(12)
-  expect tab.count(css(".fish, .guffaw")) == 0
+  expect tab.count(css(".fish, .guffaw, .bubble")) == 0
   hold_key(tab, "a", 30s)
   expect tab.is_visible("Tears: 150 cm") and tab.count(css(".fish, .guffaw")) == 2
+  expect tab.count(css(".bubble")) == 7
 }

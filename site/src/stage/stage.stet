@@ -2,7 +2,7 @@
 import ../hands
 import ../rules/show { deepest_tears }
 import ../theater
-import ./flood { Flood, Ruler }
+import ./flood { Bubbles, Flood, Ruler }
 import ./pose { pose_for }
 import ./puppet { Puppet }
 import ./room { Curtains, Room }
@@ -31,6 +31,7 @@ task settle {
 
 pub view Stage() {
   live tears = theater.show.tears
+  live is_laughing = not theater.show.breath.is_free()
 
   <div
     class="stage"
@@ -52,12 +53,9 @@ pub view Stage() {
     >
       <Room uproar={F64(@tears) / F64(deepest_tears)}/>
       <Ruler/>
-      <Puppet
-        singer={hands.strings.singer}
-        pose={@drawn}
-        is_weeping={not theater.show.breath.is_free()}
-      />
+      <Puppet singer={hands.strings.singer} pose={@drawn} is_weeping={@is_laughing}/>
       <Flood depth={@tears}/>
+      if @is_laughing and theater.show.is_underwater() { <Bubbles/> }
     </svg>
     <Curtains/>
     <Directions/>

@@ -35,6 +35,12 @@ table vowel(syllable: Syllable) -> [F64; 3] {
 const hum = [250.0, 1150.0, 2300.0]
 
 pub fn render(burst: Burst) -> List<F64> {
+  voice = in_open_air(burst)
+  heard = if burst.is_underwater { gargled(voice, burst.starts_at) } else { voice }
+  heard.map(sample => loudest * (0.26 * sample).tanh())
+}
+
+fn in_open_air(burst: Burst) -> List<F64> {
   size = burst.kind.ticks * samples_a_tick
   throat = trace_throat(burst.kind, size)
   bends = throat.map(it => it.pitch)
@@ -48,10 +54,27 @@ pub fn render(burst: Burst) -> List<F64> {
 
   List.filled_by(size, i => {
     now = throat[i]
-    mixed =
-      now.tone * tone[i] + now.hiss * hiss[i] + now.whistle * whistle[i] + now.rattle * rattle[i]
-    loudest * (0.26 * mixed).tanh()
+    now.tone * tone[i] + now.hiss * hiss[i] + now.whistle * whistle[i] + now.rattle * rattle[i]
   })
+}
+
+// Under the tears, the voice comes out in bubbles. Each is a note that rises as it dies away.
+fn gargled(voice: [F64], seed: Size) -> List<F64> {
+  bubble_size = sample_rate / 16
+  chances = noise(voice.size.ceil_div(bubble_size), seed)
+  var samples = List<F64>()
+  for number, part in voice.chunks(bubble_size) {
+    hertz = 550.0 + 220.0 * chances[number]
+    plop = sine(List.filled_by(part.size, i => hertz * (1.0 + F64(i) / F64(bubble_size))))
+    strength = 2.5 * signal.level(part)
+    for i, sample in part {
+      age = F64(i) / F64(part.size)
+      samples.push((sample + strength * plop[i]) * min(12.0 * age, 1.0 - age))
+    }
+  }
+
+  soften(edit samples, 1800.0)
+  samples
 }
 
 // The pointer covers an octave and a half, and a laugh sinks as its air runs out.

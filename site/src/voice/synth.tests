@@ -92,3 +92,9 @@ test "a gasp swells, where a laugh dies away" {
   half = samples.size / 2
   expect (level(samples[half..]) > level(samples[..half])) == (kind == :gasp)
 }
+
+test "underwater, the voice breaks into sixteen bubbles a second" {
+  is_underwater = each(false, true)
+  samples = render(Burst { syllable: :ha, kind: :belly, is_underwater })
+  expect (level(samples[2900..3000]) < level(samples[3100..3300]) / 5.0) == is_underwater
+}
