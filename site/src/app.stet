@@ -1,5 +1,6 @@
 import ./panels/caption { Caption }
 import ./panels/cast { Cast }
+import ./panels/comedian { JokeCard, JokeForm }
 import ./panels/gauges { Gauges }
 import ./panels/keys { Keys }
 import ./panels/sliders { Sliders }
@@ -21,10 +22,10 @@ view Page() {
   <main class="light" on.keydown={key_down(event)} on.keyup={keys.key_up(event)}>
     <header><h1>"The Laughing Machine"</h1></header>
     <div class="theater">
-      <Stage/>
+      <Stage><JokeCard/></Stage>
       <Caption/>
       <Keys/>
     </div>
-    <aside><Cast/><Gauges/><Sliders/></aside>
+    <aside><Cast/><Gauges/><Sliders/><JokeForm/></aside>
   </main>
 }

@@ -35,7 +35,10 @@ pub fn release(grip: Grip) {
   @cues.release(grip)
 }
 
-pub fn drop_cues() { @cues = Cues() }
+pub fn release_all() { @cues.release_all() }
+
+pub fn amuse(laugh: [Syllable]) { @cues.amuse(laugh) }
+pub fn hush() { @cues.amuse([]) }
 
 fn laugh_if_cued() {
   if not @show.breath.is_free() or not Speaker.is_on() { return }
@@ -68,6 +71,6 @@ task keep_time {
 task let_go_on_leaving {
   loop {
     await Window.wait_for(["blur"])
-    drop_cues()
+    release_all()
   }
 }

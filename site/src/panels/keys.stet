@@ -4,7 +4,7 @@ import ../theater
 
 pub fn key_down(event: KeyEvent) {
   // While Command is down, a Mac doesn't report the other keys as they're let go.
-  if event.meta { theater.drop_cues() }
+  if event.meta { theater.release_all() }
   if event.in_text_field or event.ctrl or event.alt or event.meta { return }
   syllable = syllable_for(event) else return
   event.prevent_default()

@@ -12,12 +12,20 @@ const ticks_before_repeat = 24
 
 data Held { grip: Grip, syllable: Syllable, ticks_to_repeat: Size = ticks_before_repeat }
 
-pub type Cues { waiting: List<Syllable> = [], held: List<Held> = [] }
+pub type Cues {
+  waiting: List<Syllable> = [],
+  held: List<Held> = [],
+  from_joke: List<Syllable> = [],
+}
   claim @waiting.size <= most_waiting
 
 pub fn Cues.new() -> Cues { Cues {} }
 
-pub fn Cues.is_empty(self) -> Bool { @waiting.is_empty() and @held.is_empty() }
+pub fn Cues.is_empty(self) -> Bool {
+  @waiting.is_empty() and @held.is_empty() and not @is_amused()
+}
+
+pub fn Cues.is_amused(self) -> Bool { not @from_joke.is_empty() }
 
 pub fn Cues.is_held(self, syllable: Syllable) -> Bool { @held.any(it => it.syllable == syllable) }
 
@@ -33,14 +41,24 @@ pub fn Cues.press(edit self, grip: Grip, syllable: Syllable) {
 
 pub fn Cues.release(edit self, grip: Grip) { @held.retain(it => it.grip != grip) }
 
+pub fn Cues.release_all(edit self) { @held.clear() }
+
+// This replaces what's left of any earlier joke's laugh.
+pub fn Cues.amuse(edit self, laugh: [Syllable]) { @from_joke = laugh }
+
 pub fn Cues.tick(edit self) {
   for edit held in @held { held.ticks_to_repeat = max(held.ticks_to_repeat - 1, 0) }
 }
 
-// Presses come first, in order. After them, the keys that are held take turns.
+// Presses come first, in order. After them, the keys that are held take turns, and a joke has the
+// voice when they don't.
 pub fn Cues.next(edit self) -> Syllable? {
   if not @waiting.is_empty() { return @waiting.remove(0) }
-  turn = @held.remove(try @held.find_where(it => it.ticks_to_repeat == 0))
-  @held.push(turn)
-  turn.syllable
+  if @held.find_where(it => it.ticks_to_repeat == 0) is some(position) {
+    turn = @held.remove(position)
+    @held.push(turn)
+    return turn.syllable
+  }
+
+  if @is_amused() { @from_joke.remove(0) } else { none }
 }

@@ -4,6 +4,7 @@
   border: var(--outline);
   border-radius: 22px;
   background: #2d9c96;
+  outline: none;
   cursor: pointer;
   touch-action: none;
   -webkit-user-select: none;

@@ -29,12 +29,14 @@ task settle {
   @drawn = @target
 }
 
-pub view Stage() {
+pub view Stage(children: view()) {
   live tears = theater.show.tears
   live is_laughing = not theater.show.breath.is_free()
 
   <div
+    id="stage"
     class="stage"
+    tabindex="-1"
     on.pointerdown={
       hands.point(event)
       if event.button == 0 { theater.tickle(:pointer(event.id)) }
@@ -60,6 +62,7 @@ pub view Stage() {
     <Curtains/>
     <Directions/>
     <span class="sign depth">"Tears: {@tears / 10} cm"</span>
+    children()
   </div>
 }
 

@@ -1,0 +1,29 @@
+.jokes { gap: 8px; padding-block: 12px; }
+.buttons { display: grid; grid-template-columns: 2fr 1fr; gap: 8px; }
+input { min-width: 0; }
+button { font-weight: 700; }
+
+.joke {
+  position: absolute;
+  top: 12px;
+  left: 12px;
+  max-width: 31%;
+  margin: 0;
+  padding: 0.6em 0.9em;
+  border: var(--outline);
+  border-radius: 4px 20px 20px;
+  background: white;
+  box-shadow: 0 5px #33162e55;
+  color: var(--ink);
+  font-size: clamp(0.8rem, 1.35vw, 1.25rem);
+  line-height: 1.3;
+  overflow-wrap: anywhere;
+  pointer-events: none;
+}
+
+strong { display: block; color: #b3264a; font-size: 1.1em; }
+
+@media (max-width: 860px) {
+  .jokes { order: -1; }
+  .joke { inset: auto 6px 8px; max-width: none; border-radius: 16px; }
+}

@@ -1,0 +1,75 @@
+// Tells a joke, and has the singer laugh at it.
+import ../rules/jokes { Joke, book }
+import ../rules/show { Speaker }
+import ../theater
+
+var joke = book[0]
+var has_landed = false
+var next_in_book = 0
+
+// A child needs about this long to read each letter.
+const reading_time = 55ms
+
+action tell(next: Joke) {
+  restart if running
+
+  @joke = next
+  @has_landed = false
+  theater.hush()
+  await sleep(reading_time * next.setup.char_count())
+  @has_landed = true
+  await sleep(700ms)
+  theater.amuse(next.laugh())
+  await until not theater.cues.is_amused() and theater.show.breath.is_free()
+}
+
+pub fn stop() {
+  tell.stop()
+  theater.hush()
+}
+
+pub view JokeForm() {
+  var own_joke = ""
+
+  fn submit() {
+    Speaker.switch_on()
+    if @own_joke.is_blank() {
+      tell(book[@next_in_book])
+      @next_in_book = (@next_in_book + 1) % book.size
+    } else {
+      tell(Joke { punchline: @own_joke.trim() })
+    }
+
+    @own_joke = ""
+
+    // The field would go on taking the letters that fire syllables.
+    Window.focus("stage")
+    Window.scroll_into_view("stage")
+  }
+
+  <form class="panel jokes" aria-label="Jokes" on.submit={submit()}>
+    <input
+      aria-label="Your own joke"
+      placeholder="Type your own, or hear ours"
+      maxlength="160"
+      autocomplete="off"
+      value={edit @own_joke}
+    />
+    <div class="buttons">
+      <button class="primary">
+        if @own_joke.is_blank() { "Tell a joke" } else { "Tell my joke" }
+      </button>
+      <button type="button" disabled={not tell.running} on.click={stop()}>"Shush!"</button>
+    </div>
+  </form>
+}
+
+pub view JokeCard() {
+  <div role="status">
+    if tell.running {
+      <p class="joke">
+        "{@joke.setup} " if @has_landed { <strong>{@joke.punchline}</strong> }
+      </p>
+    }
+  </div>
+}

@@ -1,0 +1,65 @@
+import test_tabs { becomes_true, css, open_tab, wait }
+import ../audience { caption_of }
+import ../rules/show { Speaker }
+import ../rules/speakers { FakeSpeaker }
+
+with test_tabs, Speaker = FakeSpeaker {}
+
+test "the laugh waits for the punchline, runs out of breath, and ends by itself" {
+  tab = open_tab("/")
+  tab.click("Tell a joke")
+  wait(1s)
+  expect tab.texts(css(".joke")) == ["Why did the singer climb a ladder?"]
+  wait(1s)
+  expect tab.is_visible("To reach the high notes!") and caption_of(tab) == ""
+  expect becomes_true(15s, () => tab.is_disabled("Shush!"))
+  expect tab.is_visible("28 bursts") and tab.count(css(".syllable.gasp")) == 2
+  expect tab.count(css(".joke")) == 0
+}
+
+test "typing a joke fires no syllables, and telling it gives the keys back" {
+  tab = open_tab("/")
+  tab.type("Your own joke", "a frog fish")
+  expect caption_of(tab) == "" and tab.is_visible("Tell my joke")
+  tab.press("enter")
+  wait(2s)
+  tab.press("g")
+  expect caption_of(tab) == "HA HO HO HEE HEE hoo" and tab.value("Your own joke") == ""
+}
+
+test "Shush stops a joke, before or after its punchline" {
+  (delay, caption) = each((500ms, ""), (2900ms, "HA HA"))
+  tab = open_tab("/")
+  tab.click("Tell a joke")
+  wait(delay)
+  tab.click("Shush!")
+  wait(5s)
+  expect caption_of(tab) == caption and tab.count(css(".joke")) == 0
+}
+
+test "a second joke replaces the first" {
+  tab = open_tab("/")
+  tab.click("Tell a joke")
+  wait(2900ms)
+  tab.type("Your own joke", "  ")
+  tab.click("Tell a joke")
+  wait(1s)
+  expect tab.texts(css(".joke")) == ["What do you call a bear with no teeth?"]
+  expect caption_of(tab) == "HA HA"
+}
+
+test "a key cuts into a joke's laugh, which then goes on" {
+  tab = open_tab("/")
+  tab.type("Your own joke", "banana")
+  tab.click("Tell my joke")
+  wait(800ms)
+  tab.press("d")
+  wait(2s)
+  expect caption_of(tab) == "HA HO HA HA"
+}
+
+test "the book starts again after its last joke" {
+  tab = open_tab("/")
+  for _ in 0..11 { tab.click("Tell a joke") }
+  expect tab.texts(css(".joke")) == ["Why did the singer climb a ladder?"]
+}
