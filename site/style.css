@@ -25,7 +25,9 @@ main {
   color: var(--paper);
 }
 
-main > header { grid-column: 1 / -1; min-height: 46px; }
+main > header { grid-column: 1 / -1; display: flex; align-items: center; gap: 0 16px; min-height: 46px; }
+
+.prompter { flex: 1; margin: 0; font-size: 0.95rem; line-height: 1.25; text-align: right; }
 
 /* The stage, the caption and the keys always fit the window together. */
 .theater { display: grid; grid-template: 1fr auto auto / minmax(0, 1fr); gap: 12px; height: clamp(440px, 100dvh - 80px, 1000px); }
@@ -40,6 +42,8 @@ aside { display: flex; flex-direction: column; gap: 10px; }
 
 @media (max-width: 860px) {
   main { grid-template-columns: minmax(0, 1fr); padding-inline: 10px; }
+  main > header { flex-wrap: wrap; justify-content: space-between; }
+  .prompter { order: 1; flex-basis: 100%; font-size: min(0.95rem, 3.4vw); text-align: left; }
   .theater { height: clamp(330px, 100dvh - 200px, 100vw + 200px); }
 }
 

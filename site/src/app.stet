@@ -3,6 +3,7 @@ import ./panels/cast { Cast }
 import ./panels/comedian { JokeCard, JokeForm }
 import ./panels/gauges { Gauges }
 import ./panels/keys { Keys }
+import ./panels/prompter { Prompter }
 import ./panels/sliders { Sliders }
 import ./rules/show { Show, Speaker }
 import ./stage/stage { Stage }
@@ -20,7 +21,7 @@ fn key_down(event: KeyEvent) {
 
 view Page() {
   <main class="light" on.keydown={key_down(event)} on.keyup={keys.key_up(event)}>
-    <header><h1>"The Laughing Machine"</h1></header>
+    <header><h1>"The Laughing Machine"</h1><Prompter/></header>
     <div class="theater">
       <Stage><JokeCard/></Stage>
       <Caption/>

@@ -14,6 +14,10 @@ pub var show = Show()
 pub var cues = Cues()
 var last_syllable = Syllable.ha
 
+// A browser takes a moment to start its sound, so a short wait isn't worth mentioning.
+var ticks_without_sound = 0
+pub live is_sound_stuck = @ticks_without_sound > ticks_a_second / 2
+
 pub fn tap(syllable: Syllable) {
   Speaker.switch_on()
   @cues.tap(syllable)
@@ -50,6 +54,7 @@ fn laugh_if_cued() {
 fn tick() {
   @show.tick()
   @cues.tick()
+  @ticks_without_sound = if Speaker.is_on() { 0 } else { @ticks_without_sound + 1 }
   laugh_if_cued()
 }
 

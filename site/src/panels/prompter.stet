@@ -1,0 +1,24 @@
+// A line of advice about what to try next.
+import ../hands
+import ../rules/breath { Kind, Lips, kind_for, lips_for }
+import ../theater
+
+table advice(next: Kind, lips: Lips) -> Str {
+  :wheeze or :gasp   | _     => "Out of air! Stop a moment to breathe."
+  :belly or :chuckle | :open => "Now point to the right, and hold it in."
+  _                  | :open => "Phew! The pressure is leaking out."
+  :snort or :blast   | _     => "It's going to blow!"
+  _                  | _     => "Holding it in builds pressure…"
+}
+
+pub view Prompter() {
+  live next_kind = kind_for(theater.show.breath.air, theater.show.breath.pressure)
+
+  if theater.is_sound_stuck {
+    <p class="prompter" role="alert">"The browser has its sound off. Tap a key again."</p>
+  } else if theater.show.breath.is_rested() {
+    <p class="prompter">"Keys make the laugh. The pointer pulls the strings."</p>
+  } else {
+    <p class="prompter">{advice(@next_kind, lips_for(hands.strings.hold))}</p>
+  }
+}

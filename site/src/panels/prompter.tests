@@ -1,0 +1,41 @@
+import test_tabs { css, open_tab, role, wait }
+import ../audience { caption_of, hold_key }
+import ../rules/burst { Burst }
+import ../rules/show { Speaker }
+import ../rules/speakers { FakeSpeaker }
+
+test "the advice follows the laugh" with test_tabs, Speaker = FakeSpeaker {} {
+  (hold, time, line) = each(
+    ("0", 100ms, "Now point to the right, and hold it in."),
+    ("0", 3s, "Out of air! Stop a moment to breathe."),
+    ("100", 100ms, "Holding it in builds pressure…"),
+    ("100", 900ms, "It's going to blow!"),
+  )
+
+  tab = open_tab("/")
+  tab.type(css("#hold"), hold)
+  hold_key(tab, "a", time)
+  expect tab.texts(css(".prompter")) == [line]
+  wait(4s)
+  expect tab.is_visible("Keys make the laugh. The pointer pulls the strings.")
+}
+
+// Like a phone's, this refuses the first attempt to switch it on.
+type ReluctantSpeaker { attempts: Int = 0 }
+
+ReluctantSpeaker is Speaker {
+  fn switch_on(edit self) { @attempts += 1 }
+  fn is_on(self) -> Bool { @attempts > 1 }
+  fn play(self, _burst: Burst) {}
+}
+
+test "while the sound is off the page says so, and captions nothing"
+    with test_tabs, Speaker = ReluctantSpeaker {} {
+  tab = open_tab("/")
+  tab.press("a")
+  wait(1s)
+  expect caption_of(tab) == "" and tab.has_text(role(:alert), "sound off")
+  tab.press("s")
+  wait(1s)
+  expect caption_of(tab) == "HA HEE" and tab.count(css(".prompter[role=alert]")) == 0
+}
