@@ -37,6 +37,8 @@ aside { display: flex; flex-direction: column; gap: 10px; }
 .panel { display: grid; gap: 2px; padding: 10px 14px; border: var(--outline); border-radius: 18px; background: var(--paper); color: var(--ink); }
 .panel input[type="range"] { width: 100%; margin: 0; }
 
+.toast { color: var(--ink); }
+
 .reading { display: flex; justify-content: space-between; margin: 0; font-size: 0.875rem; font-variant-numeric: tabular-nums; }
 .reading > :first-child { font-size: inherit; font-weight: 700; }
 

@@ -1,3 +1,4 @@
+import widgets/toasts
 import ./panels/caption { Caption }
 import ./panels/cast { Cast }
 import ./panels/comedian { JokeCard, JokeForm }
@@ -5,6 +6,7 @@ import ./panels/gauges { Gauges }
 import ./panels/keys { Keys }
 import ./panels/prompter { Prompter }
 import ./panels/sliders { Sliders }
+import ./panels/souvenirs { Souvenirs }
 import ./rules/show { Show, Speaker }
 import ./stage/stage { Stage }
 import ./voice/speaker { WebSpeaker }
@@ -27,6 +29,7 @@ view Page() {
       <Caption/>
       <Keys/>
     </div>
-    <aside><Cast/><Gauges/><Sliders/><JokeForm/></aside>
+    <aside><Cast/><Gauges/><Sliders/><JokeForm/><Souvenirs/></aside>
+    <toasts.ToastList/>
   </main>
 }

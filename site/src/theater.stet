@@ -44,6 +44,11 @@ pub fn release_all() { @cues.release_all() }
 pub fn amuse(laugh: [Syllable]) { @cues.amuse(laugh) }
 pub fn hush() { @cues.amuse([]) }
 
+pub fn start_over() {
+  @show = Show()
+  @cues = Cues()
+}
+
 fn laugh_if_cued() {
   if not @show.breath.is_free() or not Speaker.is_on() { return }
   syllable = @cues.next() else return

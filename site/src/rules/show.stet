@@ -113,3 +113,8 @@ pub fn Show.tick(edit self) {
 pub fn Show.sounding(self) -> Burst? {
   if @breath.is_free() { none } else { @caption.last() }
 }
+
+// The caption as plain text, with a line for each fit.
+pub fn Show.transcript(self) -> Text {
+  @caption.map(it => "{if it.opens_fit() { "\n" } else { " " }}{it.spelling()}").join("").trim()
+}

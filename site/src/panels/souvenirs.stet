@@ -1,0 +1,49 @@
+// Ways to take a laugh home, and to clear up after it.
+import icons { Icon }
+import worker
+import widgets/toasts
+import ../theater
+import ../voice/recording { record_latest_fit }
+import ./comedian
+
+action save_sound() {
+  skip if running
+
+  caption = copy theater.show.caption
+  if await worker.run(() => record_latest_fit(caption)) is some(bytes) {
+    Files.download(Files.from_bytes("laugh.wav", "audio/wav", bytes))
+  } else {
+    toasts.show("The laugh couldn't be saved.", kind: :error)
+  }
+}
+
+action copy_caption() {
+  skip if running
+
+  if await Clipboard.write(theater.show.transcript()) {
+    toasts.show("The caption has been copied.", kind: :success)
+  } else {
+    toasts.show("This browser wouldn't copy the caption.", kind: :error)
+  }
+}
+
+fn start_over() {
+  comedian.stop()
+  theater.start_over()
+}
+
+pub view Souvenirs() {
+  live is_blank = theater.show.caption.is_empty()
+
+  <div class="souvenirs">
+    <button disabled={@is_blank or save_sound.running} on.click={save_sound()}>
+      <Icon name={icons.download}/>"Save laugh"
+    </button>
+    <button disabled={@is_blank} on.click={copy_caption()}>
+      <Icon name={icons.copy_icon}/>"Copy caption"
+    </button>
+    <button disabled={@is_blank} on.click={start_over()}>
+      <Icon name={icons.rotate_ccw}/>"Start over"
+    </button>
+  </div>
+}
