@@ -97,3 +97,15 @@ test "the singer's eyes screw up for a laugh, and the face comes back to rest" {
   wait(2s)
   expect tab.count(css(".shut")) == 0 and tab.attribute(css(".stage .lips"), "d") == resting
 }
+
+test "a caption of several passages loses no syllable, and can be cleared" {
+  set_time_limit(120s)
+  tab = open_tab("/")
+  tab.set_frame_rate(12)
+  tab.key_down("s")
+  hold_key(tab, "a", 70s)
+  played = Speaker.play.calls.map(call => "{call.args.burst.spelling()}")
+  expect played.size > 150 and caption_of(tab) == played.join(" ")
+  tab.click("Start over")
+  expect caption_of(tab) == "" and tab.is_visible("0 bursts")
+}

@@ -19,6 +19,9 @@
 
 .invitation { display: grid; place-items: center; height: 100%; margin: 0; line-height: 1.3; text-align: center; }
 
+/* A passage clips what it holds, so the padding leaves room for the words that jump. */
+.passage { margin: -0.5rem -1rem; padding: 0.5rem 1rem; contain: content; }
+
 .syllable {
   position: relative;
   display: inline-block;

@@ -2,6 +2,9 @@
 import ../rules/burst { Burst }
 import ../theater
 
+// The browser only redraws the passage that has changed, so a long caption stays quick to draw.
+const passage_size = 150
+
 const far_down = 100_000_000
 
 pub view Caption() {
@@ -19,10 +22,18 @@ pub view Caption() {
       if @count == 0 {
         <p class="invitation">"Tap a key to laugh. Hold it down to lose control."</p>
       }
-      for i, burst in theater.show.caption key i { <Word burst={burst}/> }
+      for number in 0..@count.ceil_div(passage_size) { <Passage start={number * passage_size}/> }
     </div>
     <p class="count">{@count.with_noun("burst", "bursts")}</p>
   </section>
+}
+
+view Passage(start: Int) {
+  live end = min(start + passage_size, theater.show.caption.size)
+
+  <div class="passage">
+    for i in start..@end { <Word burst={theater.show.caption[i]}/> }
+  </div>
 }
 
 view Word(burst: Burst) {
