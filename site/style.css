@@ -37,6 +37,7 @@ aside { display: flex; flex-direction: column; gap: 10px; }
 .panel { display: grid; gap: 2px; padding: 10px 14px; border: var(--outline); border-radius: 18px; background: var(--paper); color: var(--ink); }
 .panel input[type="range"] { width: 100%; margin: 0; }
 
+:focus-visible:not(.panel *) { outline-color: var(--gold); }
 .toast { color: var(--ink); }
 
 .reading { display: flex; justify-content: space-between; margin: 0; font-size: 0.875rem; font-variant-numeric: tabular-nums; }
@@ -44,9 +45,9 @@ aside { display: flex; flex-direction: column; gap: 10px; }
 
 @media (max-width: 860px) {
   main { grid-template-columns: minmax(0, 1fr); padding-inline: 10px; }
-  main > header { flex-wrap: wrap; justify-content: space-between; }
-  .prompter { order: 1; flex-basis: 100%; font-size: min(0.95rem, 3.4vw); text-align: left; }
-  .theater { height: clamp(330px, 100dvh - 200px, 100vw + 200px); }
+  main > header { flex-wrap: wrap; }
+  .prompter { flex-basis: 100%; font-size: min(0.95rem, 3.4vw); text-align: left; }
+  .theater { height: clamp(330px, 100dvh - 130px, 100vw + 200px); }
 }
 
 h1 { margin: 0; color: var(--gold); font-size: clamp(1.3rem, 3vw, 2.1rem); font-weight: 800; text-shadow: 0 3px var(--ink); }

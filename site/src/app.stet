@@ -29,7 +29,13 @@ view Page() {
       <Caption/>
       <Keys/>
     </div>
-    <aside><Cast/><Gauges/><Sliders/><JokeForm/><Souvenirs/></aside>
+    <aside>
+      <JokeForm/>
+      <Cast/>
+      <Gauges/>
+      <Sliders/>
+      <Souvenirs/>
+    </aside>
     <toasts.ToastList/>
   </main>
 }

@@ -109,3 +109,32 @@ test "a caption of several passages loses no syllable, and can be cleared" {
   tab.click("Start over")
   expect caption_of(tab) == "" and tab.is_visible("0 bursts")
 }
+
+test "the stage and the keys fit a phone, a tablet and a laptop without scrolling" {
+  set_time_limit(120s)
+  tab = open_tab("/")
+  for (width, height) in [(320, 568), (390, 760), (820, 1100), (1024, 620), (1920, 1080)] {
+    tab.resize(width, height)
+    row = tab.bounding_box(css(".keys"))
+    expect row.y + row.height <= F64(height) and tab.bounding_box(css(".stage")).height > 240.0
+    expect not tab.overflows_horizontally(css("html"))
+  }
+}
+
+test "the caption scrolls to keep its latest syllable in sight" {
+  set_time_limit(120s)
+  tab = open_tab("/")
+  tab.resize(320, 568)
+  tab.set_frame_rate(12)
+  hold_key(tab, "a", 7s)
+  latest = tab.bounding_box(css(".syllable:last-child"))
+  expect latest.overlaps(tab.bounding_box(css(".words")))
+  expect not tab.bounding_box(css(".fit + .syllable")).overlaps(tab.bounding_box(css(".words")))
+}
+
+test "nothing that's pressed at random breaks the page" {
+  set_time_limit(120s)
+  tab = open_tab("/")
+  tab.set_frame_rate(4)
+  tab.run_random_steps(40)
+}

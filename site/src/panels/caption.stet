@@ -1,6 +1,7 @@
 // Spells out the laugh, one syllable for each burst.
 import ../rules/burst { Burst }
 import ../theater
+import ./sliders { keep_arrows }
 
 // The browser only redraws the passage that has changed, so a long caption stays quick to draw.
 const passage_size = 150
@@ -18,7 +19,14 @@ pub view Caption() {
   }
 
   <section class="caption" aria-label="Caption">
-    <div class="words" role="log" tabindex="0" aria-label="The laugh" id="words">
+    <div
+      class="words"
+      role="log"
+      tabindex="0"
+      aria-label="The laugh"
+      id="words"
+      on.keydown={keep_arrows(event)}
+    >
       if @count == 0 {
         <p class="invitation">"Tap a key to laugh. Hold it down to lose control."</p>
       }

@@ -5,8 +5,8 @@ button { font-weight: 700; }
 
 .joke {
   position: absolute;
-  top: 12px;
-  left: 12px;
+  top: 36px;
+  left: 8px;
   max-width: 31%;
   margin: 0;
   padding: 0.6em 0.9em;
@@ -24,6 +24,12 @@ button { font-weight: 700; }
 strong { display: block; color: #b3264a; font-size: 1.1em; }
 
 @media (max-width: 860px) {
-  .jokes { order: -1; }
   .joke { inset: auto 6px 8px; max-width: none; border-radius: 16px; }
+
+  /* Here the card covers the tears, so it goes once there's been time to read it. */
+  .joke:has(strong) { animation: leave 400ms 3500ms forwards; }
+}
+
+@keyframes leave {
+  to { opacity: 0; }
 }

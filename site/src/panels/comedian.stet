@@ -26,6 +26,9 @@ action tell(next: Joke) {
 pub fn stop() {
   tell.stop()
   theater.hush()
+
+  // The button that was pressed is about to be disabled, and some browsers then swallow its keys.
+  Window.focus("stage")
 }
 
 pub view JokeForm() {
@@ -50,7 +53,7 @@ pub view JokeForm() {
   <form class="panel jokes" aria-label="Jokes" on.submit={submit()}>
     <input
       aria-label="Your own joke"
-      placeholder="Type your own, or hear ours"
+      placeholder="Type a joke, or try one of ours"
       maxlength="160"
       autocomplete="off"
       value={edit @own_joke}

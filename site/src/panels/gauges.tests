@@ -21,7 +21,7 @@ test "the gauges and the map follow the breath, down and back again" {
   // Held in, a belly laugh costs 4 and a giggle 2, and each adds 13 to the pressure.
   tab.type(css("#hold"), "100")
   hold_key(tab, "a", 450ms)
-  expect readings(tab) == "92 39 Giggle"
+  expect readings(tab) == "92 39 Giggle" and tab.is_visible("Air: 92")
   expect bar_of(tab, "Air").contains("width: 92%")
   expect bar_of(tab, "Pressure").contains("width: 39%")
   expect tab.attribute(css(".marker"), "cx") == "277"

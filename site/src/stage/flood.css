@@ -7,8 +7,8 @@
 
 .tide { transition: translate 250ms linear, opacity 250ms; }
 .dry { opacity: 0; }
-.waves { fill: #14b4ff5c; stroke: #e2f8ff; stroke-width: 4; animation: roll 1.8s linear infinite; }
-.waves.behind { fill: #0078ff47; stroke: none; animation-duration: 2.9s; animation-direction: reverse; }
+.waves { fill: #14b4ff47; stroke: #e2f8ff; stroke-width: 4; animation: roll 1.8s linear infinite; }
+.backwater .waves { fill: #0080f5a8; stroke: none; animation-duration: 2.9s; animation-direction: reverse; }
 
 .toy, .fish { stroke-width: 4; }
 .afloat .toy { animation: bob 900ms ease-in-out infinite alternate; }

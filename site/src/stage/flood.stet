@@ -49,9 +49,17 @@ pub view Flood(depth: Depth) {
     <g transform="translate(-205 0)"><Duck/></g>
     <g transform="translate(340 0)"><Boat/></g>
   </g>
+  <Water depth={depth}/>
   if depth >= 700 { <Fish/> }
-  <g class="tide water" class.dry={depth == 0} style.translate="0 {@surface}px">
-    <path class="waves behind" d={waves}/>
+}
+
+// Most of the color is in the water behind the singer, so that the face can still be seen.
+pub view Water(depth: Depth, is_behind: Bool = false) {
+  <g
+    class="tide {if is_behind { "backwater" } else { "water" }}"
+    class.dry={depth == 0}
+    style.translate="0 {surface_y(depth)}px"
+  >
     <path class="waves" d={waves}/>
   </g>
 }

@@ -2,7 +2,7 @@
 .stripe { fill: #258b88; stroke: none; }
 .paneling { fill: #1c6a70; stroke-width: 4; }
 .panels { stroke: #175b63; stroke-width: 52; stroke-dasharray: 100 24; stroke-linecap: butt; }
-.spotlight { fill: #fff7b8; stroke: none; opacity: 0.42; }
+.spotlight { fill: #fff7b8; stroke: none; opacity: 0.55; }
 .floor { fill: #d6935a; stroke-width: 4; }
 .board { stroke: #ac6c3f; stroke-width: 3; }
 

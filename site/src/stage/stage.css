@@ -33,8 +33,9 @@ svg {
   font-weight: 700;
 }
 
+.air { top: 6px; left: 8px; background: #0f5c9c; }
 .depth { top: 6px; right: 8px; background: #0f5c9c; }
 .top { top: 6px; left: 50%; translate: -50%; }
 .bottom { bottom: 4px; left: 50%; translate: -50%; }
-.left { top: 50%; left: 14px; translate: 0 -50%; }
-.right { top: 50%; right: 14px; translate: 0 -50%; }
+.left { top: 56%; left: 6px; translate: 0 -50%; }
+.right { top: 56%; right: 6px; translate: 0 -50%; }

@@ -2,7 +2,7 @@
 import ../hands
 import ../rules/show { deepest_tears }
 import ../theater
-import ./flood { Bubbles, Flood, Ruler }
+import ./flood { Bubbles, Flood, Ruler, Water }
 import ./pose { pose_for }
 import ./puppet { Puppet }
 import ./room { Curtains, Room }
@@ -54,6 +54,7 @@ pub view Stage(children: view()) {
       aria-label="{hands.strings.singer.billing}, on stage"
     >
       <Room uproar={F64(@tears) / F64(deepest_tears)}/>
+      <Water depth={@tears} is_behind={true}/>
       <Ruler/>
       <Puppet singer={hands.strings.singer} pose={@drawn} is_weeping={@is_laughing}/>
       <Flood depth={@tears}/>
@@ -61,6 +62,7 @@ pub view Stage(children: view()) {
     </svg>
     <Curtains/>
     <Directions/>
+    <span class="sign air">"Air: {theater.show.breath.air}"</span>
     <span class="sign depth">"Tears: {@tears / 10} cm"</span>
     children()
   </div>
