@@ -1,5 +1,8 @@
 // The singer's breath: how much air is left, how much pressure is held, and what comes out next.
 
+// This has the ranges of Air and Pressure proved, where they might otherwise be checked as it runs.
+must not panic
+
 // The rules count time in whole ticks.
 pub const ticks_a_second = 100
 
@@ -134,6 +137,8 @@ pub fn Breath.spend(edit self, hold: Hold) -> Puff {
 }
 
 fn pressure_after(puff: Puff, pressure: Pressure, hold: Hold) -> Pressure {
+  proved require puff.lips == :open or puff.lips == lips_for(hold)
+
   match puff.kind {
     :blast => 0
     :gasp => pressure
@@ -177,4 +182,30 @@ fn Breath.recover(edit self) {
     @next_gulp = first_gulp
     @loose_bursts = 0
   }
+}
+
+// However it's held, a laugh with no pauses reaches a gasp within 50 bursts.
+pub proof fn long_laughs_end_in_gasps(start: Breath, holds: [Hold]) {
+  require start.is_free() and holds.size >= 50
+  claim reaches_gasp(start, holds)
+}
+
+fn reaches_gasp(start: Breath, holds: [Hold]) -> Bool {
+  require start.is_free()
+  claim result or holds.size < 50
+
+  var singer = copy start
+  for done, hold in holds {
+    invariant singer.is_free() and singer.air <= full_air - 2 * done
+
+    if singer.spend(hold).kind == :gasp { return true }
+    spec left = singer.air
+    while not singer.is_free() {
+      invariant singer.air == left and singer.gulp == 0
+
+      singer.tick()
+    }
+  }
+
+  false
 }

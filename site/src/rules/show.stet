@@ -66,7 +66,11 @@ pub fn Show.laugh(edit self, syllable: Syllable, strings: Strings) -> Bool {
       and played.strings == strings
   }
 
-  claim if result { @breath.air < old @breath.air }
+  claim if result { @breath.air < old @breath.air and not @breath.is_free() }
+  claim every Speaker.play(played) returned _ {
+    played.lips == :open or @breath.pressure > old @breath.pressure or @breath.pressure == 100
+  }
+
   claim if result {
     @is_in_fit() and (@tears > old @tears or @tears == deepest_tears)
   }
@@ -77,6 +81,7 @@ pub fn Show.laugh(edit self, syllable: Syllable, strings: Strings) -> Bool {
   if not @is_in_fit() { @fit_ticks = 0 }
 
   air = @breath.air
+  is_underwater = @is_underwater()
   puff = @breath.spend(strings.hold)
   next = Burst {
     syllable,
@@ -84,7 +89,7 @@ pub fn Show.laugh(edit self, syllable: Syllable, strings: Strings) -> Bool {
     lips: puff.lips,
     strings,
     air,
-    is_underwater: @is_underwater(),
+    is_underwater,
     starts_at: @fit_ticks,
   }
 
