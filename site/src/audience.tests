@@ -8,3 +8,8 @@ pub fn hold_key(tab: BrowserTab, letter: Str, time: Duration) {
   wait(time)
   tab.key_up(letter)
 }
+
+// An attribute of a shape, as a number.
+pub fn measure(tab: BrowserTab, shape: Str, name: Str) -> F64 {
+  tab.attribute(shape, name)?.to_float() else panic("the shape has no such number")
+}

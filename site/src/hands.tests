@@ -76,3 +76,15 @@ test "a singer who takes over in the middle of a laugh is seen and heard" {
   expect tab.count(css(".puppet.baron")) == 1
   expect tab.texts(css("[aria-pressed=true]")) == ["The Baron"]
 }
+
+test "a high syllable is written above a low one" {
+  tab = open_tab("/")
+  for pitch in ["0", "100"] {
+    tab.type(css("#pitch"), pitch)
+    tab.press("a")
+    wait(300ms)
+  }
+
+  boxes = tab.bounding_boxes(css(".syllable"))
+  expect boxes[1].y + boxes[1].height / 2.0 < boxes[0].y + boxes[0].height / 2.0
+}

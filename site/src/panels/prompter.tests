@@ -39,3 +39,18 @@ test "while the sound is off the page says so, and captions nothing"
   wait(1s)
   expect caption_of(tab) == "HA HEE" and tab.count(css(".prompter[role=alert]")) == 0
 }
+
+test "lifting a pointer tries the sound again" with test_tabs, Speaker = ReluctantSpeaker {} {
+  tab = open_tab("/")
+  tab.click(role(:button, "ha"))
+  wait(100ms)
+  expect caption_of(tab) == "HA"
+}
+
+test "a joke switches the sound on" with test_tabs, Speaker = ReluctantSpeaker { attempts: 1 } {
+  tab = open_tab("/")
+  tab.type("Your own joke", "oh")
+  tab.click("Tell my joke")
+  wait(1s)
+  expect caption_of(tab) == "HO"
+}

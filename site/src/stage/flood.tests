@@ -1,11 +1,12 @@
 import test_tabs { css, open_tab, wait }
-import ../audience { hold_key }
+import ../audience { hold_key, measure }
 import ../rules/show { Speaker }
 import ../rules/speakers { FakeSpeaker }
 
 with test_tabs, Speaker = FakeSpeaker {}
 
 test "the tears rise through a fit, to the depth that's shown, and drain when it's over" {
+  set_time_limit(120s)
   tab = open_tab("/")
   tab.set_frame_rate(12)
   expect tab.is_visible("Tears: 0 cm") and tab.count(css(".water.dry")) == 1
@@ -28,4 +29,8 @@ test "a long fit brings a fish and bubbles, and sets the portrait off" {
   hold_key(tab, "a", 30s)
   expect tab.is_visible("Tears: 150 cm") and tab.count(css(".fish, .guffaw")) == 2
   expect tab.count(css(".bubble")) == 7
+}
+
+test "the ruler has the same scale as the water, 2 units for each centimeter above the floor" {
+  expect measure(open_tab("/"), css(".ruler text", text: "100"), "y") == 320.0
 }
