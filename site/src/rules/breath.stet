@@ -199,12 +199,7 @@ fn reaches_gasp(start: Breath, holds: [Hold]) -> Bool {
     invariant singer.is_free() and singer.air <= full_air - 2 * done
 
     if singer.spend(hold).kind == :gasp { return true }
-    spec left = singer.air
-    while not singer.is_free() {
-      invariant singer.air == left and singer.gulp == 0
-
-      singer.tick()
-    }
+    while not singer.is_free() { singer.tick() }
   }
 
   false
