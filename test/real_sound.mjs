@@ -49,7 +49,15 @@ function listen() {
   };
 }
 
-async function play(send) {
+async function until(event, hasHappened) {
+  const deadline = Date.now() + 30_000;
+  while (!(await hasHappened())) {
+    assert.ok(Date.now() < deadline, `gave up waiting until ${event}`);
+    await sleep(50);
+  }
+}
+
+async function play(send, url) {
   const { targetId } = await send("Target.createTarget", { url: "about:blank" });
   const { sessionId } = await send("Target.attachToTarget", { targetId, flatten: true });
   const tab = (method, params) => send(method, params, sessionId);
@@ -60,19 +68,21 @@ async function play(send) {
 
   await tab("Page.enable");
   await tab("Page.addScriptToEvaluateOnNewDocument", { source: `(${listen})()` });
-  await tab("Page.navigate", { url: process.env.URL });
-  while (!(await count(".key"))) await sleep(50);
+  await tab("Page.navigate", { url });
+  await until("the page is drawn", () => count(".key"));
   await key("keyDown");
-  while (!(await count(".syllable.gasp"))) await sleep(50);
+  await until("the singer gasps", () => count(".syllable.gasp"));
   await key("keyUp");
-  while (await count(".fountain")) await sleep(50);
+  await until("the laugh stops", async () => (await count(".fountain")) === 0);
 
   const peaks = await ask("peaks");
   assert.equal(peaks.length, await count(".syllable"));
   assert.ok(peaks.every((peak) => peak > 0.1 && peak < 1), `the peaks were ${peaks}`);
 }
 
-const server = createServer(serveFile).listen(process.env.PORT, "127.0.0.1").unref();
+const server = createServer(serveFile).listen(0, "127.0.0.1");
+await once(server, "listening");
+server.unref();
 const profile = await mkdtemp(join(tmpdir(), "laughing-machine-"));
 const browser = spawn(
   process.env.CHROME_PATH ?? "chromium",
@@ -81,7 +91,7 @@ const browser = spawn(
 );
 const send = connect(browser);
 try {
-  await play(send);
+  await play(send, `http://127.0.0.1:${server.address().port}/`);
 } finally {
   send("Browser.close");
   await once(browser, "exit");
