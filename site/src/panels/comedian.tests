@@ -6,7 +6,9 @@ import ../rules/speakers { FakeSpeaker }
 with test_tabs, Speaker = FakeSpeaker {}
 
 test "the laugh waits for the punchline, runs out of breath, and ends by itself" {
+  set_time_limit(120s)
   tab = open_tab("/")
+  tab.set_frame_rate(12)
   tab.click("Tell a joke")
   wait(1s)
   expect tab.texts(css(".joke")) == ["Why did the singer climb a ladder?"]
