@@ -38,10 +38,15 @@ aside { display: flex; flex-direction: column; gap: 10px; }
 .panel input[type="range"] { width: 100%; margin: 0; }
 
 :focus-visible:not(.panel *) { outline-color: var(--gold); }
+.toasts { --toasts-inset: 0.5rem 1rem auto auto; }
 .toast { color: var(--ink); }
 
 .reading { display: flex; justify-content: space-between; margin: 0; font-size: 0.875rem; font-variant-numeric: tabular-nums; }
 .reading > :first-child { font-size: inherit; font-weight: 700; }
+
+@media (min-width: 861px) {
+  .theater { position: sticky; top: 10px; }
+}
 
 @media (max-width: 860px) {
   main { grid-template-columns: minmax(0, 1fr); padding-inline: 10px; }

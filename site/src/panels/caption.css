@@ -8,7 +8,7 @@
 
 .words {
   align-content: safe center;
-  height: 5.25rem;
+  height: 5.6rem;
   padding: 0.5rem 1rem;
   overflow: hidden auto;
   font-size: clamp(1.05rem, 2vw, 1.4rem);
@@ -33,7 +33,7 @@
 .belly { font-size: 1.25em; }
 .giggle { rotate: -7deg; }
 .snort { rotate: 4deg; }
-.blast { font-size: 1.55em; rotate: -3deg; }
+.blast { font-size: 1.5em; line-height: 0.7; rotate: -3deg; }
 .wheeze { font-size: 0.9em; font-style: italic; font-weight: 400; letter-spacing: 0.08em; }
 .gasp { font-style: italic; letter-spacing: 0.14em; }
 
