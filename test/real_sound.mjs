@@ -1,100 +1,128 @@
 #!/usr/bin/env node
-// Plays the built page in Chromium, in real time. The page tests use a fake speaker, so this is
-// what checks that the real one sends out one sound for each syllable of the caption.
+// Plays the built page in Chromium, in real time, and records what reaches its output. The page
+// tests use a fake speaker, so this is what checks that the real one plays what's captioned.
 import assert from "node:assert/strict";
-import { spawn } from "node:child_process";
-import { once } from "node:events";
-import { mkdtemp, readFile, rm } from "node:fs/promises";
-import { createServer } from "node:http";
-import { tmpdir } from "node:os";
-import { join } from "node:path";
-import { setTimeout as sleep } from "node:timers/promises";
+import { runInChromium, until } from "./chromium.mjs";
 
-async function serveFile(request, response) {
-  const name = request.url === "/" ? "index.html" : request.url;
-  const body = await readFile(join(process.env.SITE, name)).catch(() => null);
-  const type = name.endsWith(".js") ? "text/javascript" : "text/html";
-  response.writeHead(body ? 200 : 404, { "content-type": type }).end(body);
-}
+// Times are counted in the saved file's samples.
+const rate = 24_000;
+const ms = rate / 1000;
+const lengths = {
+  belly: 240 * ms,
+  chuckle: 180 * ms,
+  giggle: 130 * ms,
+  snort: 270 * ms,
+  blast: 620 * ms,
+  wheeze: 340 * ms,
+  gasp: 660 * ms,
+};
 
-// Returns a function that sends Chromium a DevTools command, and waits for its result.
-function connect(browser) {
-  const waiting = [];
-  let unread = "";
-  browser.stdio[4].setEncoding("utf8").on("data", (text) => {
-    const messages = (unread + text).split("\0");
-    unread = messages.pop();
-    for (const reply of messages.map((it) => JSON.parse(it))) waiting[reply.id]?.(reply.result);
-  });
-  return (method, params, sessionId) =>
-    new Promise((resolve) => {
-      const id = waiting.push(resolve) - 1;
-      browser.stdio[3].write(JSON.stringify({ id, method, params, sessionId }) + "\0");
-    });
-}
+// This runs in the page. It gives the page an output at twice the file's rate, as most devices
+// have, and records each thing that's connected to it on a separate input of the microphone.
+async function listen(rate) {
+  window.output = new AudioContext({ sampleRate: 2 * rate });
+  await output.audioWorklet.addModule("/microphone.js");
+  const microphone = new AudioWorkletNode(output, "microphone", { numberOfInputs: 64 });
+  microphone.connect(output.destination);
+  await output.suspend();
+  window.AudioContext = function () {
+    return output;
+  };
 
-// This runs in the page, and notes the peak of each sound that starts on a running output.
-function listen() {
-  const { connect, start } = AudioBufferSourceNode.prototype;
-  window.peaks = [];
-  AudioBufferSourceNode.prototype.connect = function (target) {
-    this.isConnected = target === this.context.destination;
+  window.sounds = [];
+  const { connect } = AudioNode.prototype;
+  AudioNode.prototype.connect = function (target) {
+    if (target === output.destination) {
+      connect.call(this, microphone, 0, sounds.length);
+      sounds.push({ samples: [] });
+    }
     return connect.call(this, target);
   };
-  AudioBufferSourceNode.prototype.start = function () {
-    if (this.isConnected && this.context.state === "running") {
-      window.peaks.push(Math.max(...this.buffer.getChannelData(0)));
+
+  microphone.port.onmessage = ({ data: { input, frame, samples } }) => {
+    const sound = sounds[input];
+    for (let i = 0; i < samples.length; i += 2) {
+      // Resampling can round silence to something less than this.
+      if (Math.abs(samples[i]) < 1e-12) continue;
+
+      // A burst's first sample is silent, so it started just before it was heard.
+      const time = (frame + i) / 2;
+      sound.start ??= time - 1;
+      sound.end = time + 1;
+      while (sound.samples.length < time - sound.start) sound.samples.push(0);
+      sound.samples.push(samples[i]);
     }
-    start.call(this);
   };
 }
 
-async function until(event, hasHappened) {
-  const deadline = Date.now() + 30_000;
-  while (!(await hasHappened())) {
-    assert.ok(Date.now() < deadline, `gave up waiting until ${event}`);
-    await sleep(50);
+async function waitForSilence(tab) {
+  await until("the singer stops", async () => (await tab.count(".fountain")) === 0);
+  const stopped = await tab.run(() => output.currentTime);
+  const isSilent = (stopped, rate) =>
+    output.currentTime > 0.5 + Math.max(stopped, ...sounds.map((it) => (it.end ?? 0) / rate));
+  await until("the sound stops", () => tab.run(isSilent, stopped, rate));
+}
+
+function readCaption() {
+  return [...document.querySelectorAll(".syllable")].map((it) => ({
+    word: it.textContent,
+    kind: it.classList[1],
+  }));
+}
+
+// The page makes this file from its caption, without the speaker's help.
+async function saveLaugh(tab) {
+  await tab.click("Save laugh");
+  const file = await tab.takeDownload("laugh.wav");
+  assert.equal(file.readUInt32LE(24), rate);
+  const body = file.subarray(44);
+  return Array.from({ length: body.length / 2 }, (_, i) => body.readInt16LE(2 * i) / 32767);
+}
+
+// Each sound has to match the saved file's next burst, sample for sample, for as long as its
+// syllable's kind lasts. The caption has to be a single fit, since only the latest is saved.
+async function expectCaptioned(tab, sounds) {
+  const caption = await tab.run(readCaption);
+  const saved = await saveLaugh(tab);
+  assert.equal(sounds.length, caption.length, "there's one sound for each syllable");
+  let at = 0;
+  for (const [number, { word, kind }] of caption.entries()) {
+    const { samples } = sounds[number];
+    const name = `syllable ${number + 1}, "${word}",`;
+    assert.ok(samples.length <= lengths[kind], `${name} lasted ${samples.length / ms} ms`);
+    const heard = Array.from({ length: lengths[kind] }, (_, i) => samples[i] ?? 0);
+
+    // The file's pauses are whole ticks, of 10 ms.
+    const isHere = () => heard.every((it, i) => Math.abs(it - saved[at + i]) < 2 / 32767);
+    while (!isHere()) {
+      const isPause = at < saved.length && saved.slice(at, at + 10 * ms).every((it) => it === 0);
+      assert.ok(isPause, `${name} isn't the sound that was heard`);
+      at += 10 * ms;
+    }
+    at += lengths[kind];
   }
+  assert.equal(at, saved.length, "the saved file ends with the last sound");
 }
 
-async function play(send, url) {
-  const { targetId } = await send("Target.createTarget", { url: "about:blank" });
-  const { sessionId } = await send("Target.attachToTarget", { targetId, flatten: true });
-  const tab = (method, params) => send(method, params, sessionId);
-  const ask = async (expression) =>
-    (await tab("Runtime.evaluate", { expression, returnByValue: true })).result.value;
-  const count = (selector) => ask(`document.querySelectorAll("${selector}").length`);
-  const key = (type) => tab("Input.dispatchKeyEvent", { type, key: "a", code: "KeyA", text: "a" });
+await runInChromium({
+  async "every kind of burst is heard as it's captioned"(tab) {
+    await tab.run(listen, rate);
+    for (let step = 0; step < 10; step++) await tab.press("ArrowRight");
+    for (const key of "asdfg") await tab.keyDown(key);
+    await tab.waitFor(".syllable");
+    await tab.click("The Baron");
+    await tab.waitFor(".syllable.blast");
+    await tab.click("Little Pip");
+    await tab.press("ArrowUp");
+    await tab.waitFor(".syllable.gasp");
+    for (const key of "asdfg") await tab.keyUp(key);
+    await waitForSilence(tab);
 
-  await tab("Page.enable");
-  await tab("Page.addScriptToEvaluateOnNewDocument", { source: `(${listen})()` });
-  await tab("Page.navigate", { url });
-  await until("the page is drawn", () => count(".key"));
-  await key("keyDown");
-  await until("the singer gasps", () => count(".syllable.gasp"));
-  await key("keyUp");
-  await until("the laugh stops", async () => (await count(".fountain")) === 0);
-
-  const peaks = await ask("peaks");
-  assert.equal(peaks.length, await count(".syllable"));
-  assert.ok(peaks.every((peak) => peak > 0.1 && peak < 1), `the peaks were ${peaks}`);
-}
-
-const server = createServer(serveFile).listen(0, "127.0.0.1");
-await once(server, "listening");
-server.unref();
-const profile = await mkdtemp(join(tmpdir(), "laughing-machine-"));
-const browser = spawn(
-  process.env.CHROME_PATH ?? "chromium",
-  ["--headless", "--no-sandbox", "--remote-debugging-pipe", `--user-data-dir=${profile}`],
-  { stdio: ["ignore", "ignore", "ignore", "pipe", "pipe"], timeout: 120_000 },
-);
-const send = connect(browser);
-try {
-  await play(send, `http://127.0.0.1:${server.address().port}/`);
-} finally {
-  send("Browser.close");
-  await once(browser, "exit");
-  server.close();
-  await rm(profile, { recursive: true, force: true, maxRetries: 10 });
-}
+    const kinds = (await tab.run(readCaption)).map((it) => it.kind);
+    assert.deepEqual(new Set(kinds), new Set(Object.keys(lengths)));
+    const sounds = await tab.run(() => sounds);
+    await expectCaptioned(tab, sounds);
+    const peaks = sounds.map((it) => Math.max(...it.samples));
+    assert.ok(peaks.every((peak) => peak > 0.1 && peak < 1), `the peaks were ${peaks}`);
+  },
+});
