@@ -2,6 +2,7 @@
 // Plays the built page in Chromium, in real time, and records what reaches its output. The page
 // tests use a fake speaker, so this is what checks that the real one plays what's captioned.
 import assert from "node:assert/strict";
+import { setTimeout as sleep } from "node:timers/promises";
 import { runInChromium, until } from "./chromium.mjs";
 
 // Times are counted in the saved file's samples.
@@ -34,9 +35,16 @@ async function listen(rate) {
   AudioNode.prototype.connect = function (target) {
     if (target === output.destination) {
       connect.call(this, microphone, 0, sounds.length);
-      sounds.push({ samples: [] });
+      sounds.push((this.sound = { samples: [] }));
     }
     return connect.call(this, target);
+  };
+
+  const { start } = AudioBufferSourceNode.prototype;
+  AudioBufferSourceNode.prototype.start = function (when = output.currentTime, ...rest) {
+    start.call(this, when, ...rest);
+    this.sound.due = Math.round(when * rate);
+    this.sound.sent = Math.round(output.currentTime * rate);
   };
 
   microphone.port.onmessage = ({ data: { input, frame, samples } }) => {
@@ -81,16 +89,18 @@ async function saveLaugh(tab) {
 
 // Each sound has to match the saved file's next burst, sample for sample, for as long as its
 // syllable's kind lasts. The caption has to be a single fit, since only the latest is saved.
-async function expectCaptioned(tab, sounds) {
-  const caption = await tab.run(readCaption);
-  const saved = await saveLaugh(tab);
+function expectCaptioned(sounds, caption, saved) {
   assert.equal(sounds.length, caption.length, "there's one sound for each syllable");
   let at = 0;
   for (const [number, { word, kind }] of caption.entries()) {
-    const { samples } = sounds[number];
+    const { samples, start, due } = sounds[number];
     const name = `syllable ${number + 1}, "${word}",`;
     assert.ok(samples.length <= lengths[kind], `${name} lasted ${samples.length / ms} ms`);
-    const heard = Array.from({ length: lengths[kind] }, (_, i) => samples[i] ?? 0);
+
+    // If the audio thread moves on just as a sound is sent, the sound loses that much of its end.
+    const late = start - due;
+    assert.ok(0 <= late && late < 50 * ms, `${name} started ${late / ms} ms late`);
+    const heard = Array.from({ length: lengths[kind] - late }, (_, i) => samples[i] ?? 0);
 
     // The file's pauses are whole ticks, of 10 ms.
     const isHere = () => heard.every((it, i) => Math.abs(it - saved[at + i]) < 2 / 32767);
@@ -102,6 +112,29 @@ async function expectCaptioned(tab, sounds) {
     at += lengths[kind];
   }
   assert.equal(at, saved.length, "the saved file ends with the last sound");
+}
+
+// No two sounds overlap, and none waits for anything but the one before it.
+function expectOneVoice(sounds, caption) {
+  let last = { end: 0, free: 0 };
+  for (const [number, { start, end, due, sent }] of sounds.entries()) {
+    const name = `sound ${number + 1}`;
+    assert.ok(start >= last.end, `${name} overlaps the last by ${(last.end - start) / ms} ms`);
+    assert.ok(due <= Math.max(sent, last.free), `${name} was put off for no reason`);
+    last = { end, free: due + lengths[caption[number].kind] };
+  }
+}
+
+// Waits for the laugh to end, and checks all of it.
+async function hearOut(tab) {
+  await waitForSilence(tab);
+  const sounds = await tab.run(() => window.sounds);
+  const caption = await tab.run(readCaption);
+  expectCaptioned(sounds, caption, await saveLaugh(tab));
+  expectOneVoice(sounds, caption);
+  const peaks = sounds.map((it) => Math.max(...it.samples));
+  assert.ok(peaks.every((peak) => peak > 0.1 && peak < 1), `the peaks were ${peaks}`);
+  return caption;
 }
 
 await runInChromium({
@@ -116,13 +149,54 @@ await runInChromium({
     await tab.press("ArrowUp");
     await tab.waitFor(".syllable.gasp");
     for (const key of "asdfg") await tab.keyUp(key);
-    await waitForSilence(tab);
 
-    const kinds = (await tab.run(readCaption)).map((it) => it.kind);
+    const kinds = (await hearOut(tab)).map((it) => it.kind);
     assert.deepEqual(new Set(kinds), new Set(Object.keys(lengths)));
-    const sounds = await tab.run(() => sounds);
-    await expectCaptioned(tab, sounds);
-    const peaks = sounds.map((it) => Math.max(...it.samples));
-    assert.ok(peaks.every((peak) => peak > 0.1 && peak < 1), `the peaks were ${peaks}`);
+  },
+
+  async "there's one voice on a page whose frames come late"(tab) {
+    await tab.run(listen, rate);
+    await tab.run(() => {
+      window.hog = setInterval(() => {
+        for (const end = performance.now() + 90; performance.now() < end; );
+      }, 170);
+    });
+    await tab.keyDown("a");
+    await tab.waitFor(".syllable.gasp");
+    await tab.keyUp("a");
+    await tab.run(() => clearInterval(hog));
+    await hearOut(tab);
+  },
+
+  async "a sound that's interrupted finishes before the next"(tab) {
+    await tab.run(listen, rate);
+    await tab.press("a");
+    await tab.waitFor(".syllable");
+    await tab.run(() => output.suspend());
+    await until("the singer stops", async () => (await tab.count(".fountain")) === 0);
+    await tab.press("s");
+    await until("the singer goes on", async () => (await tab.count(".syllable")) === 2);
+    assert.deepEqual((await hearOut(tab)).map((it) => it.word), ["HA", "HEE"]);
+  },
+
+  async "nothing is captioned while the browser refuses to start its sound"(tab) {
+    await tab.run(listen, rate);
+    await tab.run(() => (output.resume = () => new Promise(() => {})));
+    await tab.press("a");
+    await tab.waitFor(".prompter[role=alert]");
+    assert.equal(await tab.count(".syllable"), 0);
+  },
+
+  async "the caption waits for an output that has stalled"(tab) {
+    await tab.run(listen, rate);
+    await tab.run(() => void Object.defineProperty(output, "state", { value: "running" }));
+    await tab.keyDown("d");
+    await until("a second burst is sent", async () => (await tab.count(".syllable")) >= 2);
+    await sleep(1000);
+    assert.equal(await tab.count(".syllable"), 2);
+    await tab.run(() => output.resume());
+    await until("the singer goes on", async () => (await tab.count(".syllable")) > 3);
+    await tab.keyUp("d");
+    await hearOut(tab);
   },
 });

@@ -51,6 +51,9 @@ pub fn start_over() {
 
 fn laugh_if_cued() {
   if not @show.breath.is_free() or not Speaker.is_on() { return }
+
+  // Without this, an output that stalls would leave the sound further and further behind the face.
+  if Speaker.is_behind() { return }
   syllable = @cues.next() else return
   @last_syllable = syllable
   _ = @show.laugh(syllable, hands.strings)

@@ -26,6 +26,7 @@ type ReluctantSpeaker { attempts: Int = 0 }
 ReluctantSpeaker is Speaker {
   fn switch_on(edit self) { @attempts += 1 }
   fn is_on(self) -> Bool { @attempts > 1 }
+  fn is_behind(self) -> Bool { false }
   fn play(self, _burst: Burst) {}
 }
 

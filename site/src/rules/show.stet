@@ -6,6 +6,11 @@ pub port Speaker {
   // A browser keeps its sound off until the person has pressed something.
   switch_on()
   is_on() -> Bool
+
+  // Whether a burst that it has been sent has yet to start.
+  is_behind() -> Bool
+
+  // A burst starts as soon as the one before it has ended.
   play(burst: Burst)
 }
 

@@ -5,7 +5,11 @@ import ../rules/show { Speaker }
 import ./signal
 import ./synth
 
+// The times are in seconds, on the output's own clock.
+data Sound { start: F64, end: F64 }
+
 var audio: AudioContext? = none
+var latest = Sound { start: 0.0, end: 0.0 }
 
 pub data WebSpeaker {}
 
@@ -17,14 +21,29 @@ pub WebSpeaker is Speaker {
 
   fn is_on(self) -> Bool { speaker.audio is some(context) and context.state == :running }
 
+  fn is_behind(self) -> Bool {
+    speaker.audio is some(context) and speaker.latest.start > context.current_time
+  }
+
   fn play(self, burst: Burst) {
+    claim synth.render.calls.size == 1
+    claim before synth.render(rendered) { rendered == burst }
+
     context = speaker.audio else panic("a burst is only played while the speaker is on")
     samples = synth.render(burst).map(sample => F32(sample))
     buffer = context.create_buffer(1, samples.size, signal.sample_rate)
     buffer.copy_to_channel(samples, 0)
     source = AudioBufferSourceNode(context, buffer: buffer)
     source.connect(context.destination)
-    source.start()
+
+    // Bursts are sent on frames, which come unevenly, so the last one may still be sounding.
+    start = max(context.current_time, speaker.latest.end)
+    end = start + buffer.duration
+    source.start(start)
+
+    // The output may have just passed `start`, and then the sound would run into the next.
+    source.stop(end)
+    speaker.latest = Sound { start, end }
   }
 }
 
