@@ -63,6 +63,11 @@ async function listen(rate) {
   };
 }
 
+// This runs in the page. The output says that it's running, but its clock waits for `resume`.
+function stall() {
+  Object.defineProperty(output, "state", { value: "running" });
+}
+
 async function waitForSilence(tab) {
   await until("the singer stops", async () => (await tab.count(".fountain")) === 0);
   const stopped = await tab.run(() => output.currentTime);
@@ -189,7 +194,7 @@ await runInChromium({
 
   async "the caption waits for an output that has stalled"(tab) {
     await tab.run(listen, rate);
-    await tab.run(() => void Object.defineProperty(output, "state", { value: "running" }));
+    await tab.run(stall);
     await tab.keyDown("d");
     await until("a second burst is sent", async () => (await tab.count(".syllable")) >= 2);
     await sleep(1000);
@@ -198,5 +203,26 @@ await runInChromium({
     await until("the singer goes on", async () => (await tab.count(".syllable")) > 3);
     await tab.keyUp("d");
     await hearOut(tab);
+  },
+
+  async "starting over stops the sound whose syllable it clears"(tab) {
+    await tab.run(listen, rate);
+    await tab.run(stall);
+
+    // With the output stalled, one sound is playing and one is waiting, however slow the machine.
+    await tab.press("a");
+    await tab.press("s");
+    await until("a second burst is sent", async () => (await tab.count(".syllable")) === 2);
+    await tab.click("Start over");
+    await tab.press("d");
+    await tab.run(() => output.resume());
+    await waitForSilence(tab);
+
+    const [playing, waiting, ...later] = await tab.run(() => sounds);
+    assert.equal(playing.samples.length + waiting.samples.length, 0, "a cleared syllable was heard");
+    const caption = await tab.run(readCaption);
+    assert.deepEqual(caption, [{ word: "HO", kind: "belly" }]);
+    expectCaptioned(later, caption, await saveLaugh(tab));
+    expectOneVoice(later, caption);
   },
 });

@@ -45,6 +45,10 @@ pub fn amuse(laugh: [Syllable]) { @cues.amuse(laugh) }
 pub fn hush() { @cues.amuse([]) }
 
 pub fn start_over() {
+  // No sound outlives its syllable.
+  claim Speaker.silence called
+
+  Speaker.silence()
   @show = Show()
   @cues = Cues()
 }

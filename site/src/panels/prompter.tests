@@ -28,6 +28,7 @@ ReluctantSpeaker is Speaker {
   fn is_on(self) -> Bool { @attempts > 1 }
   fn is_behind(self) -> Bool { false }
   fn play(self, _burst: Burst) {}
+  fn silence(self) {}
 }
 
 test "while the sound is off the page says so, and captions nothing"

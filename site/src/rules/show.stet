@@ -12,6 +12,9 @@ pub port Speaker {
 
   // A burst starts as soon as the one before it has ended.
   play(burst: Burst)
+
+  // Stops every burst that hasn't ended.
+  silence()
 }
 
 // The tears are measured in millimeters.

@@ -9,4 +9,5 @@ pub FakeSpeaker is Speaker {
   fn is_on(self) -> Bool { @is_working }
   fn is_behind(self) -> Bool { false }
   fn play(self, _burst: Burst) {}
+  fn silence(self) {}
 }

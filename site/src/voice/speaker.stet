@@ -6,10 +6,12 @@ import ./signal
 import ./synth
 
 // The times are in seconds, on the output's own clock.
-data Sound { start: F64, end: F64 }
+data Sound { source: AudioBufferSourceNode, start: F64, end: F64 }
 
 var audio: AudioContext? = none
-var latest = Sound { start: 0.0, end: 0.0 }
+
+// The sounds that may not have ended yet, in order.
+var sounds: List<Sound> = []
 
 pub data WebSpeaker {}
 
@@ -22,7 +24,7 @@ pub WebSpeaker is Speaker {
   fn is_on(self) -> Bool { speaker.audio is some(context) and context.state == :running }
 
   fn is_behind(self) -> Bool {
-    speaker.audio is some(context) and speaker.latest.start > context.current_time
+    speaker.audio is some(context) and speaker.sounds.any(it => it.start > context.current_time)
   }
 
   fn play(self, burst: Burst) {
@@ -37,13 +39,20 @@ pub WebSpeaker is Speaker {
     source.connect(context.destination)
 
     // Bursts are sent on frames, which come unevenly, so the last one may still be sounding.
-    start = max(context.current_time, speaker.latest.end)
+    now = context.current_time
+    while speaker.sounds.first() is some(oldest) and oldest.end <= now { speaker.sounds.remove(0) }
+    start = speaker.sounds.last()?.end else now
     end = start + buffer.duration
     source.start(start)
 
     // The output may have just passed `start`, and then the sound would run into the next.
     source.stop(end)
-    speaker.latest = Sound { start, end }
+    speaker.sounds.push(Sound { source, start, end })
+  }
+
+  fn silence(self) {
+    for sound in speaker.sounds { sound.source.stop() }
+    speaker.sounds = []
   }
 }
 
