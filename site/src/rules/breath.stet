@@ -77,7 +77,8 @@ pub type Breath {
   // The air that a gasp has yet to draw in.
   gulp: Air = 0,
   next_gulp: Air = first_gulp,
-  loose_bursts: Size = 0,
+  // How many more bursts the lips will stay open for.
+  pub readonly loose_bursts: Size = 0,
 }
   // The lungs are only ever empty during a gasp, which refills them before it ends. So the singer
   // is never left without air for the next burst.

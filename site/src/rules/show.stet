@@ -46,8 +46,25 @@ pub type Show {
   // Whenever the singer can be heard, the fit is going on.
   claim @breath.is_free() or @ticks_to_calm > 0
 
+  // Only a blast loosens the lips, and only for three bursts.
+  claim if @breath.loose_bursts > 0 {
+    @breath.loose_bursts <= 3 and was_blast(@caption, 4 - @breath.loose_bursts)
+  }
+
+  // Between bursts, nothing can do more for the breath than a tick does.
+  claim every method {
+    if @caption.size == old @caption.size {
+      old @breath.air <= @breath.air <= old @breath.air + 1
+        and old @breath.pressure - 1 <= @breath.pressure <= old @breath.pressure
+    }
+  }
+
+spec fn was_blast(caption: [Burst], bursts_ago: Int) -> Bool {
+  1 <= bursts_ago <= caption.size and caption[caption.size - bursts_ago].kind == :blast
+}
+
 pub fn Show.new() -> Show {
-  claim result.caption.is_empty() and result.tears == 0
+  claim result.caption.is_empty() and result.tears == 0 and result.breath == Breath()
 
   Show {}
 }
@@ -72,6 +89,22 @@ pub fn Show.laugh(edit self, syllable: Syllable, strings: Strings) -> Bool {
     played.kind == breath.kind_for(old @breath.air, old @breath.pressure)
       and played.syllable == syllable
       and played.strings == strings
+  }
+
+  // The breath changes by just one `spend`, so all that's proved of that is true of the show.
+  claim Breath.spend.calls.size == if result { 1 } else { 0 }
+  claim before Breath.spend(lungs, hold) { lungs == old @breath and hold == strings.hold }
+  claim every Breath.spend(spent, _) returned _ { @breath == spent }
+
+  // The singer can always hold a laugh in, unless a gasp or a blast has forced the lips open.
+  claim before Speaker.play(played) {
+    is_forced = played.kind is :gasp | :blast
+    is_loose = any bursts_ago in 1..=3 { was_blast(old @caption, bursts_ago) }
+    match played.lips {
+      :open => strings.hold < 40 or is_forced or is_loose
+      :clenched => 40 <= strings.hold < 70 and not is_forced
+      :sealed => 70 <= strings.hold and not is_forced
+    }
   }
 
   claim if result { @breath.air < old @breath.air and not @breath.is_free() }
@@ -111,6 +144,11 @@ pub fn Show.laugh(edit self, syllable: Syllable, strings: Strings) -> Bool {
 pub fn Show.tick(edit self) {
   claim @caption == old @caption
   claim if old @is_in_fit() { @tears == old @tears } else { @tears < old @tears or @tears == 0 }
+
+  // The breath changes by just one `tick` of its own.
+  claim Breath.tick.calls.size == 1
+  claim before Breath.tick(lungs) { lungs == old @breath }
+  claim every Breath.tick(ticked) returned _ { @breath == ticked }
 
   if @is_in_fit() {
     @fit_ticks += 1
