@@ -73,9 +73,9 @@ pub type Breath {
   pub readonly pressure: Pressure = 0,
   // How many more ticks the latest burst will sound for.
   pub readonly busy_ticks: Size = 0,
-  ticks_to_recovery: Size = 0,
+  pub readonly ticks_to_recovery: Size = 0,
   // The air that a gasp has yet to draw in.
-  gulp: Air = 0,
+  pub readonly gulp: Air = 0,
   next_gulp: Air = first_gulp,
   // How many more bursts the lips will stay open for.
   pub readonly loose_bursts: Size = 0,
@@ -183,25 +183,4 @@ fn Breath.recover(edit self) {
     @next_gulp = first_gulp
     @loose_bursts = 0
   }
-}
-
-// However it's held, a laugh with no pauses reaches a gasp within 50 bursts.
-pub proof fn long_laughs_end_in_gasps(start: Breath, holds: [Hold]) {
-  require start.is_free() and holds.size >= 50
-  claim reaches_gasp(start, holds)
-}
-
-fn reaches_gasp(start: Breath, holds: [Hold]) -> Bool {
-  require start.is_free()
-  claim result or holds.size < 50
-
-  var singer = copy start
-  for done, hold in holds {
-    invariant singer.is_free() and singer.air <= full_air - 2 * done
-
-    if singer.spend(hold).kind == :gasp { return true }
-    while not singer.is_free() { singer.tick() }
-  }
-
-  false
 }

@@ -1,6 +1,7 @@
 // The whole performance: the breath, the tears on the floor, and the caption.
 import ./breath { Breath, Kind }
 import ./burst { Burst, Strings, Syllable }
+import ./history { follows_on, silence_after, was_blast }
 
 pub port Speaker {
   // A browser keeps its sound off until the person has pressed something.
@@ -46,6 +47,30 @@ pub type Show {
   // Whenever the singer can be heard, the fit is going on.
   claim @breath.is_free() or @ticks_to_calm > 0
 
+  // There's one voice, so no burst starts until the one before it has ended.
+  claim every i in 1..@caption.size {
+    @caption[i].starts_at == 0 or silence_after(@caption[i - 1], @caption[i].starts_at) >= 0
+  }
+
+  // The singer gasps when the air has run out, and only a gasp or a pause wins any back.
+  claim every past in @caption { (past.kind == :gasp) == (past.air <= 6) }
+  claim every i in 1..@caption.size {
+    (last, next) = (@caption[i - 1], @caption[i])
+    if follows_on(last, next) and last.kind != :gasp { next.air <= last.air - 2 }
+  }
+
+  // During a fit, every countdown runs from the end of the caption's last burst.
+  claim @ticks_to_calm == 0 or not @caption.is_empty()
+  claim if @ticks_to_calm > 0 and @caption.last() is some(last) {
+    silence = silence_after(last, @fit_ticks)
+    @breath.busy_ticks == max(-silence, 0)
+      and @ticks_to_calm == 250 - max(silence, 0)
+      and if silence < 40 {
+        @breath.ticks_to_recovery == 40 - max(silence, 0)
+          and (last.kind == :gasp or @breath.air + @breath.gulp <= last.air - 2)
+      }
+  }
+
   // Only a blast loosens the lips, and only for three bursts.
   claim if @breath.loose_bursts > 0 {
     @breath.loose_bursts <= 3 and was_blast(@caption, 4 - @breath.loose_bursts)
@@ -58,10 +83,6 @@ pub type Show {
         and old @breath.pressure - 1 <= @breath.pressure <= old @breath.pressure
     }
   }
-
-spec fn was_blast(caption: [Burst], bursts_ago: Int) -> Bool {
-  1 <= bursts_ago <= caption.size and caption[caption.size - bursts_ago].kind == :blast
-}
 
 pub fn Show.new() -> Show {
   claim result.caption.is_empty() and result.tears == 0 and result.breath == Breath()
@@ -89,6 +110,9 @@ pub fn Show.laugh(edit self, syllable: Syllable, strings: Strings) -> Bool {
     played.kind == breath.kind_for(old @breath.air, old @breath.pressure)
       and played.syllable == syllable
       and played.strings == strings
+      and played.air == old @breath.air
+      and played.is_underwater == (old @tears >= 1300)
+      and (played.starts_at > 0) == old @is_in_fit()
   }
 
   // The breath changes by just one `spend`, so all that's proved of that is true of the show.
@@ -144,6 +168,11 @@ pub fn Show.laugh(edit self, syllable: Syllable, strings: Strings) -> Bool {
 pub fn Show.tick(edit self) {
   claim @caption == old @caption
   claim if old @is_in_fit() { @tears == old @tears } else { @tears < old @tears or @tears == 0 }
+
+  // A fit is over after 2.5 seconds of silence.
+  claim if @caption.last() is some(last) {
+    @is_in_fit() == (old @is_in_fit() and silence_after(last, old @fit_ticks + 1) < 250)
+  }
 
   // The breath changes by just one `tick` of its own.
   claim Breath.tick.calls.size == 1

@@ -75,3 +75,27 @@ test "the caption is what the speaker played" (steps: List<(Syllable, Strings, u
 
   expect show.caption == Speaker.play.calls.map(call => call.args.burst)
 }
+
+type ShortPause = Int where 0 <= it < 40
+
+test "however it's held, a laugh with only short pauses gasps within 50 bursts" (
+  steps: List<(Strings, ShortPause)>,
+  last: (Strings, ShortPause),
+) {
+  var show = Show()
+  for i in 0..50 {
+    (strings, pause) = steps.get(i) else last
+    expect show.laugh(:ha, strings)
+    pass(edit show, show.breath.busy_ticks + pause)
+  }
+
+  expect show.caption.any(it => it.kind == :gasp)
+}
+
+test "a singer who stops for a second after each burst never runs out of air" (strings: Strings) {
+  var show = Show()
+  for _ in 0..50 {
+    expect show.breath.air == 100 and show.laugh(:ha, strings)
+    pass(edit show, show.breath.busy_ticks + 100)
+  }
+}
