@@ -9,12 +9,21 @@ import ./panels/sliders { Sliders }
 import ./panels/souvenirs { Souvenirs }
 import ./rules/show { Show, Speaker }
 import ./stage/stage { Stage }
+import ./theater
 import ./voice/speaker { WebSpeaker }
 
 with Speaker = WebSpeaker {}
 
 // Nothing on the page plays a burst but the one function that also captions it.
 claim never uses Speaker.play except [Show.laugh]
+
+// Only the Start over button swaps the show for a new one, or cuts a sound short.
+claim never uses Show.new except [theater.opening_show, theater.start_over]
+claim never uses Speaker.silence except [theater.start_over]
+claim never uses theater.start_over except [souvenirs.StartOver]
+
+// Only the clock moves the show's time on.
+claim never uses Show.tick except [theater.keep_time]
 
 fn key_down(event: KeyEvent) {
   keys.key_down(event)

@@ -10,13 +10,20 @@ const tick_ms = 1000.0 / F64(ticks_a_second)
 // A hidden tab gets no frames, so a long gap between two counts as a short one.
 const longest_frame_ms = 100.0
 
-pub var show = Show()
+pub var show = opening_show()
 pub var cues = Cues()
 var last_syllable = Syllable.ha
 
 // A browser takes a moment to start its sound, so a short wait isn't worth mentioning.
 var ticks_without_sound = 0
 pub live is_sound_stuck = @ticks_without_sound > ticks_a_second / 2
+
+// Only this file can assign to `show`, and no proof stops it from putting back an earlier value.
+var bursts_played = 0
+tested claim @show.caption.size == @bursts_played
+
+// This is only for the var's first value, which the claim in app.stet can't name.
+fn opening_show() -> Show { Show() }
 
 pub fn tap(syllable: Syllable) {
   Speaker.switch_on()
@@ -51,6 +58,7 @@ pub fn start_over() {
   Speaker.silence()
   @show = Show()
   @cues = Cues()
+  @bursts_played = 0
 }
 
 fn laugh_if_cued() {
@@ -60,7 +68,7 @@ fn laugh_if_cued() {
   if Speaker.is_behind() { return }
   syllable = @cues.next() else return
   @last_syllable = syllable
-  _ = @show.laugh(syllable, hands.strings)
+  if @show.laugh(syllable, hands.strings) { @bursts_played += 1 }
 }
 
 fn tick() {

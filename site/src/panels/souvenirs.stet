@@ -42,8 +42,13 @@ pub view Souvenirs() {
     <button disabled={@is_blank} on.click={copy_caption()}>
       <Icon name={icons.copy_icon}/>"Copy caption"
     </button>
-    <button disabled={@is_blank} on.click={start_over()}>
-      <Icon name={icons.rotate_ccw}/>"Start over"
-    </button>
+    <StartOver is_disabled={@is_blank}/>
   </div>
+}
+
+// This is a view of its own, so that the claim in app.stet can allow just this button.
+view StartOver(is_disabled: Bool) {
+  <button disabled={is_disabled} on.click={start_over()}>
+    <Icon name={icons.rotate_ccw}/>"Start over"
+  </button>
 }

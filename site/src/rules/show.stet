@@ -76,6 +76,9 @@ pub type Show {
     @breath.loose_bursts <= 3 and was_blast(@caption, 4 - @breath.loose_bursts)
   }
 
+  // No method drops a syllable, captions one that it didn't play, or plays one without a caption.
+  claim every method { @caption == old @caption + Speaker.play.calls.map(call => call.args.burst) }
+
   // Between bursts, nothing can do more for the breath than a tick does.
   claim every method {
     if @caption.size == old @caption.size {
