@@ -36,6 +36,17 @@ pub const snort_pressure = 55
 pub const blast_pressure = 85
 
 pub fn kind_for(air: Air, pressure: Pressure) -> Kind {
+  // This is README.md's table, with its numbers written out so that a changed constant breaks it.
+  claim match result {
+    :gasp => air <= 6
+    :wheeze => 7 <= air <= 29
+    :blast => air >= 30 and pressure >= 85
+    :snort => air >= 30 and 55 <= pressure <= 84
+    :giggle => air >= 30 and 10 <= pressure <= 54
+    :chuckle => 30 <= air <= 64 and pressure < 10
+    :belly => air >= 65 and pressure < 10
+  }
+
   if air < wheeze_air { return :gasp }
   if air < chuckle_air { return :wheeze }
   if pressure >= blast_pressure { return :blast }
@@ -105,6 +116,11 @@ pub fn Breath.spend(edit self, hold: Hold) -> Puff {
   // Every burst spends air, and only a gasp spends the last of it.
   claim @air < old @air
   claim (@air == 0) == (result.kind == :gasp)
+
+  // A suppressed burst costs half the air.
+  claim if result.kind != :gasp {
+    (old @air - @air) * (if result.lips == :open { 1 } else { 2 }) == result.kind.cost
+  }
 
   // Suppressed bursts build pressure, and no others do.
   claim if result.lips == :open {

@@ -19,6 +19,9 @@ pub type Cues {
 }
   claim @waiting.size <= most_waiting
 
+  // A press that's waiting isn't lost when a key is let go or a joke is told.
+  claim every method except [tap, press, next] { @waiting == old @waiting }
+
 pub fn Cues.new() -> Cues { Cues {} }
 
 pub fn Cues.is_empty(self) -> Bool {
@@ -30,10 +33,14 @@ pub fn Cues.is_amused(self) -> Bool { not @from_joke.is_empty() }
 pub fn Cues.is_held(self, syllable: Syllable) -> Bool { @held.any(it => it.syllable == syllable) }
 
 pub fn Cues.tap(edit self, syllable: Syllable) {
+  claim @waiting == if old @waiting.size < 3 { old @waiting + [syllable] } else { old @waiting }
+
   if @waiting.size < most_waiting { @waiting.push(syllable) }
 }
 
 pub fn Cues.press(edit self, grip: Grip, syllable: Syllable) {
+  claim @waiting == if old @waiting.size < 3 { old @waiting + [syllable] } else { old @waiting }
+
   @release(grip)
   @held.push(Held { grip, syllable })
   @tap(syllable)
@@ -53,6 +60,12 @@ pub fn Cues.tick(edit self) {
 // Presses come first, in order. After them, the keys that are held take turns, and a joke has the
 // voice when they don't.
 pub fn Cues.next(edit self) -> Syllable? {
+  claim if old @waiting.is_empty() {
+    @waiting.is_empty()
+  } else {
+    result is some(first) and old @waiting == [first] + @waiting
+  }
+
   if not @waiting.is_empty() { return @waiting.remove(0) }
   if @held.find_where(it => it.ticks_to_repeat == 0) is some(position) {
     turn = @held.remove(position)

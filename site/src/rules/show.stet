@@ -77,7 +77,9 @@ pub type Show {
   }
 
   // No method drops a syllable, captions one that it didn't play, or plays one without a caption.
-  claim every method { @caption == old @caption + Speaker.play.calls.map(call => call.args.burst) }
+  claim every method {
+    @caption == old @caption + Speaker.play.calls.map(call => call.args.burst)
+  }
 
   // Between bursts, nothing can do more for the breath than a tick does.
   claim every method {
