@@ -16,6 +16,7 @@ with Speaker = WebSpeaker {}
 
 // Nothing on the page plays a burst but the one function that also captions it.
 claim never uses Speaker.play except [Show.laugh]
+claim never uses Show.laugh except [theater.laugh_if_cued]
 
 // Only the Start over button swaps the show for a new one, or cuts a sound short.
 claim never uses Show.new except [theater.opening_show, theater.start_over]
