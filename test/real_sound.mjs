@@ -47,7 +47,13 @@ async function listen(rate) {
     this.sound.sent = Math.round(output.currentTime * rate);
   };
 
-  microphone.port.onmessage = ({ data: { input, frame, samples } }) => {
+  // How many samples the browser didn't render, between two times.
+  const skips = [];
+  window.skipped = (from, to) =>
+    skips.reduce((sum, [a, b]) => sum + Math.max(Math.min(b, to) - Math.max(a, from), 0), 0);
+
+  microphone.port.onmessage = ({ data: { skip, input, frame, samples } }) => {
+    if (skip) return skips.push(skip.map((it) => it / 2));
     const sound = sounds[input];
     for (let i = 0; i < samples.length; i += 2) {
       // Resampling can round silence to something less than this.
@@ -57,7 +63,8 @@ async function listen(rate) {
       const time = (frame + i) / 2;
       sound.start ??= time - 1;
       sound.end = time + 1;
-      while (sound.samples.length < time - sound.start) sound.samples.push(0);
+      const position = time - sound.start - skipped(sound.start, time);
+      while (sound.samples.length < position) sound.samples.push(0);
       sound.samples.push(samples[i]);
     }
   };
@@ -94,18 +101,22 @@ async function saveLaugh(tab) {
 
 // Each sound has to match the saved file's next burst, sample for sample, for as long as its
 // syllable's kind lasts. The caption has to be a single fit, since only the latest is saved.
-function expectCaptioned(sounds, caption, saved) {
+async function expectCaptioned(tab, sounds, caption) {
+  const renderedBetween = (from, to) => tab.run((a, b) => b - a - skipped(a, b), from, to);
+  const saved = await saveLaugh(tab);
   assert.equal(sounds.length, caption.length, "there's one sound for each syllable");
   let at = 0;
   for (const [number, { word, kind }] of caption.entries()) {
     const { samples, start, due } = sounds[number];
     const name = `syllable ${number + 1}, "${word}",`;
+    assert.ok(samples.length > 0, `${name} wasn't heard`);
     assert.ok(samples.length <= lengths[kind], `${name} lasted ${samples.length / ms} ms`);
 
     // If the audio thread moves on just as a sound is sent, the sound loses that much of its end.
-    const late = start - due;
+    const late = await renderedBetween(due, start);
     assert.ok(0 <= late && late < 50 * ms, `${name} started ${late / ms} ms late`);
-    const heard = Array.from({ length: lengths[kind] - late }, (_, i) => samples[i] ?? 0);
+    const length = await renderedBetween(start, due + lengths[kind]);
+    const heard = Array.from({ length }, (_, i) => samples[i] ?? 0);
 
     // The file's pauses are whole ticks, of 10 ms.
     const isHere = () => heard.every((it, i) => Math.abs(it - saved[at + i]) < 2 / 32767);
@@ -135,7 +146,7 @@ async function hearOut(tab) {
   await waitForSilence(tab);
   const sounds = await tab.run(() => window.sounds);
   const caption = await tab.run(readCaption);
-  expectCaptioned(sounds, caption, await saveLaugh(tab));
+  await expectCaptioned(tab, sounds, caption);
   expectOneVoice(sounds, caption);
   const peaks = sounds.map((it) => Math.max(...it.samples));
   assert.ok(peaks.every((peak) => peak > 0.1 && peak < 1), `the peaks were ${peaks}`);
@@ -222,7 +233,7 @@ await runInChromium({
     assert.equal(playing.samples.length + waiting.samples.length, 0, "a cleared syllable was heard");
     const caption = await tab.run(readCaption);
     assert.deepEqual(caption, [{ word: "HO", kind: "belly" }]);
-    expectCaptioned(later, caption, await saveLaugh(tab));
+    await expectCaptioned(tab, later, caption);
     expectOneVoice(later, caption);
   },
 });
