@@ -19,7 +19,8 @@ It's written in Stet, whose pages are experimental. It has only been tried in Ch
 - **Hold it in** for giggles, then snorts, and then a blast. **Stop** for a moment to breathe.
 - **Tell a joke,** one of the page's or your own. The longer the joke, the longer the laugh.
 - **Save laugh** downloads the latest fit, or its last minute, as a WAV file. **Copy caption** copies
-  every fit. **Start over** clears the caption and the tears, and restores the breath.
+  every fit. **Start over** stops the sound, clears the caption and the tears, and restores the
+  breath.
 
 ## The rules
 
@@ -35,32 +36,56 @@ Air and pressure are whole numbers from 0 to 100, and together they choose each 
 | 30 to 64 | under 10 | chuckle |
 | 65 or more | under 10 | belly laugh |
 
-These are **proved**, by the claims in site/src/rules and site/src/app.stet:
+These are **proved** of the `Show` that the page runs, by the claims in site/src/rules. Their times
+are counted in the rules' ticks, of which there are 100 in a second.
 
 - Air never goes below empty or above full.
 - Every burst spends air. Only a gasp spends the last of it, and it draws more in before it ends, so
-  there's always air for the next burst.
-- The kind of burst depends only on the air and the pressure just before it, and the regions of the
-  page's map agree with that choice. The table's numbers, and drawing the map, are only tested.
-- A suppressed burst builds pressure, unless that's already full. No other burst does, nor does time.
-- However it's held, a laugh with no pauses reaches a gasp within 50 bursts.
-- The caption gains exactly the bursts that are sent to the speaker, in order, and each is spelled as
-  one word. Nothing else sends the speaker a burst, and none is sent or captioned while the speaker
-  says that it's off. Turning a burst into sound, and drawing the caption, are only tested.
-- Every burst raises the tears until the room is full, and they don't drain during a fit.
+  there's always air for the next burst. Air never returns faster than a unit a tick.
+- The kind of burst is the table's, for the air and the pressure just before it, and the regions of
+  the page's map agree.
+- A hold of 40 or more suppresses a burst, and 70 seals the lips. A gasp or a blast always forces
+  them open, and the only other bursts that can escape a hold are the three after a blast.
+- A suppressed burst costs half the air, and builds pressure unless that's already full. No other
+  burst builds any, nor does time.
+- However it's held, a laugh with no pause of 0.4 seconds reaches a gasp within 50 bursts.
+- There's one voice: the show refuses a burst until the last has ended, and then accepts one
+  whenever the speaker is on.
+- The caption gains exactly the bursts that are sent to the speaker, in order, and none of the
+  show's methods drops one. Each is spelled as one word. None is sent or captioned while the speaker
+  says that it's off.
+- Every burst raises the tears until the room is full, and they don't drain during a fit. A fit is
+  over after 2.5 seconds of silence. A burst is underwater just when the tears are 130 cm or more.
+
+These are proved of the code around the show, or checked by the compiler from app.stet and
+package.stet:
+
+- The queue keeps up to three presses, gives them out in order, and drops any more.
+- Nothing but the show sends the speaker a burst, and no other file uses the browser's sound.
+- The speaker synthesizes the very burst that it's sent. The proof stops before Web Audio.
+- Only the Start over button can start over or silence the speaker, and starting over always
+  silences it. Only the page's clock moves the show's time on.
+
+The compiler lets only theater.stet replace the page's show. It doesn't stop that file from putting
+back an earlier one, or calling `opening_show` again. A `tested claim` there looks for lost syllables
+after every event of every page test.
 
 These are **only tested**:
 
-- A hold of 40 or more suppresses a burst, which then costs half the air, and 70 seals the lips. A
-  gasp forces them open, and so does a blast, for three more bursts.
+- What's heard. test/real_sound.mjs plays the built page in real time, and records Chromium's audio
+  thread. Every kind of burst has to match, sample for sample, the file that's saved from the
+  caption. No two sounds may overlap, even if frames come late or the output is interrupted. The
+  singer waits for an output that has stalled, so the caption is at most one burst ahead of the one
+  that's sounding. Start over stops the sounds that it clears.
+- That the page feeds the show the right syllable, pitch and hold, and 100 ticks a second, and so
+  that a long joke ends in gasping.
+- Air does return after 0.4 seconds of silence, and three seconds restore the singer.
+- A blast does leave the lips open for three more bursts.
 - Each gasp wins back less air than the last, down to 18, until the lungs have been full again.
-- Air returns after 0.4 seconds of silence, and a fit is over after 2.5.
-- There's one voice. Up to three presses wait for it, and any more are neither heard nor captioned.
-- At 130 cm the tears cover the mouth, and the laugh gargles.
-- The voice's pitch, vowels and loudness. These are measured from its samples. Nobody has yet judged
-  it by ear, and the levels to tune are in site/src/voice/gesture.stet.
-- The controls, the jokes, the saved file, and what the page shows. test/real_sound.mjs plays the
-  built page in real time, and counts its sounds against its caption.
+- The voice's pitch, vowels, loudness and gargle. These are measured from its samples. Nobody has yet
+  judged it by ear, and the levels to tune are in site/src/voice/gesture.stet.
+- The controls, the jokes, the saved file, and all that the page draws, including the caption and
+  the map.
 
 ## The code
 
