@@ -124,6 +124,7 @@ pub fn Show.laugh(edit self, syllable: Syllable, strings: Strings) -> Bool {
   claim Breath.spend.calls.size == if result { 1 } else { 0 }
   claim before Breath.spend(lungs, hold) { lungs == old @breath and hold == strings.hold }
   claim every Breath.spend(spent, _) returned _ { @breath == spent }
+  claim before Speaker.play(played) { last Breath.spend returned made and made.lips == played.lips }
 
   // The singer can always hold a laugh in, unless a gasp or a blast has forced the lips open.
   claim before Speaker.play(played) {
