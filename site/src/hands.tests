@@ -31,6 +31,24 @@ test "when the mouse leaves, the strings go back to where the sliders put them" 
   expect sliders_of(tab) == "50 55" and tab.is_visible("trying not to")
 }
 
+test "an arrow key that moves one string leaves the other with the mouse" {
+  (arrow, pointed, left) = each(("up", "85 90", "85 0"), ("left", "75 80", "50 80"))
+  tab = open_tab("/")
+  point_on_stage(tab, 0.9, 0.25)
+  tab.press(arrow)
+  expect sliders_of(tab) == pointed
+  tab.hover(css("h1"))
+  expect sliders_of(tab) == left
+}
+
+test "choosing a singer from the keyboard leaves the strings with the mouse" {
+  tab = open_tab("/")
+  point_on_stage(tab, 0.9, 0.25)
+  tab.press_in("The Baron", "enter")
+  tab.press("a")
+  expect Speaker.play.calls[0].args.burst.strings == Strings { singer: :baron, pitch: 75, hold: 90 }
+}
+
 test "a finger leaves the strings where it lifts" {
   tab = open_tab("/")
   tab.tap(css(".stage"))
