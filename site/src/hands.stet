@@ -1,34 +1,28 @@
 // What the puppeteer is doing with the strings.
-import ./rules/burst { Singer, Strings }
+import ./rules/burst { Singer }
+import ./rules/crossbar { Crossbar }
 
-// A mouse holds the strings only while it's over the stage. If it left them at the stage's edge,
-// then reaching for a button would always change the voice.
-var resting = Strings {}
-var under_mouse: Strings? = none
+var bar = Crossbar()
 
-pub live strings = @under_mouse else @resting
+pub live strings = @bar.strings()
 
 // The pitch rises toward the top of the element, and the hold tightens toward its right.
 pub fn point(event: PointerEvent) {
-  pointed = Strings {
-    ..@resting,
-    pitch: 100 - percent(event.y / event.height),
-    hold: percent(event.x / event.width),
+  pitch = 100 - percent(event.y / event.height)
+  hold = percent(event.x / event.width)
+  if event.touch {
+    @bar.set_pitch(pitch)
+    @bar.set_hold(hold)
+  } else {
+    @bar.hover(pitch, hold)
   }
-
-  if event.touch { leave_at(pointed) } else { @under_mouse = pointed }
 }
 
 // A drag can go past the element's edges.
 fn percent(share: F64) -> Int { (100.0 * share).round().to_int_clamped(0, 100) }
 
-pub fn let_go() { @under_mouse = none }
+pub fn let_go() { @bar.let_go() }
 
-pub fn choose(singer: Singer) { leave_at(Strings { ..@resting, singer }) }
-pub fn set_pitch(pitch: Int) { leave_at(Strings { ..@strings, pitch: pitch.clamp(0, 100) }) }
-pub fn set_hold(hold: Int) { leave_at(Strings { ..@strings, hold: hold.clamp(0, 100) }) }
-
-fn leave_at(chosen: Strings) {
-  @resting = chosen
-  @under_mouse = none
-}
+pub fn choose(singer: Singer) { @bar.choose(singer) }
+pub fn set_pitch(pitch: Int) { @bar.set_pitch(pitch.clamp(0, 100)) }
+pub fn set_hold(hold: Int) { @bar.set_hold(hold.clamp(0, 100)) }

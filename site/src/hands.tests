@@ -1,5 +1,6 @@
 import test_tabs { BrowserTab, css, open_tab, wait }
 import ./audience { caption_of, hold_key }
+import ./rules/burst { Strings }
 import ./rules/show { Speaker }
 import ./rules/speakers { FakeSpeaker }
 
