@@ -7,48 +7,50 @@ import ./burst { Pitch, Singer, Strings }
 pub type Crossbar {
   // Where the strings go when the mouse lets go.
   pub readonly resting: Strings = Strings {},
-  under_mouse: Strings? = none,
+  mouse_pitch: Pitch? = none,
+  mouse_hold: Hold? = none,
 }
 
 pub fn Crossbar.new() -> Crossbar { Crossbar {} }
 
-pub fn Crossbar.strings(self) -> Strings { @under_mouse else @resting }
+pub fn Crossbar.strings(self) -> Strings {
+  Strings { ..@resting, pitch: @mouse_pitch else @resting.pitch, hold: @mouse_hold else @resting.hold }
+}
 
 pub fn Crossbar.hover(edit self, pitch: Pitch, hold: Hold) {
   claim @strings() == Strings { ..old @strings(), pitch, hold }
   claim @resting == old @resting
 
-  @under_mouse = Strings { ..@strings(), pitch, hold }
+  @mouse_pitch = pitch
+  @mouse_hold = hold
 }
 
 pub fn Crossbar.let_go(edit self) {
   claim @strings() == old @resting and @resting == old @resting
 
-  @under_mouse = none
+  @mouse_pitch = none
+  @mouse_hold = none
 }
 
 pub fn Crossbar.choose(edit self, singer: Singer) {
   claim @strings() == Strings { ..old @strings(), singer }
   claim @resting == Strings { ..old @resting, singer }
 
-  @leave_at(Strings { ..@resting, singer })
+  @resting.singer = singer
 }
 
 pub fn Crossbar.set_pitch(edit self, pitch: Pitch) {
   claim @strings() == Strings { ..old @strings(), pitch }
   claim @resting == Strings { ..old @resting, pitch }
 
-  @leave_at(Strings { ..@strings(), pitch })
+  @resting.pitch = pitch
+  @mouse_pitch = none
 }
 
 pub fn Crossbar.set_hold(edit self, hold: Hold) {
   claim @strings() == Strings { ..old @strings(), hold }
   claim @resting == Strings { ..old @resting, hold }
 
-  @leave_at(Strings { ..@strings(), hold })
-}
-
-fn Crossbar.leave_at(edit self, take chosen: Strings) {
-  @resting = chosen
-  @under_mouse = none
+  @resting.hold = hold
+  @mouse_hold = none
 }
