@@ -121,6 +121,14 @@ test "the stage and the keys fit a phone, a tablet and a laptop without scrollin
   }
 }
 
+test "the keys are in sight on a phone that's on its side" {
+  set_time_limit(120s)
+  tab = open_tab("/")
+  tab.resize(915, 412)
+  row = tab.bounding_box(css(".keys"))
+  expect row.y + row.height <= 412.0
+}
+
 test "the caption scrolls to keep its latest syllable in sight" {
   set_time_limit(120s)
   tab = open_tab("/")
