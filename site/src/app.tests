@@ -1,5 +1,5 @@
 import test_tabs { css, open_tab, role, wait }
-import ./audience { caption_of, hold_key }
+import ./audience { caption_of, hold_key, window_sizes }
 import ./rules/speakers { FakeSpeaker }
 
 with test_tabs, Speaker = FakeSpeaker {}
@@ -127,6 +127,19 @@ test "the keys are in sight on a phone that's on its side" {
   tab.resize(915, 412)
   row = tab.bounding_box(css(".keys"))
   expect row.y + row.height <= 412.0
+}
+
+test "every window shows the stage, the caption and the keys together" {
+  set_time_limit(120s)
+  tab = open_tab("/")
+  for (width, height) in window_sizes() {
+    tab.resize(width, height)
+    boxes = tab.bounding_boxes(css(".stage, .caption, .keys"))
+    expect boxes.all(box => box.y >= 0.0 and box.y + box.height <= F64(height))
+
+    // The stage gets a third of the window, and the others stay big enough for a child's finger.
+    expect boxes[0].height >= F64(height) / 3.0 and boxes.all(box => box.height >= 44.0)
+  }
 }
 
 test "the caption scrolls to keep its latest syllable in sight" {
