@@ -55,6 +55,11 @@ aside { display: flex; flex-direction: column; gap: 10px; }
   .theater { height: clamp(330px, 100dvh - 130px, 100vw + 200px); }
 }
 
+/* In a short window, the caption and the keys also shrink, to leave room for the stage. */
+@media (max-height: 520px) and (orientation: landscape) {
+  .theater { gap: 8px; height: max(240px, 100dvh - 76px); }
+}
+
 h1 { margin: 0; color: var(--gold); font-size: clamp(1.3rem, 3vw, 2.1rem); font-weight: 800; text-shadow: 0 3px var(--ink); }
 
 .diva { --skin: #ffd2a8; --clothes: #9a4fd6; --lips: #c2184a; }

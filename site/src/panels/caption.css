@@ -50,6 +50,11 @@
   font-weight: 700;
 }
 
+@media (max-height: 520px) and (orientation: landscape) {
+  .words { height: 3.25rem; }
+  .invitation { font-size: 1rem; line-height: 1.1; }
+}
+
 @keyframes pop {
   from { scale: 1.7; }
 }

@@ -40,3 +40,7 @@ kbd {
 @media (max-width: 600px) {
   kbd { display: none; }
 }
+
+@media (max-height: 520px) and (orientation: landscape) {
+  .key { height: 44px; font-size: 1.25rem; }
+}
