@@ -1,4 +1,4 @@
-import test_tabs { becomes_true, css, open_tab, wait }
+import test_tabs { BrowserTab, becomes_true, css, open_tab, wait }
 import ../audience { caption_of }
 import ../rules/show { Speaker }
 import ../rules/speakers { FakeSpeaker }
@@ -64,4 +64,18 @@ test "the book starts again after its last joke" {
   tab = open_tab("/")
   for _ in 0..11 { tab.click("Tell a joke") }
   expect tab.texts(css(".joke")) == ["Why did the singer climb a ladder?"]
+}
+
+fn is_card_on_stage(tab: BrowserTab) -> Bool {
+  (card, stage) = (tab.bounding_box(css(".joke")), tab.bounding_box(css(".stage")))
+  card.y >= stage.y and card.y + card.height <= stage.y + stage.height
+}
+
+test "the snail's punchline can be read on a phone that's on its side" {
+  set_time_limit(120s)
+  tab = open_tab("/")
+  tab.resize(915, 412)
+  for _ in 0..3 { tab.click("Tell a joke") }
+  wait(8200ms)
+  expect tab.is_visible("“What was THAT all about?”") and is_card_on_stage(tab)
 }
