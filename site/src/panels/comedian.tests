@@ -1,5 +1,5 @@
 import test_tabs { BrowserTab, becomes_true, css, open_tab, wait }
-import ../audience { caption_of }
+import ../audience { caption_of, window_sizes }
 import ../rules/show { Speaker }
 import ../rules/speakers { FakeSpeaker }
 
@@ -78,4 +78,30 @@ test "the snail's punchline can be read on a phone that's on its side" {
   for _ in 0..3 { tab.click("Tell a joke") }
   wait(8200ms)
   expect tab.is_visible("“What was THAT all about?”") and is_card_on_stage(tab)
+}
+
+fn expect_card_fits_every_window(tab: BrowserTab) {
+  for (width, height) in window_sizes() {
+    tab.resize(width, height)
+    expect is_card_on_stage(tab)
+  }
+}
+
+test "the book's long jokes fit the stage in every window" {
+  set_time_limit(120s)
+  tab = open_tab("/")
+  for next in book {
+    tab.click("Tell a joke")
+    if next.setup.size + next.punchline.size < 100 { continue }
+    expect becomes_true(20s, () => tab.count(css(".joke strong")) == 1)
+    expect_card_fits_every_window(tab)
+  }
+}
+
+test "the longest joke that can be typed fits the stage in every window, even in capitals" {
+  set_time_limit(120s)
+  tab = open_tab("/")
+  tab.type("Your own joke", "WHAT DO YOU CALL A COW WHO MOWS?".repeat(5))
+  tab.press("enter")
+  expect_card_fits_every_window(tab)
 }
