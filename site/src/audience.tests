@@ -14,12 +14,12 @@ pub fn measure(tab: BrowserTab, shape: Str, name: Str) -> F64 {
   tab.attribute(shape, name)?.to_float() else panic("the shape has no such number")
 }
 
-// Windows from a small phone's, either way up, to a monitor's. They include both sides of each size
-// at which the layout changes.
+// Windows from a small phone's, either way up, to a monitor's. They include the tightest size for
+// each layout.
 pub fn window_sizes() -> List<(Int, Int)> {
   var sizes: List<(Int, Int)> = [(320, 480), (320, 568), (390, 760)]
-  for width in [568, 860, 861, 1366, 1920] {
-    for height in [320, 412, 520, 521, 620, 1080] { sizes.push((width, height)) }
+  for width in [568, 860, 861, 1101, 1366, 1920] {
+    for height in [320, 412, 520, 521, 601, 620, 1080] { sizes.push((width, height)) }
   }
 
   sizes

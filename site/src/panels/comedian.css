@@ -15,7 +15,7 @@ button { font-weight: 700; }
   background: white;
   box-shadow: 0 5px #33162e55;
   color: var(--ink);
-  font-size: clamp(0.8rem, 1.35vw, 1.25rem);
+  font-size: clamp(0.8rem, min(1.35vw, 2.6dvh), 1.25rem);
   line-height: 1.3;
   overflow-wrap: anywhere;
   pointer-events: none;
@@ -23,8 +23,10 @@ button { font-weight: 700; }
 
 strong { display: block; color: #b3264a; font-size: 1.1em; }
 
-@media (max-width: 860px) {
+/* A small stage has no room for a long joke beside the singer. */
+@media (max-width: 860px), (max-height: 520px), (max-width: 1100px) and (max-height: 600px) {
   .joke { inset: auto 6px 8px; max-width: none; border-radius: 16px; }
+  strong { font-size: 1em; }
 
   /* Here the card covers the tears, so it goes once there's been time to read it. */
   .joke:has(strong) { animation: leave 400ms 3500ms forwards; }
