@@ -75,6 +75,23 @@ function stall() {
   Object.defineProperty(output, "state", { value: "running" });
 }
 
+// This runs in the page. It plays a "HA", and starts over once that has sounded for a while. On a
+// busy machine the loud part may have passed by then, and it tries again.
+async function cutShort(after, rate) {
+  const startOver = document.querySelector(".souvenirs > :last-child");
+  const now = () => Math.round(output.currentTime * rate);
+  for (;;) {
+    const number = sounds.length;
+    document.querySelector(".key.ha").click();
+    while (startOver.disabled || !(now() >= sounds[number]?.due + after)) {
+      await new Promise((resolve) => setTimeout(resolve));
+    }
+    startOver.click();
+    sounds[number].cut = now();
+    if (now() < sounds[number].due + 0.18 * rate) return number;
+  }
+}
+
 async function waitForSilence(tab) {
   await until("the singer stops", async () => (await tab.count(".fountain")) === 0);
   const stopped = await tab.run(() => output.currentTime);
@@ -139,6 +156,12 @@ function expectOneVoice(sounds, caption) {
     assert.ok(due <= Math.max(sent, last.free), `${name} was put off for no reason`);
     last = { end, free: due + lengths[caption[number].kind] };
   }
+}
+
+// A sound clicks if it's still loud as it stops.
+function expectNoClick({ samples }) {
+  const level = Math.max(...samples.slice(-2 * ms).map(Math.abs));
+  assert.ok(level < 0.01, `a sound stopped after ${samples.length / ms} ms, at a level of ${level}`);
 }
 
 // Waits for the laugh to end, and checks all of it.
@@ -235,5 +258,15 @@ await runInChromium({
     assert.deepEqual(caption, [{ word: "HO", kind: "belly" }]);
     await expectCaptioned(tab, later, caption);
     expectOneVoice(later, caption);
+  },
+
+  async "starting over in the middle of a sound doesn't click"(tab) {
+    await tab.run(listen, rate);
+    await tab.press("a");
+    await tab.waitFor(".syllable");
+    await waitForSilence(tab);
+    const number = await tab.run(cutShort, 80 * ms, rate);
+    await waitForSilence(tab);
+    expectNoClick(await tab.run((it) => sounds[it], number));
   },
 });
