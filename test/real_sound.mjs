@@ -75,21 +75,26 @@ function stall() {
   Object.defineProperty(output, "state", { value: "running" });
 }
 
-// This runs in the page. It plays a "HA", and starts over once that has sounded for a while. On a
-// busy machine the loud part may have passed by then, and it tries again.
-async function cutShort(after, rate) {
+// This runs in the page. For each of `times`, it plays a "HA", starts over once that has sounded
+// for so long, and goes straight on to the next. It returns the numbers of those sounds.
+async function cutShort(times, rate) {
   const startOver = document.querySelector(".souvenirs > :last-child");
   const now = () => Math.round(output.currentTime * rate);
-  for (;;) {
+  const numbers = [];
+  while (numbers.length < times.length) {
     const number = sounds.length;
+    if (number === 64) throw new Error("the microphone has run out of inputs");
     document.querySelector(".key.ha").click();
-    while (startOver.disabled || !(now() >= sounds[number]?.due + after)) {
+    while (startOver.disabled || !(now() >= sounds[number]?.due + times[numbers.length])) {
       await new Promise((resolve) => setTimeout(resolve));
     }
     startOver.click();
     sounds[number].cut = now();
-    if (now() < sounds[number].due + 0.18 * rate) return number;
+
+    // On a busy machine the loud part may have passed, and then this tries again.
+    if (now() < sounds[number].due + 0.18 * rate) numbers.push(number);
   }
+  return numbers;
 }
 
 async function waitForSilence(tab) {
@@ -260,13 +265,21 @@ await runInChromium({
     expectOneVoice(later, caption);
   },
 
-  async "starting over in the middle of a sound doesn't click"(tab) {
+  async "starting over in the middle of a sound ends it soon, with no click or overlap"(tab) {
     await tab.run(listen, rate);
     await tab.press("a");
     await tab.waitFor(".syllable");
     await waitForSilence(tab);
-    const number = await tab.run(cutShort, 80 * ms, rate);
+    const times = [20, 40, 60, 80, 100, 120, 140].map((it) => it * ms);
+    const numbers = await tab.run(cutShort, times, rate);
     await waitForSilence(tab);
-    expectNoClick(await tab.run((it) => sounds[it], number));
+
+    const sounds = await tab.run(() => window.sounds);
+    for (const number of numbers) {
+      const { end, cut } = sounds[number];
+      expectNoClick(sounds[number]);
+      assert.ok(end <= cut + 40 * ms, `a sound outlived its syllable by ${(end - cut) / ms} ms`);
+      assert.ok(end <= (sounds[number + 1]?.start ?? end), "a sound ran into the next");
+    }
   },
 });
