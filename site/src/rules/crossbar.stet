@@ -14,7 +14,11 @@ pub type Crossbar {
 pub fn Crossbar.new() -> Crossbar { Crossbar {} }
 
 pub fn Crossbar.strings(self) -> Strings {
-  Strings { ..@resting, pitch: @mouse_pitch else @resting.pitch, hold: @mouse_hold else @resting.hold }
+  Strings {
+    ..@resting,
+    pitch: @mouse_pitch else @resting.pitch,
+    hold: @mouse_hold else @resting.hold,
+  }
 }
 
 pub fn Crossbar.hover(edit self, pitch: Pitch, hold: Hold) {
