@@ -35,7 +35,7 @@ async function listen(rate) {
   AudioNode.prototype.connect = function (target) {
     if (target === output.destination) {
       connect.call(this, microphone, 0, sounds.length);
-      sounds.push((this.sound = { samples: [] }));
+      sounds.push({ samples: [] });
     }
     return connect.call(this, target);
   };
@@ -43,8 +43,8 @@ async function listen(rate) {
   const { start } = AudioBufferSourceNode.prototype;
   AudioBufferSourceNode.prototype.start = function (when = output.currentTime, ...rest) {
     start.call(this, when, ...rest);
-    this.sound.due = Math.round(when * rate);
-    this.sound.sent = Math.round(output.currentTime * rate);
+    sounds.at(-1).due = Math.round(when * rate);
+    sounds.at(-1).sent = Math.round(output.currentTime * rate);
   };
 
   // How many samples the browser didn't render, between two times.

@@ -14,7 +14,7 @@ pub port Speaker {
   // A burst starts as soon as the one before it has ended.
   play(burst: Burst)
 
-  // Stops every burst that hasn't ended.
+  // Stops every burst that hasn't ended. One that's sounding takes an instant to die away.
   silence()
 }
 

@@ -6,7 +6,10 @@ import ./signal
 import ./synth
 
 // The times are in seconds, on the output's own clock.
-data Sound { source: AudioBufferSourceNode, start: F64, end: F64 }
+data Sound { source: AudioBufferSourceNode, volume: GainNode, start: F64, end: F64 }
+
+// A sound that's stopped dead clicks, so it's given this long to die away.
+const fade_seconds = 0.03
 
 var audio: AudioContext? = none
 
@@ -36,7 +39,9 @@ pub WebSpeaker is Speaker {
     buffer = context.create_buffer(1, samples.size, signal.sample_rate)
     buffer.copy_to_channel(samples, 0)
     source = AudioBufferSourceNode(context, buffer: buffer)
-    source.connect(context.destination)
+    volume = GainNode(context)
+    source.connect(volume)
+    volume.connect(context.destination)
 
     // Bursts are sent on frames, which come unevenly, so the last one may still be sounding.
     now = context.current_time
@@ -47,12 +52,24 @@ pub WebSpeaker is Speaker {
 
     // The output may have just passed `start`, and then the sound would run into the next.
     source.stop(end)
-    speaker.sounds.push(Sound { source, start, end })
+    speaker.sounds.push(Sound { source, volume, start, end })
   }
 
   fn silence(self) {
-    for sound in speaker.sounds { sound.source.stop() }
-    speaker.sounds = []
+    context = speaker.audio else return
+    var fading = List<Sound>()
+    for sound in speaker.sounds {
+      if @is_on() and sound.start < context.current_time {
+        sound.volume.gain.set_target_at_time(0, context.current_time, fade_seconds / 10.0)
+        end = min(sound.end, context.current_time + fade_seconds)
+        sound.source.stop(end)
+        fading.push(Sound { ..sound, end })
+      } else {
+        sound.source.stop()
+      }
+    }
+
+    speaker.sounds = fading
   }
 }
 
