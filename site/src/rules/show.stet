@@ -109,6 +109,9 @@ pub fn Show.laugh(edit self, syllable: Syllable, strings: Strings) -> Bool {
   claim @caption == old @caption + Speaker.play.calls.map(call => call.args.burst)
   claim before Speaker.play(_) { last Speaker.is_on returned true }
 
+  // Only a busy voice or a speaker that's off refuses a burst. Without the first line, the second
+  // would allow any refusal that came before the speaker was asked.
+  claim if old @breath.busy_ticks == 0 { Speaker.is_on called }
   claim result == (old @breath.is_free() and Speaker.is_on returned true)
   claim Speaker.play.calls.size == if result { 1 } else { 0 }
   claim before Speaker.play(played) {
