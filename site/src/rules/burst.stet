@@ -47,7 +47,7 @@ pub fn Burst.closure(self) -> F64 {
 
 pub fn Burst.spelling(self) -> Str {
   // It's one word, so a reader can count the bursts.
-  claim not result.is_empty() and not result.has(' ')
+  claim not result.is_empty() and result.bytes.all(letter => letter is 'a'..='z' | 'A'..='Z')
 
   if @lips == :sealed and hummed(@kind) is some(hum) { return hum }
   match @kind {
