@@ -7,6 +7,7 @@ import ./panels/keys { Keys }
 import ./panels/prompter { Prompter }
 import ./panels/sliders { Sliders }
 import ./panels/souvenirs { Souvenirs }
+import ./recital
 import ./rules/show { Show, Speaker }
 import ./stage/stage { Stage }
 import ./theater
@@ -19,7 +20,7 @@ claim never uses Speaker.play except [Show.laugh]
 claim never uses Show.laugh except [theater.laugh_if_cued]
 
 // Only the Start over button swaps the show for a new one, or cuts a sound short.
-claim never uses Show.new except [theater.opening_show, theater.start_over]
+claim never uses Show.new except [recital.opening_show, theater.start_over]
 claim never uses Speaker.silence except [theater.start_over]
 claim never uses theater.start_over except [souvenirs.StartOver]
 

@@ -1,29 +1,22 @@
-// The page's state, and the clock that drives it.
+// The cues that the show is given, and the clock that drives it.
 import ./hands
+import ./recital
 import ./rules/breath { ticks_a_second }
 import ./rules/burst { Syllable }
 import ./rules/cues { Cues, Grip }
-import ./rules/show { Show, Speaker }
+import ./rules/show { Speaker }
 
 const tick_ms = 1000.0 / F64(ticks_a_second)
 
 // A hidden tab gets no frames, so a long gap between two counts as a short one.
 const longest_frame_ms = 100.0
 
-pub var show = opening_show()
 pub var cues = Cues()
 var last_syllable = Syllable.ha
 
 // A browser takes a moment to start its sound, so a short wait isn't worth mentioning.
 var ticks_without_sound = 0
 pub live is_sound_stuck = @ticks_without_sound > ticks_a_second / 2
-
-// Only this file can assign to `show`, and no proof stops it from putting back an earlier value.
-var bursts_played = 0
-tested claim @show.caption.size == @bursts_played
-
-// This is only for the var's first value, which the claim in app.stet can't name.
-fn opening_show() -> Show { Show() }
 
 pub fn tap(syllable: Syllable) {
   Speaker.switch_on()
@@ -52,34 +45,29 @@ pub fn amuse(laugh: [Syllable]) { @cues.amuse(laugh) }
 pub fn hush() { @cues.amuse([]) }
 
 pub fn start_over() {
-  // No sound outlives its syllable.
-  claim Speaker.silence called
-
-  Speaker.silence()
-  @show = Show()
+  recital.start_over()
   @cues = Cues()
-  @bursts_played = 0
 }
 
 fn laugh_if_cued() {
-  if not @show.breath.is_free() or not Speaker.is_on() { return }
+  if not recital.show.breath.is_free() or not Speaker.is_on() { return }
 
   // Without this, an output that stalls would leave the sound further and further behind the face.
   if Speaker.is_behind() { return }
   syllable = @cues.next() else return
   @last_syllable = syllable
-  if @show.laugh(syllable, hands.strings) { @bursts_played += 1 }
+  recital.laugh(syllable, hands.strings)
 }
 
 fn tick() {
-  @show.tick()
+  recital.tick()
   @cues.tick()
   @ticks_without_sound = if Speaker.is_on() { 0 } else { @ticks_without_sound + 1 }
   laugh_if_cued()
 }
 
 task keep_time {
-  run while not @show.is_at_rest() or not @cues.is_empty()
+  run while not recital.show.is_at_rest() or not @cues.is_empty()
 
   var ticked_to = await Window.next_frame()
   loop {

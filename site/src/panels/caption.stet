@@ -1,6 +1,6 @@
 // Spells out the laugh, one syllable for each burst.
+import ../recital
 import ../rules/burst { Burst }
-import ../theater
 import ./sliders { keep_arrows }
 
 // The browser only redraws the passage that has changed, so a long caption stays quick to draw.
@@ -9,7 +9,7 @@ const passage_size = 150
 const far_down = 100_000_000
 
 pub view Caption() {
-  live count = theater.show.caption.size
+  live count = recital.show.caption.size
 
   task show_latest {
     restart on @count
@@ -37,10 +37,10 @@ pub view Caption() {
 }
 
 view Passage(start: Int) {
-  live end = min(start + passage_size, theater.show.caption.size)
+  live end = min(start + passage_size, recital.show.caption.size)
 
   <div class="passage">
-    for i in start..@end { <Word burst={theater.show.caption[i]}/> }
+    for i in start..@end { <Word burst={recital.show.caption[i]}/> }
   </div>
 }
 

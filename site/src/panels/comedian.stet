@@ -1,4 +1,5 @@
 // Tells a joke, and has the singer laugh at it.
+import ../recital
 import ../rules/jokes { Joke, book }
 import ../rules/show { Speaker }
 import ../theater
@@ -20,7 +21,7 @@ action tell(next: Joke) {
   @has_landed = true
   await sleep(700ms)
   theater.amuse(next.laugh())
-  await until not theater.cues.is_amused() and theater.show.breath.is_free()
+  await until not theater.cues.is_amused() and recital.show.breath.is_free()
 }
 
 pub fn stop() {

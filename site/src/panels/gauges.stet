@@ -1,10 +1,10 @@
 // The air and the pressure, and a map of how they choose the next burst.
+import ../recital
 import ../rules/breath { Kind, kind_for }
 import ../rules/regions { air_end, pressure_end, region_of }
-import ../theater
 
-live air = theater.show.breath.air
-live pressure = theater.show.breath.pressure
+live air = recital.show.breath.air
+live pressure = recital.show.breath.pressure
 live next_kind = kind_for(@air, @pressure)
 
 pub view Gauges() {

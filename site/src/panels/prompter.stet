@@ -1,5 +1,6 @@
 // A line of advice about what to try next.
 import ../hands
+import ../recital
 import ../rules/breath { Kind, Lips, kind_for, lips_for }
 import ../theater
 
@@ -12,11 +13,11 @@ table advice(next: Kind, lips: Lips) -> Str {
 }
 
 pub view Prompter() {
-  live next_kind = kind_for(theater.show.breath.air, theater.show.breath.pressure)
+  live next_kind = kind_for(recital.show.breath.air, recital.show.breath.pressure)
 
   if theater.is_sound_stuck {
     <p class="prompter" role="alert">"The browser has its sound off. Tap a key again."</p>
-  } else if theater.show.breath.is_rested() {
+  } else if recital.show.breath.is_rested() {
     <p class="prompter">"Keys make the laugh. The pointer pulls the strings."</p>
   } else {
     <p class="prompter">{advice(@next_kind, lips_for(hands.strings.hold))}</p>

@@ -2,6 +2,7 @@
 import icons { Icon }
 import worker
 import widgets/toasts
+import ../recital
 import ../theater
 import ../voice/recording { record_latest_fit }
 import ./comedian
@@ -9,7 +10,7 @@ import ./comedian
 action save_sound() {
   skip if running
 
-  caption = copy theater.show.caption
+  caption = copy recital.show.caption
   if await worker.run(() => record_latest_fit(caption)) is some(bytes) {
     Files.download(Files.from_bytes("laugh.wav", "audio/wav", bytes))
   } else {
@@ -20,7 +21,7 @@ action save_sound() {
 action copy_caption() {
   skip if running
 
-  if await Clipboard.write(theater.show.transcript()) {
+  if await Clipboard.write(recital.show.transcript()) {
     toasts.show("The caption has been copied.", kind: :success)
   } else {
     toasts.show("This browser wouldn't copy the caption.", kind: :error)
@@ -33,7 +34,7 @@ fn start_over() {
 }
 
 pub view Souvenirs() {
-  live is_blank = theater.show.caption.is_empty()
+  live is_blank = recital.show.caption.is_empty()
 
   <div class="souvenirs">
     <button disabled={@is_blank or save_sound.running} on.click={save_sound()}>

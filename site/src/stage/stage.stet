@@ -1,5 +1,6 @@
 // The picture of the singer in the room.
 import ../hands
+import ../recital
 import ../rules/show { deepest_tears }
 import ../theater
 import ./flood { Bubbles, Flood, Ruler, Water }
@@ -7,7 +8,7 @@ import ./pose { pose_for }
 import ./puppet { Puppet }
 import ./room { Curtains, Room }
 
-live target = pose_for(theater.show.breath, hands.strings, theater.show.sounding())
+live target = pose_for(recital.show.breath, hands.strings, recital.show.sounding())
 var drawn = @target
 
 task follow_target {
@@ -30,8 +31,8 @@ task settle {
 }
 
 pub view Stage(children: view()) {
-  live tears = theater.show.tears
-  live is_laughing = not theater.show.breath.is_free()
+  live tears = recital.show.tears
+  live is_laughing = not recital.show.breath.is_free()
 
   <div
     id="stage"
@@ -58,11 +59,11 @@ pub view Stage(children: view()) {
       <Ruler/>
       <Puppet singer={hands.strings.singer} pose={@drawn} is_weeping={@is_laughing}/>
       <Flood depth={@tears}/>
-      if @is_laughing and theater.show.is_underwater() { <Bubbles/> }
+      if @is_laughing and recital.show.is_underwater() { <Bubbles/> }
     </svg>
     <Curtains/>
     <Directions/>
-    <span class="sign air">"Air: {theater.show.breath.air}"</span>
+    <span class="sign air">"Air: {recital.show.breath.air}"</span>
     <span class="sign depth">"Tears: {@tears / 10} cm"</span>
     children()
   </div>

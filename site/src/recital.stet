@@ -1,0 +1,39 @@
+// The page's one show. Only this file can assign to it, and no proof would stop a new function here
+// from putting back an earlier value. So keep this file to these three steps.
+import ./rules/burst { Strings, Syllable }
+import ./rules/show { Show, Speaker }
+
+pub var show = opening_show()
+
+var bursts_played = 0
+tested claim @show.caption.size == @bursts_played
+
+// This is only for the var's first value, which the claim in app.stet can't name.
+fn opening_show() -> Show { Show() }
+
+pub fn laugh(syllable: Syllable, strings: Strings) {
+  // The show changes by just one `laugh`, so all that's proved of that is true of the page.
+  claim Show.laugh.calls.size == 1
+  claim before Show.laugh(current, _, _) { current == old @show }
+  claim every Show.laugh(changed, _, _) returned _ { @show == changed }
+
+  if @show.laugh(syllable, strings) { @bursts_played += 1 }
+}
+
+pub fn tick() {
+  claim Show.tick.calls.size == 1
+  claim before Show.tick(current) { current == old @show }
+  claim every Show.tick(changed) returned _ { @show == changed }
+
+  @show.tick()
+}
+
+pub fn start_over() {
+  // No sound outlives its syllable.
+  claim Speaker.silence called
+  claim @show.caption.is_empty()
+
+  Speaker.silence()
+  @show = Show()
+  @bursts_played = 0
+}
