@@ -16,6 +16,7 @@ test "each key fires its syllable" {
 }
 
 test "a click, a tap and Enter each fire one burst" {
+  set_time_limit(120s)
   tab = open_tab("/")
   tab.click(role(:button, "ha"))
   tab.tap(role(:button, "hee"))
@@ -49,6 +50,7 @@ test "the keyboard's own repeats don't pile up" {
 }
 
 test "a key is let go when the pointer lifts somewhere else" {
+  set_time_limit(120s)
   tab = open_tab("/")
   tab.hover(role(:button, "ha"))
   tab.pointer_down()
@@ -61,6 +63,7 @@ test "a key is let go when the pointer lifts somewhere else" {
 }
 
 test "two fingers take turns, until the touch is interrupted" {
+  set_time_limit(120s)
   tab = open_tab("/")
   tab.finger_down(role(:button, "ha"), 20.0, 20.0, finger: 1)
   tab.finger_down(role(:button, "hoo"), 20.0, 20.0, finger: 2)

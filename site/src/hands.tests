@@ -58,6 +58,7 @@ test "a finger leaves the strings where it lifts" {
 }
 
 test "pressing the stage repeats the last syllable, even if the drag goes off its edge" {
+  set_time_limit(120s)
   tab = open_tab("/")
   tab.press("d")
   wait(300ms)

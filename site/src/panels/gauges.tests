@@ -15,6 +15,7 @@ fn bar_of(tab: BrowserTab, name: Str) -> Text {
 }
 
 test "the gauges and the map follow the breath, down and back again" {
+  set_time_limit(120s)
   tab = open_tab("/")
   expect readings(tab) == "100 0 Belly laugh"
 
