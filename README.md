@@ -10,22 +10,6 @@ It's written in Stet, whose pages are experimental. It has only been tried in Ch
     stet prove --thorough
     stet test --thorough --scripts    # needs Chromium
 
-## Open questions
-
-SPEC.md doesn't settle these. Each gives what the page does today, and then the alternative.
-
-- **Should a laugh be harder to lose?** Start over can't be undone, a reload clears the caption, and
-  once a new fit begins the last one can't be saved. The page could ask first, and keep the caption.
-- **Should a typed joke be kept whole?** The field cuts a paste at 160 characters without saying so,
-  and empties once the joke is told. It could say so, and keep the joke.
-- **What should a stalled output do?** If the browser says that its sound is on but plays nothing,
-  two syllables are captioned before they're heard, and then the keys do nothing, with no message.
-  The caption could wait for each sound to start, and the page could say that the sound is stuck.
-- **How long is a long joke?** A gasp takes 15 bursts with the mouth open, and up to 36 under a
-  steady hold, so a one-liner that's held in may not reach one. Holding in could cost more air.
-- **Should time pass in a hidden tab?** The singer is frozen, and goes on with the same fit and the
-  same air. The singer could have rested meanwhile.
-
 ## How to play
 
 - **A, S, D, F and G** fire *ha, hee, ho, heh* and *hoo*, as do the keys on the screen. A held key
@@ -36,9 +20,43 @@ SPEC.md doesn't settle these. Each gives what the page does today, and then the 
 - **Tell a joke,** one of the page's or your own. The longer the joke, the longer the laugh.
 - **Save laugh** downloads the latest fit, or its last minute, as a WAV file. **Copy caption** copies
   every fit. **Start over** stops the sound, clears the caption and the tears, and restores the
-  breath.
+  breath. It has no undo, and a reload clears the caption too.
+- A hidden tab freezes the singer, who then goes on with the same fit and the same air.
 
 ## The rules
+
+Three things must always hold:
+
+- The caption never shows a syllable that hasn't begun to sound, and shows every one that has, until
+  Start over.
+- A typed joke is told whole or refused, and never cut.
+- Every long joke that's told to its end makes the singer gasp, however it's held. A long joke has
+  100 characters or more, not counting spaces.
+
+### The sound
+
+A syllable joins the caption, its count and what's copied or saved once its sound has begun. With a
+working output, that's within 50 ms. The air, the tears and the face change when the burst is sent.
+
+An output has stalled if the browser says that its sound is on, but plays nothing. Once a burst has
+waited a second for one, the page says "The sound is stuck." until the output plays again or Start
+over is pressed. What was waiting is then heard and captioned in order, unless Start over cleared
+it. That message, and the one that the sound is off, are in sight whenever the stage is.
+
+### Jokes
+
+A typed joke can have 200 characters, not counting spaces at either end. A longer one is refused
+when it's told: the page says by how much it's too long, it stays in the field, and any joke that's
+under way goes on. A joke that's told empties the field.
+
+A typed joke is timed like the book's. Its punchline is all that follows the last sentence end with
+more text after it. A sentence end is ".", "?", "!" or "…", then any closing quotation marks, then a
+space. With none, the whole joke is the punchline. "Dr. Who" can fool this rule. The split doesn't
+change which syllables a joke earns.
+
+While a joke drives the laugh, the advice to a singer who's out of air is to press Shush!
+
+### The breath
 
 Air and pressure are whole numbers from 0 to 100, and together they choose each burst.
 
@@ -51,6 +69,8 @@ Air and pressure are whole numbers from 0 to 100, and together they choose each 
 | 30 or more | 10 to 54 | giggle |
 | 30 to 64 | under 10 | chuckle |
 | 65 or more | under 10 | belly laugh |
+
+## What's proved, and what's tested
 
 These are **proved** of the `Show` that the page runs, by the claims in site/src/rules. Their times
 are counted in the rules' ticks, of which there are 100 in a second.
