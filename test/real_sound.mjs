@@ -73,6 +73,7 @@ async function listen(rate) {
 // This runs in the page. The output says that it's running, but its clock waits for `resume`.
 function stall() {
   Object.defineProperty(output, "state", { value: "running" });
+  return output.suspend();
 }
 
 // This runs in the page. For each of `times`, it plays a "HA", starts over once that has sounded
@@ -111,6 +112,15 @@ function readCaption() {
     kind: it.classList[1],
   }));
 }
+
+const captionOf = async (tab) => (await tab.run(readCaption)).map((it) => it.word).join(" ");
+
+function readAlerts() {
+  return [...document.querySelectorAll(".prompter[role=alert]")].map((it) => it.textContent);
+}
+
+const waitUntilSent = (tab, count) =>
+  until(`burst ${count} is sent`, () => tab.run((it) => sounds.length >= it, count));
 
 // The page makes this file from its caption, without the speaker's help.
 async function saveLaugh(tab) {
@@ -242,6 +252,27 @@ await runInChromium({
     await until("the singer goes on", async () => (await tab.count(".syllable")) > 3);
     await tab.keyUp("d");
     await hearOut(tab);
+  },
+
+  async "keys that are pressed during a stall are captioned when they're heard"(tab) {
+    await tab.run(listen, rate);
+    await tab.press("a");
+    await tab.waitFor(".syllable");
+    await waitForSilence(tab);
+    await tab.run(stall);
+    await tab.press("s");
+    await tab.press("d");
+    await waitUntilSent(tab, 3);
+    assert.equal(await captionOf(tab), "HA");
+    await tab.waitFor(".prompter[role=alert]");
+    assert.deepEqual(await tab.run(readAlerts), ["The sound is stuck."]);
+    assert.equal(await captionOf(tab), "HA");
+
+    await tab.run(() => output.resume());
+    await waitForSilence(tab);
+    assert.equal(await captionOf(tab), "HA HEE HO");
+    assert.deepEqual(await tab.run(readAlerts), []);
+    assert.deepEqual(await tab.run(() => sounds.map((it) => it.samples.length > 0)), [true, true, true]);
   },
 
   async "starting over stops the sound whose syllable it clears"(tab) {
