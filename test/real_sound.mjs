@@ -70,6 +70,31 @@ async function listen(rate) {
   };
 }
 
+// This runs in the page. It notes when each sound's syllable is first drawn, by the output's clock.
+// It also counts the looks that find one overdue. A busy machine delays those as it does the page.
+function watchCaption(rate) {
+  let cleared = 0;
+  const startOver = document.querySelector(".souvenirs > :last-child");
+  startOver.addEventListener("click", () => (cleared = sounds.length));
+  const now = () => Math.round(output.currentTime * rate);
+  const syllables = () => [...document.querySelectorAll(".syllable")];
+
+  const seen = new WeakSet();
+  new MutationObserver(() => {
+    for (const [i, syllable] of syllables().entries()) {
+      if (!seen.has(syllable)) sounds[cleared + i].captioned = now();
+      seen.add(syllable);
+    }
+  }).observe(document.querySelector(".words"), { childList: true, subtree: true });
+
+  (function look() {
+    for (const sound of sounds.slice(cleared + syllables().length)) {
+      if (sound.due < now()) sound.overdue = (sound.overdue ?? 0) + 1;
+    }
+    setTimeout(look, 10);
+  })();
+}
+
 // This runs in the page. The output says that it's running, but its clock waits for `resume`.
 function stall() {
   Object.defineProperty(output, "state", { value: "running" });
@@ -179,6 +204,19 @@ function expectNoClick({ samples }) {
   assert.ok(level < 0.01, `a sound stopped after ${samples.length / ms} ms, at a level of ${level}`);
 }
 
+// No syllable was drawn before its sound had begun, or was still missing at five looks after that.
+async function expectCaptionKeptTime(tab) {
+  const timesOf = () =>
+    sounds.map(({ samples, ...it }) => ({ ...it, unrendered: skipped(it.due, it.start ?? it.due) }));
+  for (const [number, sound] of (await tab.run(timesOf)).entries()) {
+    const { due, start, unrendered, captioned, overdue = 0 } = sound;
+    assert.ok(overdue < 5, `sound ${number + 1} had no syllable for ${10 * overdue} ms or more`);
+    if (captioned === undefined) continue;
+    const hadBegun = captioned > due && captioned >= start - unrendered;
+    assert.ok(hadBegun, `sound ${number + 1} was captioned at ${captioned}, and began at ${start}`);
+  }
+}
+
 // Waits for the laugh to end, and checks all of it.
 async function hearOut(tab) {
   await waitForSilence(tab);
@@ -191,9 +229,8 @@ async function hearOut(tab) {
   return caption;
 }
 
-await runInChromium({
+const tests = {
   async "every kind of burst is heard as it's captioned"(tab) {
-    await tab.run(listen, rate);
     for (let step = 0; step < 10; step++) await tab.press("ArrowRight");
     for (const key of "asdfg") await tab.keyDown(key);
     await tab.waitFor(".syllable");
@@ -209,7 +246,6 @@ await runInChromium({
   },
 
   async "there's one voice on a page whose frames come late"(tab) {
-    await tab.run(listen, rate);
     await tab.run(() => {
       window.hog = setInterval(() => {
         for (const end = performance.now() + 90; performance.now() < end; );
@@ -223,7 +259,6 @@ await runInChromium({
   },
 
   async "a sound that's interrupted finishes before the next"(tab) {
-    await tab.run(listen, rate);
     await tab.press("a");
     await tab.waitFor(".syllable");
     await tab.run(() => output.suspend());
@@ -234,7 +269,6 @@ await runInChromium({
   },
 
   async "nothing is captioned while the browser refuses to start its sound"(tab) {
-    await tab.run(listen, rate);
     await tab.run(() => (output.resume = () => new Promise(() => {})));
     await tab.press("a");
     await tab.waitFor(".prompter[role=alert]");
@@ -242,7 +276,6 @@ await runInChromium({
   },
 
   async "the caption waits for an output that has stalled"(tab) {
-    await tab.run(listen, rate);
     await tab.run(stall);
     await tab.keyDown("d");
     await until("a second burst is sent", async () => (await tab.count(".syllable")) >= 2);
@@ -255,7 +288,6 @@ await runInChromium({
   },
 
   async "keys that are pressed during a stall are captioned when they're heard"(tab) {
-    await tab.run(listen, rate);
     await tab.press("a");
     await tab.waitFor(".syllable");
     await waitForSilence(tab);
@@ -276,7 +308,6 @@ await runInChromium({
   },
 
   async "starting over stops the sound whose syllable it clears"(tab) {
-    await tab.run(listen, rate);
     await tab.run(stall);
 
     // With the output stalled, one sound is playing and one is waiting, however slow the machine.
@@ -297,7 +328,6 @@ await runInChromium({
   },
 
   async "starting over in the middle of a sound ends it soon, with no click or overlap"(tab) {
-    await tab.run(listen, rate);
     await tab.press("a");
     await tab.waitFor(".syllable");
     await waitForSilence(tab);
@@ -313,4 +343,16 @@ await runInChromium({
       assert.ok(end <= (sounds[number + 1]?.start ?? end), "a sound ran into the next");
     }
   },
-});
+};
+
+// Whatever a test does, the output is recorded and the caption has to keep time with it.
+const watched = (test) => async (tab) => {
+  await tab.run(listen, rate);
+  await tab.run(watchCaption, rate);
+  await test(tab);
+  await expectCaptionKeptTime(tab);
+};
+
+await runInChromium(
+  Object.fromEntries(Object.entries(tests).map(([title, test]) => [title, watched(test)])),
+);
