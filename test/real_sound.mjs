@@ -278,9 +278,10 @@ const tests = {
   async "the caption waits for an output that has stalled"(tab) {
     await tab.run(stall);
     await tab.keyDown("d");
-    await until("a second burst is sent", async () => (await tab.count(".syllable")) >= 2);
+    await waitUntilSent(tab, 2);
     await sleep(1000);
-    assert.equal(await tab.count(".syllable"), 2);
+    assert.equal(await tab.run(() => sounds.length), 2);
+    assert.equal(await tab.count(".syllable"), 0);
     await tab.run(() => output.resume());
     await until("the singer goes on", async () => (await tab.count(".syllable")) > 3);
     await tab.keyUp("d");
@@ -307,20 +308,20 @@ const tests = {
     assert.deepEqual(await tab.run(() => sounds.map((it) => it.samples.length > 0)), [true, true, true]);
   },
 
-  async "starting over stops the sound whose syllable it clears"(tab) {
+  async "starting over stops the sounds that are waiting"(tab) {
     await tab.run(stall);
 
-    // With the output stalled, one sound is playing and one is waiting, however slow the machine.
+    // With the output stalled, one sound is due and one is behind it, however slow the machine.
     await tab.press("a");
     await tab.press("s");
-    await until("a second burst is sent", async () => (await tab.count(".syllable")) === 2);
+    await waitUntilSent(tab, 2);
     await tab.click("Start over");
     await tab.press("d");
     await tab.run(() => output.resume());
     await waitForSilence(tab);
 
-    const [playing, waiting, ...later] = await tab.run(() => sounds);
-    assert.equal(playing.samples.length + waiting.samples.length, 0, "a cleared syllable was heard");
+    const [due, behind, ...later] = await tab.run(() => sounds);
+    assert.equal(due.samples.length + behind.samples.length, 0, "a cleared burst was heard");
     const caption = await tab.run(readCaption);
     assert.deepEqual(caption, [{ word: "HO", kind: "belly" }]);
     await expectCaptioned(tab, later, caption);

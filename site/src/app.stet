@@ -15,9 +15,12 @@ import ./voice/speaker { WebSpeaker }
 
 with Speaker = WebSpeaker {}
 
-// Nothing on the page plays a burst but the one function that also captions it.
+// Nothing on the page plays a burst but the one function that also keeps it for the caption.
 claim never uses Speaker.play except [Show.laugh]
 claim never uses Show.laugh except [theater.laugh_if_cued]
+
+// Nothing adds to the caption but the one function that asks the speaker what has been heard.
+claim never uses Show.listen except [theater.listen]
 
 // Only the Start over button swaps the show for a new one, or cuts a sound short.
 claim never uses Show.new except [recital.opening_show, theater.start_over]

@@ -1,12 +1,12 @@
 // The page's one show. Only this file can assign to it, and no proof would stop a new function here
-// from putting back an earlier value. So keep this file to these three steps.
+// from putting back an earlier value. So keep this file to these four steps.
 import ./rules/burst { Strings, Syllable }
 import ./rules/show { Show, Speaker }
 
 pub var show = opening_show()
 
 var bursts_played = 0
-tested claim @show.caption.size == @bursts_played
+tested claim @show.sent.size == @bursts_played
 
 // This is only for the var's first value, which the claim in app.stet can't name.
 fn opening_show() -> Show { Show() }
@@ -20,6 +20,14 @@ pub fn laugh(syllable: Syllable, strings: Strings) {
   if @show.laugh(syllable, strings) { @bursts_played += 1 }
 }
 
+pub fn listen(unheard: Size) {
+  claim Show.listen.calls.size == 1
+  claim before Show.listen(current, _) { current == old @show }
+  claim every Show.listen(changed, _) returned _ { @show == changed }
+
+  @show.listen(unheard)
+}
+
 pub fn tick() {
   claim Show.tick.calls.size == 1
   claim before Show.tick(current) { current == old @show }
@@ -31,7 +39,7 @@ pub fn tick() {
 pub fn start_over() {
   // No sound outlives its syllable.
   claim Speaker.silence called
-  claim @show.caption.is_empty()
+  claim @show.sent.is_empty()
 
   Speaker.silence()
   @show = Show()

@@ -4,7 +4,7 @@ import ./recital
 import ./rules/breath { ticks_a_second }
 import ./rules/burst { Syllable }
 import ./rules/cues { Cues, Grip }
-import ./rules/show { Speaker }
+import ./rules/show { Show, Speaker }
 
 const tick_ms = 1000.0 / F64(ticks_a_second)
 
@@ -16,7 +16,10 @@ var last_syllable = Syllable.ha
 
 // A browser takes a moment to start its sound, so a short wait isn't worth mentioning.
 var ticks_without_sound = 0
-pub live is_sound_stuck = @ticks_without_sound > ticks_a_second / 2
+pub live is_sound_off = @ticks_without_sound > ticks_a_second / 2
+
+var output_clock = 0.0
+pub var is_sound_stuck = false
 
 pub fn tap(syllable: Syllable) {
   Speaker.switch_on()
@@ -47,6 +50,7 @@ pub fn hush() { @cues.amuse([]) }
 pub fn start_over() {
   recital.start_over()
   @cues = Cues()
+  @is_sound_stuck = false
 }
 
 fn laugh_if_cued() {
@@ -78,6 +82,38 @@ task keep_time {
       tick()
     }
   }
+}
+
+fn listen() {
+  claim Show.listen.calls.size == 1
+  claim before Show.listen(_, count) { last Speaker.unheard returned count }
+
+  recital.listen(Speaker.unheard())
+}
+
+// This doesn't wait for frames, which can come too late for the caption to keep up with the sound.
+task follow_output {
+  restart on recital.show.sent.size
+
+  loop {
+    await until recital.show.has_unheard()
+    listen()
+    clock = Speaker.clock()
+    if clock != @output_clock {
+      @output_clock = clock
+      @is_sound_stuck = false
+    }
+
+    await sleep(10ms)
+  }
+}
+
+task notice_stall {
+  run while recital.show.has_unheard() and not @is_sound_off
+  restart on @output_clock
+
+  await sleep(1s)
+  @is_sound_stuck = true
 }
 
 // A key that's let go in another window is never reported.

@@ -1,4 +1,4 @@
-// Spells out the laugh, one syllable for each burst.
+// Spells out the laugh, one syllable for each burst that has been heard.
 import ../recital
 import ../rules/burst { Burst }
 import ./sliders { keep_arrows }
@@ -9,7 +9,7 @@ const passage_size = 150
 const far_down = 100_000_000
 
 pub view Caption() {
-  live count = recital.show.caption.size
+  live count = recital.show.heard
 
   task show_latest {
     restart on @count
@@ -37,10 +37,10 @@ pub view Caption() {
 }
 
 view Passage(start: Int) {
-  live end = min(start + passage_size, recital.show.caption.size)
+  live end = min(start + passage_size, recital.show.heard)
 
   <div class="passage">
-    for i in start..@end { <Word burst={recital.show.caption[i]}/> }
+    for i in start..@end { <Word burst={recital.show.caption()[i]}/> }
   </div>
 }
 

@@ -15,8 +15,10 @@ table advice(next: Kind, lips: Lips) -> Str {
 pub view Prompter() {
   live next_kind = kind_for(recital.show.breath.air, recital.show.breath.pressure)
 
-  if theater.is_sound_stuck {
+  if theater.is_sound_off {
     <p class="prompter" role="alert">"The browser has its sound off. Tap a key again."</p>
+  } else if theater.is_sound_stuck {
+    <p class="prompter" role="alert">"The sound is stuck."</p>
   } else if recital.show.breath.is_rested() {
     <p class="prompter">"Keys make the laugh. The pointer pulls the strings."</p>
   } else {

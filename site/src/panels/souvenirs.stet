@@ -3,6 +3,7 @@ import icons { Icon }
 import worker
 import widgets/toasts
 import ../recital
+import ../rules/burst { Burst }
 import ../theater
 import ../voice/recording { record_latest_fit }
 import ./comedian
@@ -10,7 +11,7 @@ import ./comedian
 action save_sound() {
   skip if running
 
-  caption = copy recital.show.caption
+  caption: List<Burst> = recital.show.caption()
   if await worker.run(() => record_latest_fit(caption)) is some(bytes) {
     Files.download(Files.from_bytes("laugh.wav", "audio/wav", bytes))
   } else {
@@ -34,7 +35,7 @@ fn start_over() {
 }
 
 pub view Souvenirs() {
-  live is_blank = recital.show.caption.is_empty()
+  live is_blank = recital.show.heard == 0
 
   <div class="souvenirs">
     <button disabled={@is_blank or save_sound.running} on.click={save_sound()}>
@@ -43,7 +44,8 @@ pub view Souvenirs() {
     <button disabled={@is_blank} on.click={copy_caption()}>
       <Icon name={icons.copy_icon}/>"Copy caption"
     </button>
-    <StartOver is_disabled={@is_blank}/>
+    // A burst that's stuck can be cleared, even if the caption is empty.
+    <StartOver is_disabled={recital.show.sent.is_empty()}/>
   </div>
 }
 

@@ -1,4 +1,4 @@
-// What's true of every caption that a Show can have. This file is only for proofs.
+// What's true of the bursts of every Show. This file is only for proofs.
 import ./burst { Burst }
 import ./show { Show }
 
@@ -13,25 +13,25 @@ pub spec fn follows_on(last: Burst, next: Burst) -> Bool {
   next.starts_at > 0 and silence_after(last, next.starts_at) < 40
 }
 
-pub spec fn was_blast(caption: [Burst], bursts_ago: Int) -> Bool {
-  1 <= bursts_ago <= caption.size and caption[caption.size - bursts_ago].kind == :blast
+pub spec fn was_blast(bursts: [Burst], bursts_ago: Int) -> Bool {
+  1 <= bursts_ago <= bursts.size and bursts[bursts.size - bursts_ago].kind == :blast
 }
 
 // However it's held, a laugh with no pause of 0.4 seconds reaches a gasp within 50 bursts.
 pub proof fn long_laughs_end_in_gasps(show: Show, first: Size) {
-  require first + 50 <= show.caption.size
-  require every i in first + 1..first + 50 { follows_on(show.caption[i - 1], show.caption[i]) }
-  claim any i in first..first + 50 { show.caption[i].kind == :gasp }
+  require first + 50 <= show.sent.size
+  require every i in first + 1..first + 50 { follows_on(show.sent[i - 1], show.sent[i]) }
+  claim any i in first..first + 50 { show.sent[i].kind == :gasp }
 
   air_runs_down(show, first, first + 49)
 }
 
 // Until there's a gasp, each burst starts with at least 2 less air than the one before it.
 proof fn air_runs_down(show: Show, first: Int, last: Int) {
-  require 0 <= first <= last < show.caption.size
-  require every i in first + 1..=last { follows_on(show.caption[i - 1], show.caption[i]) }
-  claim show.caption[last].air <= 100 - 2 * (last - first)
-    or any i in first..last { show.caption[i].kind == :gasp }
+  require 0 <= first <= last < show.sent.size
+  require every i in first + 1..=last { follows_on(show.sent[i - 1], show.sent[i]) }
+  claim show.sent[last].air <= 100 - 2 * (last - first)
+    or any i in first..last { show.sent[i].kind == :gasp }
 
   if first < last { air_runs_down(show, first, last - 1) }
 }

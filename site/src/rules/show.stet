@@ -8,8 +8,14 @@ pub port Speaker {
   switch_on()
   is_on() -> Bool
 
-  // Whether a burst that it has been sent has yet to start.
+  // Whether a burst that it has been sent is waiting for an earlier one to end.
   is_behind() -> Bool
+
+  // How many of the bursts that it has been sent have yet to begin sounding.
+  unheard() -> Size
+
+  // The output's own clock, in seconds. It stands still while the output is off or stalled.
+  clock() -> F64
 
   // A burst starts as soon as the one before it has ended.
   play(burst: Burst)
@@ -39,29 +45,33 @@ table tears_from(kind: Kind) -> Size {
 pub type Show {
   pub readonly breath: Breath = Breath(),
   pub readonly tears: Depth = 0,
-  // Every burst that has been played, in order.
-  pub readonly caption: List<Burst> = [],
+  // Every burst that has been sent to the speaker, in order.
+  pub readonly sent: List<Burst> = [],
+  // How many of those have begun to sound, and so are in the caption.
+  pub readonly heard: Size = 0,
   fit_ticks: Size = 0,
   ticks_to_calm: Size = 0,
 }
+  claim @heard <= @sent.size
+
   // Whenever the singer can be heard, the fit is going on.
   claim @breath.is_free() or @ticks_to_calm > 0
 
   // There's one voice, so no burst starts until the one before it has ended.
-  claim every i in 1..@caption.size {
-    @caption[i].starts_at == 0 or silence_after(@caption[i - 1], @caption[i].starts_at) >= 0
+  claim every i in 1..@sent.size {
+    @sent[i].starts_at == 0 or silence_after(@sent[i - 1], @sent[i].starts_at) >= 0
   }
 
   // The singer gasps when the air has run out, and only a gasp or a pause wins any back.
-  claim every past in @caption { (past.kind == :gasp) == (past.air <= 6) }
-  claim every i in 1..@caption.size {
-    (last, next) = (@caption[i - 1], @caption[i])
+  claim every past in @sent { (past.kind == :gasp) == (past.air <= 6) }
+  claim every i in 1..@sent.size {
+    (last, next) = (@sent[i - 1], @sent[i])
     if follows_on(last, next) and last.kind != :gasp { next.air <= last.air - 2 }
   }
 
-  // During a fit, every countdown runs from the end of the caption's last burst.
-  claim @ticks_to_calm == 0 or not @caption.is_empty()
-  claim if @ticks_to_calm > 0 and @caption.last() is some(last) {
+  // During a fit, every countdown runs from the end of the last burst.
+  claim @ticks_to_calm == 0 or not @sent.is_empty()
+  claim if @ticks_to_calm > 0 and @sent.last() is some(last) {
     silence = silence_after(last, @fit_ticks)
     @breath.busy_ticks == max(-silence, 0)
       and @ticks_to_calm == 250 - max(silence, 0)
@@ -73,24 +83,27 @@ pub type Show {
 
   // Only a blast loosens the lips, and only for three bursts.
   claim if @breath.loose_bursts > 0 {
-    @breath.loose_bursts <= 3 and was_blast(@caption, 4 - @breath.loose_bursts)
+    @breath.loose_bursts <= 3 and was_blast(@sent, 4 - @breath.loose_bursts)
   }
 
-  // No method drops a syllable, captions one that it didn't play, or plays one without a caption.
+  // No method drops a burst, records one that it didn't send, or sends one without a record.
   claim every method {
-    @caption == old @caption + Speaker.play.calls.map(call => call.args.burst)
+    @sent == old @sent + Speaker.play.calls.map(call => call.args.burst)
   }
+
+  // Only listening changes the caption.
+  claim every method except [listen] { @heard == old @heard }
 
   // Between bursts, nothing can do more for the breath than a tick does.
   claim every method {
-    if @caption.size == old @caption.size {
+    if @sent.size == old @sent.size {
       old @breath.air <= @breath.air <= old @breath.air + 1
         and old @breath.pressure - 1 <= @breath.pressure <= old @breath.pressure
     }
   }
 
 pub fn Show.new() -> Show {
-  claim result.caption.is_empty() and result.tears == 0 and result.breath == Breath()
+  claim result.sent.is_empty() and result.tears == 0 and result.breath == Breath()
 
   Show {}
 }
@@ -102,11 +115,11 @@ pub fn Show.is_underwater(self) -> Bool { @tears >= mouth_height }
 // Whether time has nothing left to change.
 pub fn Show.is_at_rest(self) -> Bool { @breath.is_rested() and not @is_in_fit() and @tears == 0 }
 
-// Plays a burst and captions it. If the voice is busy or the sound is off, this does neither, and
+// Sends the speaker a burst. If the voice is busy or the sound is off, this does nothing, and
 // returns false.
 pub fn Show.laugh(edit self, syllable: Syllable, strings: Strings) -> Bool {
-  // The caption gains exactly the bursts that are played, and none is played unheard.
-  claim @caption == old @caption + Speaker.play.calls.map(call => call.args.burst)
+  // The show keeps exactly the bursts that it sends, and sends none to a speaker that's off.
+  claim @sent == old @sent + Speaker.play.calls.map(call => call.args.burst)
   claim before Speaker.play(_) { last Speaker.is_on returned true }
 
   // Only a busy voice or a speaker that's off refuses a burst. Without the first line, the second
@@ -132,7 +145,7 @@ pub fn Show.laugh(edit self, syllable: Syllable, strings: Strings) -> Bool {
   // The singer can always hold a laugh in, unless a gasp or a blast has forced the lips open.
   claim before Speaker.play(played) {
     is_forced = played.kind is :gasp | :blast
-    is_loose = any bursts_ago in 1..=3 { was_blast(old @caption, bursts_ago) }
+    is_loose = any bursts_ago in 1..=3 { was_blast(old @sent, bursts_ago) }
     match played.lips {
       :open => strings.hold < 40 or is_forced or is_loose
       :clenched => 40 <= strings.hold < 70 and not is_forced
@@ -170,16 +183,25 @@ pub fn Show.laugh(edit self, syllable: Syllable, strings: Strings) -> Bool {
   @ticks_to_calm = ticks_to_calm_down
   @tears = min(@tears + tears_from(puff.kind), deepest_tears)
   Speaker.play(next)
-  @caption.push(next)
+  @sent.push(next)
   true
 }
 
+// Captions all but the last `unheard` bursts, which have yet to sound.
+pub fn Show.listen(edit self, unheard: Size) {
+  claim @heard == @sent.size - unheard and @heard >= old @heard
+  claim identical(self, Show { ..old self, heard: @heard })
+
+  if unheard > @sent.size - @heard { panic("a burst that has been heard stays heard") }
+  @heard = @sent.size - unheard
+}
+
 pub fn Show.tick(edit self) {
-  claim @caption == old @caption
+  claim @sent == old @sent
   claim if old @is_in_fit() { @tears == old @tears } else { @tears < old @tears or @tears == 0 }
 
   // A fit is over after 2.5 seconds of silence.
-  claim if @caption.last() is some(last) {
+  claim if @sent.last() is some(last) {
     @is_in_fit() == (old @is_in_fit() and silence_after(last, old @fit_ticks + 1) < 250)
   }
 
@@ -198,12 +220,21 @@ pub fn Show.tick(edit self) {
   @breath.tick()
 }
 
-// The burst that can be heard now.
+// The burst that the singer is making now.
 pub fn Show.sounding(self) -> Burst? {
-  if @breath.is_free() { none } else { @caption.last() }
+  if @breath.is_free() { none } else { @sent.last() }
+}
+
+pub fn Show.has_unheard(self) -> Bool { @heard < @sent.size }
+
+// The bursts that have begun to sound.
+pub fn Show.caption(self) -> [Burst] {
+  claim result.size == @heard and result.is_prefix_of(@sent)
+
+  @sent[..@heard]
 }
 
 // The caption as plain text, with a line for each fit.
 pub fn Show.transcript(self) -> Text {
-  @caption.map(it => "{if it.opens_fit() { "\n" } else { " " }}{it.spelling()}").join("").trim()
+  @caption().map(it => "{if it.opens_fit() { "\n" } else { " " }}{it.spelling()}").join("").trim()
 }

@@ -15,7 +15,7 @@ test "a burst is refused until the one before it has ended" {
   pass(edit show, 1)
   expect show.sounding() is none
   expect show.laugh(:ho, Strings {})
-  expect show.caption.map(it => it.syllable) == [:ha, :ho]
+  expect show.sent.map(it => it.syllable) == [:ha, :ho]
   expect Speaker.play.calls.size == 2
 }
 
@@ -63,7 +63,7 @@ test "each burst is timed from the start of its fit" {
     pass(edit show, gap)
   }
 
-  expect show.caption.map(it => Int(it.starts_at)) == [0, 30, 130, 0, 25]
+  expect show.sent.map(it => Int(it.starts_at)) == [0, 30, 130, 0, 25]
 }
 
 test "the caption is what the speaker played" (steps: List<(Syllable, Strings, u8)>) {
@@ -71,9 +71,24 @@ test "the caption is what the speaker played" (steps: List<(Syllable, Strings, u
   for (syllable, strings, gap) in steps {
     _ = show.laugh(syllable, strings)
     pass(edit show, gap)
+    show.listen(0)
   }
 
-  expect show.caption == Speaker.play.calls.map(call => call.args.burst)
+  expect show.caption() == Speaker.play.calls.map(call => call.args.burst)
+}
+
+test "a burst joins the caption when it's heard, and not when it's sent" {
+  var show = Show()
+  for syllable in [Syllable.ha, Syllable.hee, Syllable.ho] {
+    expect show.laugh(syllable, Strings {})
+    pass(edit show, 24)
+  }
+
+  expect show.transcript() == ""
+  for (unheard, words) in [(3, ""), (2, "HA"), (2, "HA"), (0, "HA HEE HO")] {
+    show.listen(unheard)
+    expect show.transcript() == words and show.has_unheard() == (unheard > 0)
+  }
 }
 
 type ShortPause = Int where 0 <= it < 40
@@ -89,7 +104,7 @@ test "however it's held, a laugh with only short pauses gasps within 50 bursts" 
     pass(edit show, show.breath.busy_ticks + pause)
   }
 
-  expect show.caption.any(it => it.kind == :gasp)
+  expect show.sent.any(it => it.kind == :gasp)
 }
 
 test "a singer who stops for a second after each burst never runs out of air" (strings: Strings) {

@@ -8,6 +8,40 @@ pub FakeSpeaker is Speaker {
   fn switch_on(self) {}
   fn is_on(self) -> Bool { @is_working }
   fn is_behind(self) -> Bool { false }
+  fn unheard(self) -> Size { 0 }
+  fn clock(self) -> F64 { 0.0 }
   fn play(self, _burst: Burst) {}
   fn silence(self) {}
+}
+
+data Span { start: Duration, end: Duration }
+
+// This plays bursts one after another in the test's time, on a clock that stands still during each
+// of `stalls`. Those are timed from the start of the test.
+pub type StallingSpeaker { stalls: List<(Duration, Duration)>, opened: Moment, sounds: List<Span> }
+
+pub fn StallingSpeaker.new(stalls: [(Duration, Duration)]) -> StallingSpeaker {
+  StallingSpeaker { stalls, opened: Clock.now(), sounds: [] }
+}
+
+fn StallingSpeaker.time(self) -> Duration {
+  now = Clock.now() - @opened
+  var time = now
+  for (from, to) in @stalls { time -= max(min(now, to) - from, 0s) }
+  time
+}
+
+pub StallingSpeaker is Speaker {
+  fn switch_on(self) {}
+  fn is_on(self) -> Bool { true }
+  fn is_behind(self) -> Bool { @sounds.any(it => it.start > @time()) }
+  fn unheard(self) -> Size { @sounds.count(it => it.start >= @time()) }
+  fn clock(self) -> F64 { F64(@time().ms()) / 1000.0 }
+
+  fn play(edit self, burst: Burst) {
+    start = max(@time(), @sounds.last()?.end else 0s)
+    @sounds.push(Span { start, end: start + 10ms * burst.kind.ticks })
+  }
+
+  fn silence(edit self) { @sounds.clear() }
 }

@@ -33,6 +33,7 @@ test "any show can be recorded, and ends with its last burst" (gaps: [u8; 3], st
     for _ in 0..2 * Int(gap) { show.tick() }
   }
 
-  last = show.caption[show.caption.size - 1]
-  expect record_latest_fit(show.caption).size == 44 + 480 * (last.starts_at + last.kind.ticks)
+  show.listen(0)
+  last = show.sent[show.sent.size - 1]
+  expect record_latest_fit(show.caption()).size == 44 + 480 * (last.starts_at + last.kind.ticks)
 }

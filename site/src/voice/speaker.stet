@@ -30,6 +30,14 @@ pub WebSpeaker is Speaker {
     speaker.audio is some(context) and speaker.sounds.any(it => it.start > context.current_time)
   }
 
+  // A stalled clock can stand at a sound's start, so the sound hasn't begun until it has passed it.
+  fn unheard(self) -> Size {
+    now = @clock()
+    speaker.sounds.count(it => it.start >= now)
+  }
+
+  fn clock(self) -> F64 { speaker.audio?.current_time else 0.0 }
+
   fn play(self, burst: Burst) {
     claim synth.render.calls.size == 1
     claim before synth.render(rendered) { rendered == burst }
@@ -46,11 +54,12 @@ pub WebSpeaker is Speaker {
     // Bursts are sent on frames, which come unevenly, so the last one may still be sounding.
     now = context.current_time
     while speaker.sounds.first() is some(oldest) and oldest.end <= now { speaker.sounds.remove(0) }
-    start = speaker.sounds.last()?.end else now
-    end = start + buffer.duration
-    source.start(start)
+    due = speaker.sounds.last()?.end else now
+    end = due + buffer.duration
+    source.start(due)
 
-    // The output may have just passed `start`, and then the sound would run into the next.
+    // The output may have just passed `due`. Then the sound is late, and would run into the next.
+    start = max(due, context.current_time)
     source.stop(end)
     speaker.sounds.push(Sound { source, volume, start, end })
   }
