@@ -1,8 +1,8 @@
-import test_tabs { css, open_tab, role, wait }
+import test_tabs { BrowserTab, css, open_tab, role, wait }
 import ../audience { caption_of, hold_key }
 import ../rules/burst { Burst }
 import ../rules/show { Speaker }
-import ../rules/speakers { FakeSpeaker }
+import ../rules/speakers { FakeSpeaker, StallingSpeaker }
 
 test "the advice follows the laugh" with test_tabs, Speaker = FakeSpeaker {} {
   (hold, time, line) = each(
@@ -57,4 +57,30 @@ test "a joke switches the sound on" with test_tabs, Speaker = ReluctantSpeaker {
   tab.click("Tell my joke")
   wait(1s)
   expect caption_of(tab) == "HO"
+}
+
+fn is_alert_in_window(tab: BrowserTab, width: Int, height: Int) -> Bool {
+  box = tab.bounding_box(css(".prompter[role=alert]"))
+  box.x >= 0.0
+    and box.x + box.width <= F64(width)
+    and box.y >= 0.0
+    and box.y + box.height <= F64(height)
+}
+
+test "a joke that's told in a short window doesn't scroll the stuck sound's message away"
+    with test_tabs, Speaker = StallingSpeaker([(4s, 10s)]) {
+  set_time_limit(120s)
+  tab = open_tab("/")
+  tab.resize(760, 360)
+  tab.set_frame_rate(12)
+  tab.press("a")
+  wait(4s)
+  tab.click("Tell a joke")
+  wait(5s)
+  expect caption_of(tab) == "HA" and tab.is_visible("The sound is stuck.")
+  expect is_alert_in_window(tab, 760, 360)
+
+  tab.click("Start over")
+  wait(3s)
+  expect caption_of(tab) == "" and not tab.is_visible("The sound is stuck.")
 }
