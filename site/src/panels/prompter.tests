@@ -1,5 +1,5 @@
 import test_tabs { BrowserTab, css, open_tab, role, wait }
-import ../audience { caption_of, hold_key }
+import ../audience { caption_of, hold_key, window_sizes }
 import ../rules/burst { Burst }
 import ../rules/show { Speaker }
 import ../rules/speakers { FakeSpeaker, StallingSpeaker }
@@ -83,4 +83,33 @@ test "a joke that's told in a short window doesn't scroll the stuck sound's mess
   tab.click("Start over")
   wait(3s)
   expect caption_of(tab) == "" and not tab.is_visible("The sound is stuck.")
+}
+
+fn expect_alert_in_sight_wherever_the_stage_is() {
+  tab = open_tab("/")
+  tab.set_frame_rate(12)
+  tab.press("a")
+  wait(1200ms)
+  for (width, height) in window_sizes() {
+    tab.resize(width, height)
+
+    // This goes to the top of the page, and then until only the stage's lower half shows.
+    tab.scroll_by(css(".stage"), 0.0, -2000.0)
+    expect is_alert_in_window(tab, width, height)
+    stage = tab.bounding_box(css(".stage"))
+    tab.scroll_by(css(".stage"), 0.0, stage.y + stage.height / 2.0)
+    expect is_alert_in_window(tab, width, height)
+  }
+}
+
+test "that the sound is stuck is in sight in every window, however it's scrolled"
+    with test_tabs, Speaker = StallingSpeaker([(0s, 1h)]) {
+  set_time_limit(120s)
+  expect_alert_in_sight_wherever_the_stage_is()
+}
+
+test "that the sound is off is in sight in every window, however it's scrolled"
+    with test_tabs, Speaker = FakeSpeaker { is_working: false } {
+  set_time_limit(120s)
+  expect_alert_in_sight_wherever_the_stage_is()
 }
