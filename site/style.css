@@ -29,6 +29,23 @@ main > header { grid-column: 1 / -1; display: flex; align-items: center; gap: 0 
 
 .prompter { flex: 1; margin: 0; font-size: 0.95rem; line-height: 1.25; text-align: right; }
 
+/* Trouble with the sound stays in sight, however the page is scrolled. */
+.prompter[role="alert"] {
+  position: fixed;
+  inset: 8px 10px auto;
+  z-index: 1;
+  width: fit-content;
+  margin-left: auto;
+  padding: 0.2em 0.9em;
+  border: var(--outline);
+  border-radius: 1em;
+  background: var(--gold);
+  color: var(--ink);
+  font-weight: 700;
+  text-align: center;
+  pointer-events: none;
+}
+
 /* The stage, the caption and the keys always fit the window together. */
 .theater { display: grid; grid-template: 1fr auto auto / minmax(0, 1fr); gap: 12px; height: clamp(440px, 100dvh - 80px, 1000px); }
 
@@ -39,6 +56,7 @@ aside { display: flex; flex-direction: column; gap: 10px; }
 
 :focus-visible:not(.panel *) { outline-color: var(--gold); }
 .toasts { --toasts-inset: 0.5rem 1rem auto auto; }
+main:has(.prompter[role="alert"]) .toasts { --toasts-inset: 2.75rem 1rem auto auto; }
 .toast { color: var(--ink); }
 
 .reading { display: flex; justify-content: space-between; margin: 0; font-size: 0.875rem; font-variant-numeric: tabular-nums; }
