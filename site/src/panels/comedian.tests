@@ -105,3 +105,18 @@ test "the longest joke that can be typed fits the stage in every window, even in
   tab.press("enter")
   expect_card_fits_every_window(tab)
 }
+
+const penguin_setup = "A police officer stops a car full of penguins, and tells the driver to take them to the zoo. Next day they're all back, in sunglasses. “They loved the zoo."
+const penguin_punchline = "Today it's the beach!”"
+
+test "a pasted joke of 178 characters keeps its ending" {
+  set_time_limit(120s)
+  tab = open_tab("/")
+  tab.set_frame_rate(10)
+  tab.paste("Your own joke", "{penguin_setup} {penguin_punchline}")
+  tab.click("Tell my joke")
+  expect becomes_true(10s, () => tab.count(css(".joke strong")) == 1)
+  expect tab.texts(css(".joke")) == ["{penguin_setup} {penguin_punchline}"]
+  wait(30s)
+  expect tab.is_visible("83 bursts") and tab.is_disabled("Shush!")
+}
