@@ -120,3 +120,19 @@ test "a pasted joke of 178 characters keeps its ending" {
   wait(30s)
   expect tab.is_visible("83 bursts") and tab.is_disabled("Shush!")
 }
+
+// The clown is four bytes, and two of the units that a browser counts in.
+test "a joke of any length is told whole, or else stays whole in the field" {
+  set_time_limit(120s)
+  (length, letter, margin) = (each(1, 199, 200, 201, 5000), each("a", "🤡"), each("", " \u{a0}"))
+  words = letter.repeat(length)
+  tab = open_tab("/")
+  tab.paste("Your own joke", margin + words + margin)
+  tab.click("Tell my joke")
+  wait(10ms)
+  if length <= 200 {
+    expect tab.texts(css(".joke")) == [words] and tab.value("Your own joke") == ""
+  } else {
+    expect tab.count(css(".joke")) == 0 and tab.value("Your own joke") == margin + words + margin
+  }
+}
