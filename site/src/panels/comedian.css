@@ -2,6 +2,7 @@
 .buttons { display: grid; grid-template-columns: 2fr 1fr; gap: 8px; }
 input { min-width: 0; }
 button { font-weight: 700; }
+.refusal { margin: 0; color: #b3264a; font-size: 0.875rem; font-weight: 700; }
 
 .joke {
   position: absolute;
@@ -23,9 +24,14 @@ button { font-weight: 700; }
 
 strong { display: block; color: #b3264a; font-size: 1.1em; }
 
+/* This leaves room for the longest joke that can be typed, even in capitals. */
+.wordy { max-width: 36%; padding: 0.4em 0.7em; font-size: clamp(0.75rem, min(1.25vw, 2.4dvh), 1.25rem); line-height: 1.2; }
+.wordy strong { font-size: 1em; }
+
 /* A small stage has no room for a long joke beside the singer. */
 @media (max-width: 860px), (max-height: 520px), (max-width: 1100px) and (max-height: 600px) {
   .joke { inset: auto 6px 8px; max-width: none; border-radius: 16px; }
+  .wordy { font-size: clamp(0.7rem, 3.1vmin, 0.8rem); }
   strong { font-size: 1em; }
 
   /* Here the card covers the tears, so it goes once there's been time to read it. */

@@ -35,30 +35,44 @@ pub fn stop() {
 pub view JokeForm() {
   var own_joke = ""
 
+  // Once a joke has been refused, this counts down as it's shortened.
+  var excess: Size = 0
+
   fn submit() {
     Speaker.switch_on()
     if @own_joke.is_blank() {
       tell(book[@next_in_book])
       @next_in_book = (@next_in_book + 1) % book.size
+    } else if Joke.from_typed(@own_joke) is some(typed) {
+      tell(typed)
     } else {
-      tell(Joke { punchline: @own_joke.trim() })
+      @excess = jokes.excess(@own_joke)
+      Window.scroll_into_view("jokes")
+      return
     }
 
     @own_joke = ""
+    @excess = 0
 
     // The field would go on taking the letters that fire syllables.
     Window.focus("stage")
     Window.scroll_into_view("stage")
   }
 
-  <form class="panel jokes" aria-label="Jokes" on.submit={submit()}>
+  <form id="jokes" class="panel jokes" aria-label="Jokes" on.submit={submit()}>
     <input
       aria-label="Your own joke"
       placeholder="Type a joke, or try one of ours"
-      maxlength="160"
       autocomplete="off"
+      aria-invalid={@excess > 0}
       value={edit @own_joke}
+      on.input={if @excess > 0 { @excess = jokes.excess(value) }}
     />
+    if @excess > 0 {
+      <p class="refusal" role="alert">
+        "That joke is {@excess.with_noun("character", "characters")} too long."
+      </p>
+    }
     <div class="buttons">
       <button class="primary">
         if @own_joke.is_blank() { "Tell a joke" } else { "Tell my joke" }
@@ -69,9 +83,11 @@ pub view JokeForm() {
 }
 
 pub view JokeCard() {
+  live length = @joke.setup.char_count() + @joke.punchline.char_count()
+
   <div role="status">
     if tell.running {
-      <p class="joke">
+      <p class="joke" class.wordy={@length > 110}>
         "{@joke.setup} " if @has_landed { <strong>{@joke.punchline}</strong> }
       </p>
     }

@@ -1,4 +1,4 @@
-import test_tabs { BrowserTab, becomes_true, css, open_tab, wait }
+import test_tabs { BrowserTab, becomes_true, css, open_tab, role, wait }
 import ../audience { caption_of, window_sizes }
 import ../rules/show { Speaker }
 import ../rules/speakers { FakeSpeaker }
@@ -101,7 +101,7 @@ test "the book's long jokes fit the stage in every window" {
 test "the longest joke that can be typed fits the stage in every window, even in capitals" {
   set_time_limit(120s)
   tab = open_tab("/")
-  tab.type("Your own joke", "WHAT DO YOU CALL A COW WHO MOWS?".repeat(5))
+  tab.type("Your own joke", "WHAT DO YOU CALL A COW WHO MOWS?".repeat(6) + " MOO MAN")
   tab.press("enter")
   expect_card_fits_every_window(tab)
 }
@@ -117,7 +117,7 @@ test "a pasted joke of 178 characters keeps its ending" {
   tab.click("Tell my joke")
   expect becomes_true(10s, () => tab.count(css(".joke strong")) == 1)
   expect tab.texts(css(".joke")) == ["{penguin_setup} {penguin_punchline}"]
-  wait(30s)
+  wait(40s)
   expect tab.is_visible("83 bursts") and tab.is_disabled("Shush!")
 }
 
@@ -135,4 +135,38 @@ test "a joke of any length is told whole, or else stays whole in the field" {
   } else {
     expect tab.count(css(".joke")) == 0 and tab.value("Your own joke") == margin + words + margin
   }
+}
+
+test "a joke that's too long is refused, and the one that's under way goes on" {
+  set_time_limit(120s)
+  tab = open_tab("/")
+  tab.set_frame_rate(10)
+  tab.paste("Your own joke", "  {"a".repeat(200)}  ")
+  tab.click("Tell my joke")
+  wait(3s)
+  tab.paste("Your own joke", "a".repeat(201))
+  expect tab.count(css(".refusal")) == 0
+  tab.click("Tell my joke")
+  expect tab.texts(role(:alert)) == ["That joke is 1 character too long."]
+  expect tab.texts(css(".joke")) == ["a".repeat(200)]
+  wait(45s)
+  expect tab.is_visible("100 bursts") and tab.is_disabled("Shush!")
+  expect tab.value("Your own joke") == "a".repeat(201)
+}
+
+test "the refusal is in sight, and counts down as the joke is shortened" {
+  set_time_limit(120s)
+  tab = open_tab("/")
+  tab.resize(320, 480)
+  tab.paste("Your own joke", "a".repeat(202))
+  tab.press("enter")
+  expect tab.is_visible("That joke is 2 characters too long.") and tab.is_focused("Your own joke")
+  refusal = tab.bounding_box(css(".refusal"))
+  expect refusal.y >= 0.0 and refusal.y + refusal.height <= 480.0
+  tab.press("backspace")
+  expect tab.is_visible("That joke is 1 character too long.")
+  tab.press("backspace")
+  expect tab.count(css(".refusal")) == 0
+  tab.press("enter")
+  expect tab.count(css(".joke")) == 1 and tab.value("Your own joke") == ""
 }

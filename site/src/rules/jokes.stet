@@ -1,4 +1,5 @@
 // Jokes, and the laugh that each one earns.
+import unicode
 import ./burst { Syllable }
 
 pub data Joke { setup: Text = "", punchline: Text }
@@ -27,6 +28,20 @@ pub const book: List<Joke> = [
     punchline: "“They loved the zoo. Today it's the beach!”",
   },
 ]
+
+const most_characters = 200
+
+// By how many characters a typed joke is too long. Spaces at either end don't count.
+pub fn excess(typed: Str) -> Size { max(unicode.trim(typed).char_count() - most_characters, 0) }
+
+// The joke that someone typed, or none if it's too long.
+pub fn Joke.from_typed(typed: Str) -> Joke? {
+  claim (result is none) == (unicode.trim(typed).char_count() > 200)
+  claim if result is some(joke) { joke.punchline == unicode.trim(typed) }
+
+  if excess(typed) > 0 { return none }
+  Joke { punchline: unicode.trim(typed) }
+}
 
 // The longer the joke, the longer the laugh. Each word earns a burst for every two characters, on
 // its first vowel.
