@@ -83,11 +83,9 @@ pub view JokeForm() {
 }
 
 pub view JokeCard() {
-  live length = @joke.setup.char_count() + @joke.punchline.char_count()
-
   <div role="status">
     if tell.running {
-      <p class="joke" class.wordy={@length > 110}>
+      <p class="joke" class.wordy={@joke.text().char_count() > 110}>
         "{@joke.setup} " if @has_landed { <strong>{@joke.punchline}</strong> }
       </p>
     }

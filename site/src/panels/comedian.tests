@@ -101,8 +101,15 @@ test "the book's long jokes fit the stage in every window" {
 test "the longest joke that can be typed fits the stage in every window, even in capitals" {
   set_time_limit(120s)
   tab = open_tab("/")
-  tab.type("Your own joke", "WHAT DO YOU CALL A COW WHO MOWS?".repeat(6) + " MOO MAN")
+  tab.type(
+    "Your own joke",
+    each(
+      "WHAT DO YOU CALL A COW WHO MOWS?".repeat(6) + " MOO MAN",
+      "{penguin_setup} {penguin_punchline} WHAT A WARM MORNING!!".upper_ascii(),
+    ),
+  )
   tab.press("enter")
+  expect becomes_true(20s, () => tab.count(css(".joke strong")) == 1)
   expect_card_fits_every_window(tab)
 }
 
@@ -115,7 +122,8 @@ test "a pasted joke of 178 characters keeps its ending" {
   tab.set_frame_rate(10)
   tab.paste("Your own joke", "{penguin_setup} {penguin_punchline}")
   tab.click("Tell my joke")
-  expect becomes_true(10s, () => tab.count(css(".joke strong")) == 1)
+  expect tab.texts(css(".joke")) == [penguin_setup]
+  expect becomes_true(10s, () => tab.texts(css(".joke strong")) == [penguin_punchline])
   expect tab.texts(css(".joke")) == ["{penguin_setup} {penguin_punchline}"]
   wait(40s)
   expect tab.is_visible("83 bursts") and tab.is_disabled("Shush!")
@@ -169,4 +177,37 @@ test "the refusal is in sight, and counts down as the joke is shortened" {
   expect tab.count(css(".refusal")) == 0
   tab.press("enter")
   expect tab.count(css(".joke")) == 1 and tab.value("Your own joke") == ""
+}
+
+const cow_question = "Why did the cow cross the road?"
+
+test "a typed joke is timed like the book's" {
+  set_time_limit(120s)
+  tab = open_tab("/")
+  tab.set_frame_rate(12)
+  tab.type("Your own joke", "{cow_question} To get to the udder side!")
+  tab.press("enter")
+  wait(1s)
+  expect tab.texts(css(".joke")) == [cow_question]
+  wait(1s)
+  expect tab.texts(css(".joke strong")) == ["To get to the udder side!"] and caption_of(tab) == ""
+  expect becomes_true(15s, () => tab.is_disabled("Shush!"))
+  expect tab.is_visible("28 bursts")
+  expect caption_of(tab).starts_with("HA HA HEE HEE HEH heh ")
+  expect caption_of(tab).ends_with(" WHOOP hee hee hee")
+}
+
+test "a typed joke with no sentence end inside it is all punchline, and is shown at once" {
+  tab = open_tab("/")
+  for words in ["Boo!", "It costs 3.50 now"] {
+    tab.type("Your own joke", words)
+    tab.press("enter")
+    wait(1ms)
+    expect tab.texts(css(".joke strong")) == [words]
+  }
+
+  tab.type("Your own joke", `He said "Stop!" Nobody did.`)
+  tab.press("enter")
+  wait(1s)
+  expect tab.texts(css(".joke strong")) == ["Nobody did."]
 }

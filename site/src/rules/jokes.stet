@@ -2,7 +2,10 @@
 import unicode
 import ./burst { Syllable }
 
-pub data Joke { setup: Text = "", punchline: Text }
+// `gap` is the space between the two parts, as it was typed.
+pub data Joke { setup: Text = "", gap: Text = " ", punchline: Text }
+
+pub fn Joke.text(self) -> Text { @setup + @gap + @punchline }
 
 pub const book: List<Joke> = [
   Joke { setup: "Why did the singer climb a ladder?", punchline: "To reach the high notes!" },
@@ -37,17 +40,35 @@ pub fn excess(typed: Str) -> Size { max(unicode.trim(typed).char_count() - most_
 // The joke that someone typed, or none if it's too long.
 pub fn Joke.from_typed(typed: Str) -> Joke? {
   claim (result is none) == (unicode.trim(typed).char_count() > 200)
-  claim if result is some(joke) { joke.punchline == unicode.trim(typed) }
+  claim if result is some(joke) { joke.text() == unicode.trim(typed) }
 
   if excess(typed) > 0 { return none }
-  Joke { punchline: unicode.trim(typed) }
+  text = unicode.trim(typed)
+  end = end_of_setup(text)
+  (gap, punchline) = unicode.split_prefix_where(text[end..], it => it.is_space())
+  Joke { setup: text[..end], gap, punchline }
+}
+
+// The setup runs to the last sentence end that has more text after it. With none, it's empty.
+fn end_of_setup(text: Str) -> Int {
+  var end = 0, is_after_stop = false
+  for (at, next) in unicode.char_indices(text) {
+    if is_after_stop and next.is_space() and not text[at..].is_blank() { end = at }
+    is_after_stop = match next {
+      '.' | '?' | '!' | '…' => true
+      '"' | '\'' | '”' | '’' | '»' | '›' => is_after_stop
+      else => false
+    }
+  }
+
+  end
 }
 
 // The longer the joke, the longer the laugh. Each word earns a burst for every two characters, on
 // its first vowel.
 pub fn Joke.laugh(self) -> List<Syllable> {
   var syllables = List<Syllable>()
-  for word in "{@setup} {@punchline}".lower_ascii().words() {
+  for word in @text().lower_ascii().words() {
     syllables.grow_by(word.char_count().ceil_div(2), first_vowel(word))
   }
 
