@@ -1,4 +1,4 @@
-import test_tabs { BrowserTab, css, open_tab, role, wait }
+import test_tabs { BrowserTab, becomes_true, css, open_tab, role, wait }
 import ../audience { caption_of, hold_key, window_sizes }
 import ../rules/burst { Burst }
 import ../rules/show { Speaker }
@@ -18,6 +18,23 @@ test "the advice follows the laugh" with test_tabs, Speaker = FakeSpeaker {} {
   expect tab.texts(css(".prompter")) == [line]
   wait(4s)
   expect tab.is_visible("Keys make the laugh. The pointer pulls the strings.")
+}
+
+const stop_advice = "Out of air! Stop a moment to breathe."
+const shush_advice = "Out of air! Press Shush! to breathe."
+
+test "a singer who's wheezing at a joke is told to press Shush, which works"
+    with test_tabs, Speaker = FakeSpeaker {} {
+  tab = open_tab("/")
+  tab.set_frame_rate(12)
+  tab.type("Your own joke", "Why did the cow cross the road? To get to the udder side!")
+  tab.press("enter")
+  expect becomes_true(10s, () => tab.count(css(".syllable.wheeze")) > 0)
+  expect tab.texts(css(".prompter")) == [shush_advice]
+  tab.click("Shush!")
+  expect tab.texts(css(".prompter")) == [stop_advice]
+  wait(3s)
+  expect tab.is_visible("Air: 100")
 }
 
 // Like a phone's, this refuses the first attempt to switch it on.
