@@ -37,6 +37,44 @@ test "a singer who's wheezing at a joke is told to press Shush, which works"
   expect tab.is_visible("Air: 100")
 }
 
+// The joke earns 13 bursts, and the last two are wheezes. The key is held from 1 second on.
+test "the advice names Shush for just as long as a joke drives the laugh"
+    with test_tabs, Speaker = FakeSpeaker {} {
+  set_time_limit(120s)
+  is_key_held = each(false, true)
+  tab = open_tab("/")
+  tab.type("Your own joke", "ha".repeat(13))
+  tab.press("enter")
+  wait(1s)
+  if is_key_held { tab.key_down("d") }
+  var seen = Set<Text>()
+  for _ in 0..120 {
+    wait(50ms)
+    line = tab.texts(css(".prompter"))[0]
+    if not line.starts_with("Out of air!") { continue }
+
+    // The joke would go on if the key were let go.
+    expect line == if is_key_held or tab.is_enabled("Shush!") { shush_advice } else { stop_advice }
+    seen.add(line)
+  }
+
+  expect seen.size == if is_key_held { 1 } else { 2 }
+}
+
+test "a key that's held after a joke's laugh, or before it, gets the advice to stop"
+    with test_tabs, Speaker = FakeSpeaker {} {
+  tab = open_tab("/")
+  tab.set_frame_rate(12)
+  tab.type("Your own joke", "Oh")
+  tab.press("enter")
+  wait(800ms)
+  tab.key_down("a")
+  expect becomes_true(5s, () => tab.count(css(".syllable.wheeze")) > 0)
+  expect tab.texts(css(".prompter")) == [stop_advice]
+  tab.click("Tell a joke")
+  expect tab.texts(css(".prompter")) == [stop_advice]
+}
+
 // Like a phone's, this refuses the first attempt to switch it on.
 type ReluctantSpeaker { attempts: Int = 0 }
 
