@@ -14,6 +14,10 @@ const longest_frame_ms = 100.0
 pub var cues = Cues()
 var last_syllable = Syllable.ha
 
+// A joke drives the laugh until its last burst has ended.
+pub live is_joke_driving =
+  @cues.is_amused() or (@cues.was_joke and not recital.show.breath.is_free())
+
 // A browser takes a moment to start its sound, so a short wait isn't worth mentioning.
 var ticks_without_sound = 0
 pub live is_sound_off = @ticks_without_sound > ticks_a_second / 2

@@ -4,12 +4,13 @@ import ../recital
 import ../rules/breath { Kind, Lips, kind_for, lips_for }
 import ../theater
 
-table advice(next: Kind, lips: Lips) -> Str {
-  :wheeze or :gasp   | _     => "Out of air! Stop a moment to breathe."
-  :belly or :chuckle | :open => "Now point to the right, and hold it in."
-  _                  | :open => "Phew! The pressure is leaking out."
-  :snort or :blast   | _     => "It's going to blow!"
-  _                  | _     => "Holding it in builds pressure…"
+table advice(next: Kind, lips: Lips, is_joke_driving: Bool) -> Str {
+  :wheeze or :gasp   | _     | true  => "Out of air! Press Shush! to breathe."
+  :wheeze or :gasp   | _     | false => "Out of air! Stop a moment to breathe."
+  :belly or :chuckle | :open | _     => "Now point to the right, and hold it in."
+  _                  | :open | _     => "Phew! The pressure is leaking out."
+  :snort or :blast   | _     | _     => "It's going to blow!"
+  _                  | _     | _     => "Holding it in builds pressure…"
 }
 
 pub view Prompter() {
@@ -22,6 +23,8 @@ pub view Prompter() {
   } else if recital.show.breath.is_rested() {
     <p class="prompter">"Keys make the laugh. The pointer pulls the strings."</p>
   } else {
-    <p class="prompter">{advice(@next_kind, lips_for(hands.strings.hold))}</p>
+    <p class="prompter">
+      {advice(@next_kind, lips_for(hands.strings.hold), theater.is_joke_driving)}
+    </p>
   }
 }

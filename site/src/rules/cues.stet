@@ -16,6 +16,8 @@ pub type Cues {
   waiting: List<Syllable> = [],
   held: List<Held> = [],
   from_joke: List<Syllable> = [],
+  // Whether the latest cue came from the joke that's being told.
+  pub readonly was_joke: Bool = false,
 }
   claim @waiting.size <= most_waiting
 
@@ -51,7 +53,10 @@ pub fn Cues.release(edit self, grip: Grip) { @held.retain(it => it.grip != grip)
 pub fn Cues.release_all(edit self) { @held.clear() }
 
 // This replaces what's left of any earlier joke's laugh.
-pub fn Cues.amuse(edit self, laugh: [Syllable]) { @from_joke = laugh }
+pub fn Cues.amuse(edit self, laugh: [Syllable]) {
+  @from_joke = laugh
+  @was_joke = false
+}
 
 pub fn Cues.tick(edit self) {
   for edit held in @held { held.ticks_to_repeat = max(held.ticks_to_repeat - 1, 0) }
@@ -66,6 +71,7 @@ pub fn Cues.next(edit self) -> Syllable? {
     result is some(first) and old @waiting == [first] + @waiting
   }
 
+  @was_joke = false
   if not @waiting.is_empty() { return @waiting.remove(0) }
   if @held.find_where(it => it.ticks_to_repeat == 0) is some(position) {
     turn = @held.remove(position)
@@ -73,5 +79,7 @@ pub fn Cues.next(edit self) -> Syllable? {
     return turn.syllable
   }
 
-  if @is_amused() { @from_joke.remove(0) } else { none }
+  if not @is_amused() { return none }
+  @was_joke = true
+  @from_joke.remove(0)
 }
