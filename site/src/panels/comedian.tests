@@ -211,3 +211,14 @@ test "a typed joke with no sentence end inside it is all punchline, and is shown
   wait(1s)
   expect tab.texts(css(".joke strong")) == ["Nobody did."]
 }
+
+test "the book's penguin joke reaches a gasp under the hold that saves the most air" {
+  set_time_limit(120s)
+  tab = open_tab("/")
+  tab.set_frame_rate(10)
+  tab.type(css("#hold"), "40")
+  for _ in 0..10 { tab.click("Tell a joke") }
+  wait(45s)
+  expect tab.is_visible("83 bursts") and tab.is_disabled("Shush!")
+  expect Speaker.play.calls.find_where(call => call.args.burst.kind == :gasp) == 35
+}

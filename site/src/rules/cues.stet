@@ -24,6 +24,9 @@ pub type Cues {
   // A press that's waiting isn't lost when a key is let go or a joke is told.
   claim every method except [tap, press, next] { @waiting == old @waiting }
 
+  // Keys can't shorten a joke's laugh.
+  claim every method except [amuse, next] { @from_joke == old @from_joke }
+
 pub fn Cues.new() -> Cues { Cues {} }
 
 pub fn Cues.is_empty(self) -> Bool {
@@ -54,6 +57,8 @@ pub fn Cues.release_all(edit self) { @held.clear() }
 
 // This replaces what's left of any earlier joke's laugh.
 pub fn Cues.amuse(edit self, laugh: [Syllable]) {
+  claim @from_joke == laugh
+
   @from_joke = laugh
   @was_joke = false
 }
@@ -70,6 +75,11 @@ pub fn Cues.next(edit self) -> Syllable? {
   } else {
     result is some(first) and old @waiting == [first] + @waiting
   }
+
+  // A joke's laugh has no gaps, and loses a syllable only by giving it out.
+  claim if old @is_amused() { result is not none }
+  claim @from_joke == old @from_joke
+    or (result is some(first) and old @from_joke == [first] + @from_joke)
 
   @was_joke = false
   if not @waiting.is_empty() { return @waiting.remove(0) }

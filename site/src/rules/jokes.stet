@@ -67,12 +67,43 @@ fn end_of_setup(text: Str) -> Int {
 // The longer the joke, the longer the laugh. Each word earns a burst for every two characters, on
 // its first vowel.
 pub fn Joke.laugh(self) -> List<Syllable> {
+  claim result.size == @text().word_list().sum(word => (word.char_count() + 1) / 2)
+
+  // A long joke earns the 50 bursts within which history.stet proves that there's a gasp.
+  claim if characters_without_spaces(@text()) >= 100 { result.size >= 50 }
+
+  proof words_earn_half(@text())
   var syllables = List<Syllable>()
-  for word in @text().lower_ascii().words() {
-    syllables.grow_by(word.char_count().ceil_div(2), first_vowel(word))
+  for word in @text().words() {
+    syllables.grow_by(word.char_count().ceil_div(2), first_vowel(word.lower_ascii()))
   }
 
   syllables
+}
+
+// In UTF-8, each character has just one byte that isn't from 0x80 to 0xbf.
+spec fn characters_without_spaces(text: [u8]) -> Int {
+  text.count(byte => byte & 0xc0 != 0x80 and byte is not (' ' | '\t' | '\n' | '\r' | 12))
+}
+
+proof fn words_earn_half(text: [u8]) {
+  decreases text.size
+  claim 2 * text.word_list().sum(word => (word.char_count() + 1) / 2)
+    >= characters_without_spaces(text)
+
+  start = text.word_start(0)
+  prove characters_without_spaces(text[..start]) == 0
+  if start == text.size { return }
+  end = text.word_end(start + 1)
+  char_count_is_no_less(text[start..end])
+  words_earn_half(text[end..])
+  prove text == text[..start] + text[start..end] + text[end..]
+}
+
+proof fn char_count_is_no_less(text: [u8]) {
+  claim text.char_count() >= characters_without_spaces(text)
+
+  if text.size > 0 { char_count_is_no_less(text[..text.size - 1]) }
 }
 
 fn first_vowel(word: Str) -> Syllable {
