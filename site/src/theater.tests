@@ -153,3 +153,24 @@ test "a working output is captioned within 50 ms, even if frames come late"
   wait(3s)
   expect not tab.is_visible(stuck)
 }
+
+// Tells the shortest joke that's long, and waits until all of its laugh has been heard.
+fn hear_out_long_joke(hold: Str) -> BrowserTab {
+  tab = open_tab("/")
+  tab.set_frame_rate(10)
+  tab.type(css("#hold"), hold)
+  tab.paste("Your own joke", "ha ".repeat(50))
+  tab.press("enter")
+  for _ in 0..60 {
+    wait(1s)
+    if tab.is_visible("50 bursts") { return tab }
+  }
+
+  panic("the laugh didn't end")
+}
+
+test "a long joke reaches a gasp though the output stalls halfway"
+    with Speaker = StallingSpeaker([(4s, 7s)]) {
+  set_time_limit(120s)
+  expect hear_out_long_joke("40").count(css(".syllable.gasp")) > 0
+}
