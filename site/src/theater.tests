@@ -174,3 +174,20 @@ test "a long joke reaches a gasp though the output stalls halfway"
   set_time_limit(120s)
   expect hear_out_long_joke("40").count(css(".syllable.gasp")) > 0
 }
+
+table outages(number: Int) -> List<(Duration, Duration)> {
+  0    => [(0s, 4s)]
+  1    => [(2s, 3s), (4s, 5s), (6s, 7s), (8s, 9s)]
+  else => [(5s, 10s)]
+}
+
+test "however the output holds up a long joke, the singer gets no air back but by gasping"
+    with Speaker = StallingSpeaker(outages(each(0..3)), admits_it: each(false, true)) {
+  set_time_limit(120s)
+  tab = hear_out_long_joke(each("40", "100"))
+  expect tab.count(css(".syllable.gasp")) > 0
+  bursts = Speaker.play.calls.map(call => call.args.burst)
+  for i in 1..bursts.size {
+    expect bursts[i].air < bursts[i - 1].air or bursts[i - 1].kind == :gasp
+  }
+}

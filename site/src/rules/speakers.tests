@@ -17,11 +17,17 @@ pub FakeSpeaker is Speaker {
 data Span { start: Duration, end: Duration }
 
 // This plays bursts one after another in the test's time, on a clock that stands still during each
-// of `stalls`. Those are timed from the start of the test.
-pub type StallingSpeaker { stalls: List<(Duration, Duration)>, opened: Moment, sounds: List<Span> }
+// of `stalls`. Those are timed from the start of the test. If it `admits_it`, it says that it's off
+// during them.
+pub type StallingSpeaker {
+  stalls: List<(Duration, Duration)>,
+  admits_it: Bool,
+  opened: Moment,
+  sounds: List<Span>,
+}
 
-pub fn StallingSpeaker.new(stalls: [(Duration, Duration)]) -> StallingSpeaker {
-  StallingSpeaker { stalls, opened: Clock.now(), sounds: [] }
+pub fn StallingSpeaker.new(stalls: [(Duration, Duration)], admits_it: Bool = false) -> StallingSpeaker {
+  StallingSpeaker { stalls, admits_it, opened: Clock.now(), sounds: [] }
 }
 
 fn StallingSpeaker.time(self) -> Duration {
@@ -33,7 +39,12 @@ fn StallingSpeaker.time(self) -> Duration {
 
 pub StallingSpeaker is Speaker {
   fn switch_on(self) {}
-  fn is_on(self) -> Bool { true }
+
+  fn is_on(self) -> Bool {
+    now = Clock.now() - @opened
+    not (@admits_it and @stalls.any(((from, to)) => from <= now < to))
+  }
+
   fn is_behind(self) -> Bool { @sounds.any(it => it.start > @time()) }
   fn unheard(self) -> Size { @sounds.count(it => it.start >= @time()) }
   fn clock(self) -> F64 { F64(@time().ms()) / 1000.0 }
