@@ -54,7 +54,8 @@ more text after it. A sentence end is ".", "?", "!" or "…", then any closing q
 space. With none, the whole joke is the punchline. "Dr. Who" can fool this rule. The split doesn't
 change which syllables a joke earns.
 
-While a joke drives the laugh, the advice to a singer who's out of air is to press Shush!
+While a joke drives the laugh, the advice to a singer who's out of air is to press Shush! If that
+laugh has to wait for an output that's stalled or off, the singer waits too, and gets no air back.
 
 ### The breath
 

@@ -57,18 +57,20 @@ pub fn start_over() {
   @is_sound_stuck = false
 }
 
-fn laugh_if_cued() {
-  if not recital.show.breath.is_free() or not Speaker.is_on() { return }
+// If a stalled output were sent more, the sound would fall further and further behind the face.
+fn is_output_ready() -> Bool { Speaker.is_on() and not Speaker.is_behind() }
 
-  // Without this, an output that stalls would leave the sound further and further behind the face.
-  if Speaker.is_behind() { return }
+fn laugh_if_cued() {
+  if not recital.show.breath.is_free() or not is_output_ready() { return }
   syllable = @cues.next() else return
   @last_syllable = syllable
   recital.laugh(syllable, hands.strings)
 }
 
 fn tick() {
-  recital.tick()
+  // A singer who rested while a joke waited for the output could finish it without a gasp.
+  is_joke_held_up = @cues.is_amused() and recital.show.breath.is_free() and not is_output_ready()
+  if not is_joke_held_up { recital.tick() }
   @cues.tick()
   @ticks_without_sound = if Speaker.is_on() { 0 } else { @ticks_without_sound + 1 }
   laugh_if_cued()
