@@ -14,13 +14,13 @@ It's written in Stet, whose pages are experimental. It has only been tried in Ch
 
 - **A, S, D, F and G** fire *ha, hee, ho, heh* and *hoo*, as do the keys on the screen. A held key
   repeats, and several take turns. Pressing the stage repeats the last syllable.
-- **Point at the stage.** Up is a higher pitch, and right holds the laugh in. A mouse lets go when it
-  leaves the stage. A finger, the arrow keys and the sliders leave things where they put them.
+- **Point at the stage.** Up is a higher pitch, and right holds the laugh in. A mouse lets go when
+  it leaves the stage. A finger, the arrow keys and the sliders leave things where they put them.
 - **Hold it in** for giggles, then snorts, and then a blast. **Stop** for a moment to breathe.
 - **Tell a joke,** one of the page's or your own. The longer the joke, the longer the laugh.
-- **Save laugh** downloads the latest fit, or its last minute, as a WAV file. **Copy caption** copies
-  every fit. **Start over** stops the sound, clears the caption and the tears, and restores the
-  breath. It has no undo, and a reload clears the caption too.
+- **Save laugh** downloads the latest fit, or its last minute, as a WAV file. **Copy caption**
+  copies every fit. **Start over** stops the sound, clears the caption and the tears, and restores
+  the breath. It has no undo, and a reload clears the caption too.
 - A hidden tab freezes the singer, who then goes on with the same fit and the same air.
 
 ## The rules
@@ -36,7 +36,8 @@ Three things must always hold:
 ### The sound
 
 A syllable joins the caption, its count and what's copied or saved once its sound has begun. With a
-working output, that's within 50 ms. The air, the tears and the face change when the burst is sent.
+working output, that's within 50 ms. It goes by the output's own clock, so a delay after that, as in
+wireless headphones, isn't counted. The air, the tears and the face change when the burst is sent.
 
 An output has stalled if the browser says that its sound is on, but plays nothing. Once a burst has
 waited a second for one, the page says "The sound is stuck." until the output plays again or Start
@@ -47,12 +48,13 @@ it. That message, and the one that the sound is off, are in sight whenever the s
 
 A typed joke can have 200 characters, not counting spaces at either end. A longer one is refused
 when it's told: the page says by how much it's too long, it stays in the field, and any joke that's
-under way goes on. A joke that's told empties the field.
+under way goes on. A joke that's told empties the field. A character is a Unicode code point, so
+some emoji count as several.
 
 A typed joke is timed like the book's. Its punchline is all that follows the last sentence end with
 more text after it. A sentence end is ".", "?", "!" or "…", then any closing quotation marks, then a
 space. With none, the whole joke is the punchline. "Dr. Who" can fool this rule. The split doesn't
-change which syllables a joke earns.
+change which syllables a joke earns. The closing quotation marks are `" ' ” ’ » ›`.
 
 While a joke drives the laugh, the advice to a singer who's out of air is to press Shush! If that
 laugh has to wait for an output that's stalled or off, the singer waits too, and gets no air back.
@@ -88,9 +90,11 @@ are counted in the rules' ticks, of which there are 100 in a second.
 - However it's held, a laugh with no pause of 0.4 seconds reaches a gasp within 50 bursts.
 - There's one voice: the show refuses a burst until the last has ended, and then accepts one
   whenever the speaker is on.
-- The caption gains exactly the bursts that are sent to the speaker, in order, and none of the
-  show's methods drops one. Each is spelled as one word, of letters alone. None is sent or captioned
-  while the speaker says that it's off.
+- The show keeps exactly the bursts that are sent to the speaker, in order, and none of its methods
+  drops one. None is sent while the speaker says that it's off.
+- The caption is those bursts, less the latest ones that the speaker said had yet to begin when it
+  was last asked. Each is spelled as one word, of letters alone. That the caption doesn't shrink is
+  checked each time. The speaker's answer, and how soon it's asked, are only tested.
 - Every burst raises the tears until the room is full, and they don't drain during a fit. A fit is
   over after 2.5 seconds of silence. A burst is underwater just when the tears are 130 cm or more.
 
@@ -98,6 +102,11 @@ These are proved of the code around the show, or checked by the compiler from ap
 package.stet:
 
 - The queue keeps up to three presses, gives them out in order, and drops any more.
+- Typed text is refused just when it's over 200 characters, not counting spaces at either end.
+  Otherwise the joke that's made of it has all of that text, in order.
+- Each word of a joke earns a burst for every two characters, rounded up, so a long joke earns at
+  least the 50 within which there's a gasp. Until the joke is stopped or replaced, the queue always
+  has a cue to give, and drops none of the joke's.
 - The mouse lets go of the strings without changing where they rest. Setting the pitch, the hold or
   the singer changes nothing else, whether or not the mouse has the strings.
 - Nothing but the show sends the speaker a burst, and no other file uses the browser's sound.
@@ -105,35 +114,41 @@ package.stet:
 - Only the Start over button can start over or silence the speaker, and starting over always
   silences it. Only the page's clock moves the show's time on.
 
-Only recital.stet can change the page's show, and its three functions are proved to do just one
-laugh, one tick or a start over. Nothing stops a fourth from putting back an earlier show, so a
-`tested claim` there looks for lost syllables after every event of every page test.
+Only recital.stet can change the page's show, and its four functions are proved to do just one
+laugh, one tick, one update of the caption or a start over. Nothing stops a fifth from putting back
+an earlier show, so a `tested claim` there looks for lost bursts after every event of every page
+test.
 
 These are **only tested**:
 
 - What's heard. test/real_sound.mjs plays the built page in real time, and records Chromium's audio
   thread. Every kind of burst has to match, sample for sample, the file that's saved from the
-  caption. No two sounds may overlap, even if frames come late or the output is interrupted. The
-  singer waits for an output that has stalled, so the caption is at most one burst ahead of the one
-  that's sounding. Start over stops the sounds that it clears, within 40 ms and without a click.
-- That the page feeds the show the right syllable, pitch and hold, and 100 ticks a second, and so
-  that a long joke ends in gasping.
+  caption. No two sounds may overlap, even if frames come late or the output is interrupted. No
+  syllable may be drawn before its sound has begun, or long after, and a stalled output is sent two
+  bursts at most. Start over stops the sounds that it clears, within 40 ms and without a click.
+- The messages about the sound: when they come and go, and that they're inside the window.
+- That the page feeds the show the right syllable, pitch and hold, and 100 ticks a second, and
+  leaves no pause in a joke's laugh, even if the output stalls or goes off. A long joke's gasp rests
+  on that.
+- That the field and the card keep a joke whole, where its punchline starts, and its timing.
 - Air does return after 0.4 seconds of silence, and three seconds restore the singer.
 - A blast does leave the lips open for three more bursts, unless the lungs fill first.
 - Each gasp wins back less air than the last, down to 18, until the lungs have been full again.
-- The voice's pitch, vowels, loudness and gargle. These are measured from its samples. Nobody has yet
-  judged it by ear, and the levels to tune are in site/src/voice/gesture.stet.
-- The controls, the jokes, the saved file, and all that the page draws, including the caption and
+- The voice's pitch, vowels, loudness and gargle. These are measured from its samples. Nobody has
+  yet judged it by ear, and the levels to tune are in site/src/voice/gesture.stet.
+- The controls, the advice, the saved file, and all that the page draws, including the caption and
   the map.
 - The stage, the caption and the keys fit the window together, from 320 by 480 or 568 by 320 up. So
-  do the book's jokes, and 160 capitals of ordinary text. That many of the widest letters may not.
+  do the book's jokes, and 200 capitals of ordinary text. That many of the widest letters may not.
 
 ## The code
 
-In site/src, rules/ has the breath, the show, the queue of keys and the strings, with no vars or
-views. voice/ turns a burst into samples, stage/ draws the singer and the room, and panels/ has the
-controls. recital.stet, theater.stet and hands.stet hold the state.
+In site/src, rules/ has the breath, the show, the queue of keys, the jokes and the strings, with no
+vars or views. voice/ turns a burst into samples, stage/ draws the singer and the room, and panels/
+has the controls. recital.stet, theater.stet and hands.stet hold the state.
 
 The page uses Stet's look, icons and toasts. It leaves out widgets/shortcuts, which reports presses,
-since these keys are held and let go. The caption scrolls itself rather than using `follow`, which
-moved the page tests from the simulated browser to Chromium, and made them much slower.
+since these keys are held and let go. The messages about the sound aren't toasts, since the page
+can't take a toast back when the sound returns. The caption scrolls itself rather than using
+`follow`, which moved the page tests from the simulated browser to Chromium, and made them much
+slower.
