@@ -105,8 +105,8 @@ package.stet:
 - Typed text is refused just when it's over 200 characters, not counting spaces at either end.
   Otherwise the joke that's made of it has all of that text, in order.
 - Each word of a joke earns a burst for every two characters, rounded up, so a long joke earns at
-  least the 50 within which there's a gasp. Until the joke is stopped or replaced, the queue always
-  has a cue to give, and drops none of the joke's.
+  least the 50 within which there's a gasp. While any of them are left, the queue always has a cue
+  to give. It drops none, unless the joke is stopped or replaced.
 - The mouse lets go of the strings without changing where they rest. Setting the pitch, the hold or
   the singer changes nothing else, whether or not the mouse has the strings.
 - Nothing but the show sends the speaker a burst, and no other file uses the browser's sound.
