@@ -308,6 +308,24 @@ const tests = {
     assert.deepEqual(await tab.run(() => sounds.map((it) => it.samples.length > 0)), [true, true, true]);
   },
 
+  async "a sound hasn't begun if the clock is past its start by only a rounding error"(tab) {
+    await tab.run(stall);
+    await tab.press("a");
+    await waitUntilSent(tab, 1);
+    await tab.run(() => {
+      Object.defineProperty(output, "currentTime", { value: output.currentTime + 1e-12 });
+    });
+    await sleep(200);
+    assert.equal(await tab.count(".syllable"), 0);
+
+    // Start over has to agree, or the next burst would be counted behind this one.
+    await tab.click("Start over");
+    await tab.press("d");
+    await tab.waitFor(".prompter[role=alert]");
+    const [first, second] = await tab.run(() => sounds);
+    assert.equal(second.due, first.due);
+  },
+
   async "starting over stops the sounds that are waiting"(tab) {
     await tab.run(stall);
 
