@@ -26,7 +26,10 @@ pub type StallingSpeaker {
   sounds: List<Span>,
 }
 
-pub fn StallingSpeaker.new(stalls: [(Duration, Duration)], admits_it: Bool = false) -> StallingSpeaker {
+pub fn StallingSpeaker.new(
+  stalls: [(Duration, Duration)],
+  admits_it: Bool = false,
+) -> StallingSpeaker {
   StallingSpeaker { stalls, admits_it, opened: Clock.now(), sounds: [] }
 }
 
