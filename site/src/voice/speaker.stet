@@ -8,6 +8,10 @@ import ./synth
 // The times are in seconds, on the output's own clock.
 data Sound { source: AudioBufferSourceNode, volume: GainNode, start: F64, end: F64 }
 
+// A stalled clock can stand on a sound's start, give or take a rounding error. So a sound has begun
+// only once the clock has passed its first sample, which is silent.
+fn Sound.has_begun(self, now: F64) -> Bool { now > @start + 1.0 / F64(signal.sample_rate) }
+
 // A sound that's stopped dead clicks, so it's given this long to die away.
 const fade_seconds = 0.03
 
@@ -30,10 +34,9 @@ pub WebSpeaker is Speaker {
     speaker.audio is some(context) and speaker.sounds.any(it => it.start > context.current_time)
   }
 
-  // A stalled clock can stand at a sound's start, so the sound hasn't begun until it has passed it.
   fn unheard(self) -> Size {
     now = @clock()
-    speaker.sounds.count(it => it.start >= now)
+    speaker.sounds.count(it => not it.has_begun(now))
   }
 
   fn clock(self) -> F64 { speaker.audio?.current_time else 0.0 }
@@ -68,7 +71,7 @@ pub WebSpeaker is Speaker {
     context = speaker.audio else return
     var fading = List<Sound>()
     for sound in speaker.sounds {
-      if @is_on() and sound.start < context.current_time {
+      if @is_on() and sound.has_begun(context.current_time) {
         sound.volume.gain.set_target_at_time(0, context.current_time, fade_seconds / 10.0)
         end = min(sound.end, context.current_time + fade_seconds)
         sound.source.stop(end)
