@@ -18,6 +18,7 @@ It's written in Stet, whose pages are experimental. It has only been tried in Ch
   it leaves the stage. A finger, the arrow keys and the sliders leave things where they put them.
 - **Hold it in** for giggles, then snorts, and then a blast. **Stop** for a moment to breathe.
 - **Tell a joke,** one of the page's or your own. The longer the joke, the longer the laugh.
+- **Keep laugh** keeps the latest fit as a take, and **1 to 9** play the takes on cue.
 - **Save laugh** downloads the latest fit, or its last minute, as a WAV file. **Copy caption**
   copies every fit. **Start over** stops the sound, clears the caption and the tears, and restores
   the breath. It has no undo, and a reload clears the caption too.
@@ -25,13 +26,17 @@ It's written in Stet, whose pages are experimental. It has only been tried in Ch
 
 ## The rules
 
-Three things must always hold:
+These must always hold:
 
 - The caption never shows a syllable that hasn't begun to sound, and shows every one that has, until
   Start over.
 - A typed joke is told whole or refused, and never cut.
 - Every long joke that's told to its end makes the singer gasp, however it's held. A long joke has
   100 characters or more, not counting spaces.
+- Played to a singer with full air and no pressure, and left alone, a take gives the very bursts and
+  timing that were kept. Only the gargle may differ, since it follows the tears.
+- A take gets no free air, and never sounds over another burst.
+- A take is kept whole or refused. Until it's deleted, only its name can change.
 
 ### The sound
 
@@ -58,6 +63,49 @@ change which syllables a joke earns. The closing quotation marks are `" ' ‚Äù ‚Ä
 
 While a joke drives the laugh, the advice to a singer who's out of air is to press Shush! If that
 laugh has to wait for an output that's stalled or off, the singer waits too, and gets no air back.
+
+### Keeping a take
+
+Keep laugh makes a take of the latest fit, as far as it's been heard, whatever played it. It's
+disabled while the caption is empty, and interrupts nothing. A take has each burst's syllable,
+singer, pitch and hold, and the pause before it. It has no joke card.
+
+There are nine places, 1 to 9, and a new take gets the lowest that's free. If all are full, or the
+fit has over 200 bursts, nothing is kept and the page says why.
+
+A take is first named for its first three words in the caption, or all if it has fewer. It can be
+renamed, with 1 to 24 characters, which are counted as a joke's are. Any other name is refused, with
+the reason, and the old one stays. Delete asks first, and the other takes keep their numbers.
+
+Takes outlast Start over and a reload, and every tab has the same ones. If the browser won't store a
+change, the page says so, and the takes stay as they were. If what's stored can't be read, the page
+says so, and works as if there were no takes.
+
+### Playing a take
+
+A take's number key plays it from the start, as does its button, which shows its number, its name
+and whether it's playing. Holding the key doesn't restart it. An empty place does nothing, and
+digits typed in a field are only text.
+
+The singer performs a take with the breath of the moment, so a tired singer wheezes where the
+rehearsal had a belly laugh. The air, the tears, the caption and Save laugh treat these bursts like
+any others.
+
+The first burst comes as soon as the voice is free. Each later one waits until the voice has been
+silent for its pause. Presses and held keys get the voice first, with the player's own singer, pitch
+and hold. The take then goes on, and loses nothing. While it waits for an output that's stalled or
+off, the singer gets no air beyond what the pause gives.
+
+A take's bursts have their own singer, pitch and hold, wherever the pointer is. The stage shows
+those, through the pauses too. Afterwards the player's own are as the player left them.
+
+Playing a take stops any joke or take that's under way. Telling a joke stops a take, unless the joke
+is refused. Shush!, Start over and deleting the take stop it too. Only Start over cuts a burst
+short. During a take, the advice to a singer who's out of air is to press Shush!
+
+At 1280 by 800, the stage, Keep laugh and all nine takes' buttons are in sight together. In a
+smaller window, playing a take brings the stage into sight. With no takes, the page says how to make
+one.
 
 ### The breath
 
