@@ -1,4 +1,5 @@
 // One burst of laughter, and how the caption spells it.
+import json { Json }
 import ./breath { Air, Hold, Kind, Lips }
 
 pub table Syllable | shortcut: Str | loud: Str | giggle: Str | snort: Str | blast: Str | wheeze: Str
@@ -22,6 +23,10 @@ pub table Singer | billing: Str {
 // What the puppeteer has chosen, apart from the syllable.
 pub data Strings { singer: Singer = :diva, pitch: Pitch = 50, hold: Hold = 0 }
 
+pub Syllable is Json
+pub Singer is Json
+pub Strings is Json
+
 pub data Burst {
   syllable: Syllable,
   kind: Kind,
@@ -35,6 +40,15 @@ pub data Burst {
 }
 
 pub fn Burst.opens_fit(self) -> Bool { @starts_at == 0 }
+
+// The bursts from the last one that opens a fit.
+pub fn latest_fit(bursts: [Burst]) -> [Burst] {
+  claim result.size <= bursts.size and result == bursts[bursts.size - result.size..]
+  claim every i in 0..result.size { (result[i].starts_at == 0) == (i == 0) }
+  claim result.is_empty() == every past in bursts { past.starts_at > 0 }
+
+  bursts[(bursts.find_last_where(it => it.opens_fit()) else bursts.size)..]
+}
 
 // How far the mouth is shut, from 0 to 1.
 pub fn Burst.closure(self) -> F64 {

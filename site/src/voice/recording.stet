@@ -1,6 +1,6 @@
 // Makes a sound file of a fit, by playing its part of the caption again.
 import ../rules/breath { ticks_a_second }
-import ../rules/burst { Burst }
+import ../rules/burst { Burst, latest_fit }
 import ./signal { sample_rate }
 import ./synth { render, samples_a_tick }
 
@@ -8,12 +8,13 @@ import ./synth { render, samples_a_tick }
 const longest_ticks = 60 * ticks_a_second
 
 // Returns the latest fit as a WAV file, or its last minute if it's longer.
-pub fn record_latest_fit(caption: [Burst]) -> List<u8> { wav_file(perform(latest_fit(caption))) }
+pub fn record_latest_fit(caption: [Burst]) -> List<u8> {
+  wav_file(perform(last_minute(latest_fit(caption))))
+}
 
-fn latest_fit(caption: [Burst]) -> List<Burst> {
-  opening = caption.find_last_where(it => it.opens_fit()) else return []
-  end = caption[caption.size - 1].starts_at
-  caption[opening..].filter(it => end - it.starts_at <= longest_ticks)
+fn last_minute(fit: [Burst]) -> List<Burst> {
+  end = fit.last()?.starts_at else return []
+  fit.filter(it => end - it.starts_at <= longest_ticks)
 }
 
 // The pauses between the bursts are kept.

@@ -15,9 +15,9 @@ test "a file has the header that players expect" {
 }
 
 test "only the latest fit is recorded, and only its last minute" {
-  expect latest_fit([]).is_empty()
-  expect latest_fit(chuckles_at([0, 20, 40, 0, 30])) == chuckles_at([0, 30])
-  expect latest_fit(chuckles_at([0, 99, 100, 6100])) == chuckles_at([100, 6100])
+  expect last_minute(latest_fit([])).is_empty()
+  expect last_minute(latest_fit(chuckles_at([0, 20, 40, 0, 30]))) == chuckles_at([0, 30])
+  expect last_minute(latest_fit(chuckles_at([0, 99, 100, 6100]))) == chuckles_at([100, 6100])
 }
 
 test "a pause is recorded as silence" {

@@ -1,0 +1,40 @@
+import ./burst { latest_fit }
+
+// Belly laughs, which last 24 ticks, at these times.
+fn fit_at(times: [Size]) -> List<Burst> {
+  times.map(starts_at => Burst { syllable: :ha, kind: :belly, starts_at })
+}
+
+test "a take has the latest fit, with the silence before each burst" {
+  caption = fit_at([0, 24, 0, 24, 49, 322])
+  expect Take.of_fit(latest_fit(caption), "id") is some(made)
+    and made.beats.map(it => Int(it.pause)) == [0, 0, 1, 249]
+}
+
+test "a take is named for its first three words, or all if it has fewer" {
+  fit = [
+    Burst { syllable: :hee, kind: :snort },
+    Burst { syllable: :ho, kind: :belly, lips: :sealed, starts_at: 30 },
+    Burst { syllable: :hoo, kind: :gasp, starts_at: 60 },
+    Burst { syllable: :ha, kind: :belly, starts_at: 130 },
+  ]
+  (size, name) = each((1, "sneerk"), (2, "sneerk HMPH"), (4, "sneerk HMPH WHOOP"))
+  expect Take.of_fit(fit[..size], "id")?.name == name
+}
+
+test "a fit of 200 bursts is kept whole, though it lasts minutes, and a longer one is refused" {
+  fit = fit_at(List.filled_by(201, i => 200 * i))
+  expect Take.of_fit(latest_fit(fit[..200]), "id")?.beats.size == 200
+  expect Take.of_fit(fit, "id") is none
+}
+
+test "a name has 1 to 24 characters, not counting spaces at either end" {
+  (letter, margin) = (each("a", "🤡"), each("", " \u{a0}"))
+  for length in [1, 24] {
+    expect name_from_typed(margin + letter.repeat(length) + margin) == letter.repeat(length)
+  }
+
+  for length in [0, 25] {
+    expect name_from_typed(margin + letter.repeat(length) + margin) is none
+  }
+}
