@@ -46,6 +46,8 @@ main > header { grid-column: 1 / -1; display: flex; align-items: center; gap: 0 
   pointer-events: none;
 }
 
+.house { display: grid; grid-template-columns: minmax(0, 1fr); gap: 12px; align-self: start; }
+
 /* The stage, the caption and the keys always fit the window together. */
 .theater { display: grid; grid-template: 1fr auto auto / minmax(0, 1fr); gap: 12px; height: clamp(440px, 100dvh - 80px, 1000px); }
 
@@ -63,7 +65,12 @@ main:has(.prompter[role="alert"]) .toasts { --toasts-inset: 2.75rem 1rem auto au
 .reading > :first-child { font-size: inherit; font-weight: 700; }
 
 @media (min-width: 861px) {
-  .theater { position: sticky; top: 10px; }
+  .house { position: sticky; top: 10px; }
+}
+
+/* In a large window, the stage gives up enough room for the two rows of takes to fit as well. */
+@media (min-width: 1240px) and (min-height: 680px) {
+  .theater { height: min(100dvh - 198px, 1000px); }
 }
 
 @media (max-width: 860px) {

@@ -7,6 +7,7 @@ import ./panels/keys { Keys }
 import ./panels/prompter { Prompter }
 import ./panels/sliders { Sliders }
 import ./panels/souvenirs { Souvenirs }
+import ./panels/takes { Takes }
 import ./recital
 import ./rules/show { Show, Speaker }
 import ./stage/stage { Stage }
@@ -38,10 +39,13 @@ fn key_down(event: KeyEvent) {
 view Page() {
   <main class="light" on.keydown={key_down(event)} on.keyup={keys.key_up(event)}>
     <header><h1>"The Laughing Machine"</h1><Prompter/></header>
-    <div class="theater">
-      <Stage><JokeCard/></Stage>
-      <Caption/>
-      <Keys/>
+    <div class="house">
+      <div class="theater">
+        <Stage><JokeCard/></Stage>
+        <Caption/>
+        <Keys/>
+      </div>
+      <Takes/>
     </div>
     <aside>
       <JokeForm/>

@@ -9,6 +9,9 @@ pub fn hold_key(tab: BrowserTab, letter: Str, time: Duration) {
   tab.key_up(letter)
 }
 
+// Each take's number and name.
+pub fn takes_of(tab: BrowserTab) -> List<Text> { tab.texts(css(".cue")) }
+
 // An attribute of a shape, as a number.
 pub fn measure(tab: BrowserTab, shape: Str, name: Str) -> F64 {
   tab.attribute(shape, name)?.to_float() else panic("the shape has no such number")
@@ -17,7 +20,7 @@ pub fn measure(tab: BrowserTab, shape: Str, name: Str) -> F64 {
 // Windows from a small phone's, either way up, to a monitor's. They include the tightest size for
 // each layout.
 pub fn window_sizes() -> List<(Int, Int)> {
-  var sizes: List<(Int, Int)> = [(320, 480), (320, 568), (390, 760)]
+  var sizes: List<(Int, Int)> = [(320, 480), (320, 568), (390, 760), (1240, 680), (1280, 800)]
   for width in [568, 860, 861, 1101, 1366, 1920] {
     for height in [320, 412, 520, 521, 601, 620, 1080] { sizes.push((width, height)) }
   }

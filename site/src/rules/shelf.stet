@@ -17,7 +17,7 @@ pub type Shelf { pub readonly places: List<Take?> }
     }
   }
 
-pub Shelf is Json
+pub Shelf is Json { is_saved = true }
 
 pub fn Shelf.new() -> Shelf {
   claim result.is_empty()
