@@ -34,6 +34,7 @@ claim never uses Show.tick except [theater.keep_time]
 fn key_down(event: KeyEvent) {
   keys.key_down(event)
   sliders.key_down(event)
+  takes.key_down(event)
 }
 
 view Page() {

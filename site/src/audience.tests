@@ -9,7 +9,7 @@ pub fn hold_key(tab: BrowserTab, letter: Str, time: Duration) {
   tab.key_up(letter)
 }
 
-// Each take's number and name.
+// What each take's button shows.
 pub fn takes_of(tab: BrowserTab) -> List<Text> { tab.texts(css(".cue")) }
 
 // An attribute of a shape, as a number.

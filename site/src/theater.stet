@@ -4,7 +4,9 @@ import ./recital
 import ./rules/breath { ticks_a_second }
 import ./rules/burst { Syllable }
 import ./rules/cues { Cues, Grip }
+import ./rules/playback { Playback }
 import ./rules/show { Show, Speaker }
+import ./rules/takes { Take }
 
 const tick_ms = 1000.0 / F64(ticks_a_second)
 
@@ -13,6 +15,11 @@ const longest_frame_ms = 100.0
 
 pub var cues = Cues()
 var last_syllable = Syllable.ha
+
+// A take is under way until its last burst has ended.
+var playback: Playback? = none
+pub live playing_id: Text? = @playback?.of.id
+tested claim @playback is none or not @cues.is_amused()
 
 // A joke drives the laugh until its last burst has ended.
 pub live is_joke_driving =
@@ -49,11 +56,23 @@ pub fn release(grip: Grip) {
 pub fn release_all() { @cues.release_all() }
 
 pub fn amuse(laugh: [Syllable]) { @cues.amuse(laugh) }
-pub fn hush() { @cues.amuse([]) }
+
+pub fn hush() {
+  @cues.amuse([])
+  @playback = none
+}
+
+pub fn play(kept: Take) {
+  Speaker.switch_on()
+  hush()
+  @playback = Playback(kept)
+  laugh_if_cued()
+}
 
 pub fn start_over() {
   recital.start_over()
   @cues = Cues()
+  @playback = none
   @is_sound_stuck = false
 }
 
@@ -61,10 +80,20 @@ pub fn start_over() {
 fn is_output_ready() -> Bool { Speaker.is_on() and not Speaker.is_behind() }
 
 fn laugh_if_cued() {
-  if not recital.show.breath.is_free() or not is_output_ready() { return }
-  syllable = @cues.next() else return
-  @last_syllable = syllable
-  recital.laugh(syllable, hands.strings)
+  // A take only gets the voice when no key wants it.
+  claim before Playback.next(_, _) { last Cues.next returned none }
+
+  if not recital.show.breath.is_free() { return }
+  if @playback is some(current) and current.is_done() { @playback = none }
+  if not is_output_ready() { return }
+  if @cues.next() is some(syllable) {
+    @last_syllable = syllable
+    recital.laugh(syllable, hands.strings)
+  } else if edit @playback is some(current) {
+    beat = current.next(recital.show.ticks_of_silence()) else return
+    @last_syllable = beat.syllable
+    recital.laugh(beat.syllable, beat.strings)
+  }
 }
 
 fn tick() {
@@ -77,7 +106,7 @@ fn tick() {
 }
 
 task keep_time {
-  run while not recital.show.is_at_rest() or not @cues.is_empty()
+  run while not recital.show.is_at_rest() or not @cues.is_empty() or @playback is not none
 
   var ticked_to = await Window.next_frame()
   loop {

@@ -24,6 +24,7 @@ action tell(next: Joke) {
   await until not theater.cues.is_amused() and recital.show.breath.is_free()
 }
 
+// Stops any joke or take that's under way.
 pub fn stop() {
   tell.stop()
   theater.hush()
@@ -77,7 +78,7 @@ pub view JokeForm() {
       <button class="primary">
         if @own_joke.is_blank() { "Tell a joke" } else { "Tell my joke" }
       </button>
-      <button type="button" disabled={not tell.running} on.click={stop()}>"Shush!"</button>
+      <button type="button" disabled={not tell.running and theater.playing_id is none} on.click={stop()}>"Shush!"</button>
     </div>
   </form>
 }

@@ -44,8 +44,8 @@ pub view Souvenirs() {
     <button disabled={@is_blank} on.click={copy_caption()}>
       <Icon name={icons.copy_icon}/>"Copy caption"
     </button>
-    // A burst that's stuck can be cleared, even if the caption is empty.
-    <StartOver is_disabled={recital.show.sent.is_empty()}/>
+    // A burst or a take that's stuck can be cleared, even if the caption is empty.
+    <StartOver is_disabled={recital.show.sent.is_empty() and theater.playing_id is none}/>
   </div>
 }
 

@@ -8,6 +8,7 @@ p[role="alert"] { color: var(--gold); font-weight: 700; }
 .take { display: flex; height: 50px; }
 
 .cue {
+  position: relative;
   flex: 1;
   display: flex;
   align-items: center;
@@ -22,6 +23,10 @@ p[role="alert"] { color: var(--gold); font-weight: 700; }
   text-align: left;
   white-space: normal;
 }
+
+.cue:hover { background: white; }
+.cue:has(.playing) { background: var(--gold); }
+.playing { position: absolute; top: -0.65rem; right: 0.4rem; padding: 0 0.5rem; border-radius: 1rem; background: #b3264a; color: white; font-size: 0.7rem; font-weight: 700; line-height: 1rem; }
 
 .name { flex: 1; min-width: 0; max-height: 3.45em; overflow: hidden; font-size: 0.78rem; font-weight: 700; line-height: 1.15; overflow-wrap: anywhere; }
 

@@ -1,11 +1,41 @@
 // The laughs that have been kept.
 import icons { Icon }
+import widgets/shortcuts
 import widgets/toasts
 import ../recital
 import ../repertoire
 import ../rules/burst { latest_fit }
 import ../rules/shelf { Place, place_count }
 import ../rules/takes { Take, most_beats }
+import ../theater
+import ./comedian
+
+live commands = List.filled_by(place_count, place => shortcuts.Command {
+  id: place,
+  label: "Play take {place + 1}",
+  keys: "{place + 1}",
+})
+
+var listener = shortcuts.Listener()
+
+pub fn key_down(event: KeyEvent) {
+  if @listener.press(as_digit(event), @commands) is some(place) and not event.repeat { play(place) }
+}
+
+// The top row goes by where its keys are, since a French keyboard's digits need a second hand.
+fn as_digit(event: KeyEvent) -> KeyEvent {
+  KeyEvent { ..event, key: event.code.strip_prefix("Digit") else event.key }
+}
+
+expect as_digit(KeyEvent { key: "é", code: "Digit2" }).key == "2"
+expect as_digit(KeyEvent { key: "2", code: "Numpad2" }).key == "2"
+
+fn play(place: Place) {
+  kept = repertoire.shelf.places[place] else return
+  comedian.stop()
+  theater.play(kept)
+  Window.scroll_into_view("stage")
+}
 
 fn keep() {
   refusal: Text = match repertoire.keep(latest_fit(recital.show.caption())) {
@@ -41,6 +71,9 @@ pub view Takes() {
 
 view TakeButtons(place: Place, kept: Take) {
   <div class="take">
-    <div class="cue"><kbd>"{place + 1}"</kbd>" "<span class="name">{kept.name}</span></div>
+    <button class="cue" aria-keyshortcuts="{place + 1}" on.click={play(place)}>
+      <kbd>"{place + 1}"</kbd>" "<span class="name">{kept.name}</span>
+      if theater.playing_id == kept.id { " "<span class="playing">"playing"</span> }
+    </button>
   </div>
 }

@@ -110,6 +110,17 @@ pub fn Show.new() -> Show {
 
 pub fn Show.is_in_fit(self) -> Bool { @ticks_to_calm > 0 }
 
+// How long ago the last burst ended. This stops growing once the fit is over.
+pub fn Show.ticks_of_silence(self) -> Size {
+  claim if @is_in_fit() and @sent.last() is some(last) {
+    result == max(silence_after(last, @fit_ticks), 0)
+  } else {
+    result == 250
+  }
+
+  ticks_to_calm_down - @ticks_to_calm
+}
+
 pub fn Show.is_underwater(self) -> Bool { @tears >= mouth_height }
 
 // Whether time has nothing left to change.

@@ -1,0 +1,199 @@
+// How a take is played. Keeping one is tested in panels/takes.tests.
+import test_tabs { BrowserTab, becomes_true, css, open_tab, wait }
+import ./audience { caption_of, hold_key, takes_of }
+import ./rules/burst { Burst, Strings }
+import ./rules/show { Speaker }
+import ./rules/speakers { FakeSpeaker }
+
+with test_tabs, Speaker = FakeSpeaker {}
+
+fn played() -> List<Burst> { Speaker.play.calls.map(call => call.args.burst) }
+
+fn wait_for_bursts(tab: BrowserTab, count: Int) {
+  for _ in 0..200 {
+    if tab.is_visible(count.with_noun("burst", "bursts")) { return }
+    wait(50ms)
+  }
+
+  panic("there were never {count} bursts")
+}
+
+// Take 1 is "HA HEE HO HEH HOO", with no pauses.
+fn open_with_five_vowels() -> BrowserTab {
+  tab = open_tab("/")
+  tab.type("Your own joke", "ha hi ho he hu")
+  tab.press("enter")
+  wait(2s)
+  tab.click("Keep laugh")
+  tab.click("Start over")
+  tab
+}
+
+// Take 1 is the Baron's "HA", a second of silence, and Little Pip's "HEE". The Diva is on stage.
+fn open_with_a_pause() -> BrowserTab {
+  tab = open_tab("/")
+  tab.click("The Baron")
+  tab.press("a")
+  wait(1250ms)
+  tab.click("Little Pip")
+  tab.press("s")
+  tab.click("Keep laugh")
+  tab.click("Start over")
+  tab.click("The Diva")
+  tab
+}
+
+// This is the ticket's case 1.
+test "after a reload, a take saves as the very same file" {
+  set_time_limit(120s)
+  tab = open_tab("/")
+  tab.press("a")
+  wait(1240ms)
+  tab.press("s")
+  wait(100ms)
+  tab.press("d")
+  wait(500ms)
+  tab.click("Save laugh")
+  tab.click("Keep laugh")
+  wait(1s)
+  tab.reload()
+  expect caption_of(tab) == "" and takes_of(tab) == ["1 HA HEE HO"]
+  fresh = tab.screen()
+  tab.press("2")
+  wait(1s)
+  expect tab.screen() == fresh
+
+  tab.press("1")
+  wait_for_bursts(tab, 3)
+  expect caption_of(tab) == "HA HEE HO" and tab.is_visible("Air: 84")
+  tab.click("Save laugh")
+  wait(1s)
+  expect tab.downloads() is [before, after] and before.body == after.body
+}
+
+// This is the ticket's case 3.
+test "a tired singer wheezes through a take, and a rested one doesn't" {
+  set_time_limit(120s)
+  tab = open_with_five_vowels()
+  tab.key_down("a")
+  wait_for_bursts(tab, 11)
+  expect tab.is_visible("Air: 24")
+  tab.key_up("a")
+  tab.press("1")
+  wait_for_bursts(tab, 16)
+  expect caption_of(tab).ends_with(" ha hhhah hhhee hhhoh HEHHH hoo")
+  wait(3200ms)
+  tab.press("1")
+  wait(2s)
+  expect caption_of(tab).ends_with(" HEHHH hoo HA HEE HO HEH HOO")
+}
+
+// This is the ticket's case 4.
+test "a key cuts into a take, Shush stops one, and one stops a joke" {
+  set_time_limit(120s)
+  tab = open_with_five_vowels()
+  tab.press("1")
+  wait(100ms)
+  tab.press("g")
+  wait(2s)
+  expect caption_of(tab) == "HA HOO HEE HO HEH hoo"
+
+  tab.click("Start over")
+  tab.press("1")
+  wait(350ms)
+  tab.click("Shush!")
+  wait(2s)
+  expect caption_of(tab) == "HA HEE" and Speaker.silence.calls.size == 2
+
+  tab.click("Start over")
+  tab.click("Tell a joke")
+  wait(1s)
+  expect tab.count(css(".joke")) == 1
+  tab.press("1")
+  expect tab.count(css(".joke")) == 0
+  wait(5s)
+  expect caption_of(tab) == "HA HEE HO HEH HOO"
+}
+
+test "a take's button plays it, and says so until its last burst has ended" {
+  set_time_limit(120s)
+  tab = open_with_five_vowels()
+  tab.click("1 HA HEE HO")
+  wait(1100ms)
+  expect tab.is_visible("5 bursts") and takes_of(tab) == ["1 HA HEE HO playing"]
+  expect tab.is_enabled("Shush!")
+  wait(200ms)
+  expect takes_of(tab) == ["1 HA HEE HO"] and tab.is_disabled("Shush!")
+}
+
+test "pressing a take's key again restarts it, but holding it doesn't" {
+  set_time_limit(120s)
+  tab = open_with_five_vowels()
+  tab.press("1")
+  wait(350ms)
+  tab.key_down("1")
+  for _ in 0..20 {
+    wait(100ms)
+    tab.key_repeat("1")
+  }
+
+  expect caption_of(tab) == "HA HEE HA HEE HO heh hoo"
+}
+
+test "an empty place, a digit in a field and a refused joke leave a take playing" {
+  set_time_limit(120s)
+  tab = open_with_five_vowels()
+  tab.press("1")
+  wait(350ms)
+  for key in ["2", "0", "ctrl+1", "alt+1"] { tab.press(key) }
+  tab.press_in("Your own joke", "1")
+  expect tab.value("Your own joke") == "1"
+  tab.paste("Your own joke", "a".repeat(201))
+  tab.click("Tell my joke")
+  wait(2s)
+  expect caption_of(tab) == "HA HEE HO HEH HOO"
+}
+
+test "a joke or Start over stops a take" {
+  set_time_limit(120s)
+  (button, caption) = each(("Tell a joke", "HA HEE"), ("Start over", ""))
+  tab = open_with_five_vowels()
+  tab.press("1")
+  wait(350ms)
+  tab.click(button)
+  wait(2s)
+  expect caption_of(tab) == caption and takes_of(tab) == ["1 HA HEE HO"]
+}
+
+test "a held key has the voice with the player's strings, and the take's pause then starts again" {
+  set_time_limit(120s)
+  tab = open_with_a_pause()
+  tab.press("1")
+  wait(900ms)
+  hold_key(tab, "g", 600ms)
+  wait(2s)
+  expect caption_of(tab) == "HA HOO HOO HOO HEE"
+  expect played()[2..].map(it => it.strings.singer) == [:baron, :diva, :diva, :diva, :pip]
+  expect played()[6].starts_at - played()[5].starts_at == played()[1].starts_at
+}
+
+// This is the ticket's case 7. To save time, the fit of 201 bursts goes on from the one of 200.
+test "a take of 200 bursts plays them all, and a fit of 201 isn't kept" {
+  set_time_limit(600s)
+  tab = open_tab("/")
+  tab.set_frame_rate(10)
+  tab.key_down("a")
+  wait(83s)
+  wait_for_bursts(tab, 200)
+  tab.click("Keep laugh")
+  wait_for_bursts(tab, 201)
+  tab.key_up("a")
+  tab.click("Keep laugh")
+  expect tab.is_visible("That laugh is too long. A take can have 200 bursts at most.")
+  expect takes_of(tab) == ["1 HA HA HA"]
+
+  tab.click("Start over")
+  tab.press("1")
+  wait(90s)
+  expect tab.is_visible("200 bursts") and played()[201..] == played()[..200]
+}
