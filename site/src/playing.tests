@@ -1,6 +1,6 @@
 // How a take is played. Keeping one is tested in panels/takes.tests.
 import test_tabs { BrowserTab, becomes_true, css, open_tab, wait }
-import ./audience { caption_of, hold_key, takes_of }
+import ./audience { caption_of, hold_key, measure, takes_of, window_sizes }
 import ./rules/burst { Burst, Strings }
 import ./rules/show { Speaker }
 import ./rules/speakers { FakeSpeaker }
@@ -196,4 +196,82 @@ test "a take of 200 bursts plays them all, and a fit of 201 isn't kept" {
   tab.press("1")
   wait(90s)
   expect tab.is_visible("200 bursts") and played()[201..] == played()[..200]
+}
+
+fn is_on_stage(tab: BrowserTab, singer: Str) -> Bool { tab.count(css(".puppet.{singer}")) == 1 }
+
+// This is the ticket's case 2.
+test "a take has its own singer, pitch and hold, and leaves the player's alone" {
+  set_time_limit(120s)
+  twelve = "HMPH mmf mmf mmf mmf sngk sngk PFEEE HEE hee hee hm"
+  tab = open_tab("/")
+  tab.click("The Baron")
+  tab.type(css("#pitch"), "80")
+  tab.type(css("#hold"), "100")
+  hold_key(tab, "s", 2600ms)
+  expect caption_of(tab) == twelve
+  tab.click("Keep laugh")
+  tab.click("Start over")
+  tab.click("Little Pip")
+  tab.type(css("#pitch"), "20")
+  tab.type(css("#hold"), "0")
+
+  tab.press("1")
+  expect is_on_stage(tab, "baron") and tab.is_visible("Holding it in builds pressure…")
+  wait(5800ms)
+  expect caption_of(tab) == twelve and is_on_stage(tab, "pip")
+  expect played()[12..].all(it => it.strings == Strings { singer: :baron, pitch: 80, hold: 100 })
+  tab.press("a")
+  expect caption_of(tab) == "{twelve} HA"
+  expect played()[24].strings == Strings { singer: :pip, pitch: 20, hold: 0 }
+}
+
+test "the stage shows whoever has the voice, and a take's singer through its pauses" {
+  set_time_limit(120s)
+  tab = open_with_a_pause()
+  tab.press("1")
+  wait(600ms)
+  expect is_on_stage(tab, "baron") and tab.texts(css("[aria-pressed=true]")) == ["The Diva"]
+  tab.press("g")
+  expect is_on_stage(tab, "diva")
+  wait(600ms)
+  expect is_on_stage(tab, "baron")
+
+  // Shush doesn't cut the burst short, so its singer stays to finish it.
+  wait_for_bursts(tab, 3)
+  tab.click("Shush!")
+  expect is_on_stage(tab, "pip")
+  wait(300ms)
+  expect is_on_stage(tab, "diva")
+}
+
+// The neck stretches with the pitch. It's rounded, since a pose is eased and never quite arrives.
+fn neck_of(tab: BrowserTab) -> F64 { measure(tab, css(".puppet .neck"), "y").round() }
+
+test "the pointer moves neither a take's voice nor its face" {
+  set_time_limit(120s)
+  tab = open_with_a_pause()
+  neck = neck_of(tab)
+  tab.press("1")
+  tab.point_at(css(".stage"), 500.0, 20.0)
+  wait(1100ms)
+  expect neck_of(tab) == neck
+  wait(1s)
+  expect played()[2..].map(it => it.strings) == played()[..2].map(it => it.strings)
+  expect neck_of(tab) != neck
+}
+
+test "playing a take brings the stage into sight in every window" {
+  set_time_limit(240s)
+  tab = open_tab("/")
+  tab.press("a")
+  for _ in 0..9 { tab.click("Keep laugh") }
+  for (width, height) in window_sizes() {
+    tab.resize(width, height)
+    expect not tab.overflows_horizontally(css("html"))
+    tab.scroll_by(css(".keys"), 0.0, 2000.0)
+    if height % 40 == 0 { tab.press("9") } else { tab.click(css(".take:last-child .cue")) }
+    stage = tab.bounding_box(css(".stage"))
+    expect stage.y > -1.0 and stage.y + stage.height <= F64(height)
+  }
 }

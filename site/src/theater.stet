@@ -21,6 +21,16 @@ var playback: Playback? = none
 pub live playing_id: Text? = @playback?.of.id
 tested claim @playback is none or not @cues.is_amused()
 
+// Whether the latest burst came from a take, which may since have been stopped.
+var was_take = false
+
+// A take has the strings through its bursts and its pauses, but not while a key has the voice.
+pub live strings_on_stage = if recital.show.sounding() is some(burst) {
+  if @was_take { burst.strings } else { hands.strings }
+} else {
+  @playback?.strings() else hands.strings
+}
+
 // A joke drives the laugh until its last burst has ended.
 pub live is_joke_driving =
   @cues.is_amused() or (@cues.was_joke and not recital.show.breath.is_free())
@@ -88,10 +98,12 @@ fn laugh_if_cued() {
   if not is_output_ready() { return }
   if @cues.next() is some(syllable) {
     @last_syllable = syllable
+    @was_take = false
     recital.laugh(syllable, hands.strings)
   } else if edit @playback is some(current) {
     beat = current.next(recital.show.ticks_of_silence()) else return
     @last_syllable = beat.syllable
+    @was_take = true
     recital.laugh(beat.syllable, beat.strings)
   }
 }

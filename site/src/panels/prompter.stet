@@ -1,10 +1,9 @@
 // A line of advice about what to try next.
-import ../hands
 import ../recital
 import ../rules/breath { Kind, Lips, kind_for, lips_for }
 import ../theater
 
-table advice(next: Kind, lips: Lips, is_joke_driving: Bool) -> Str {
+table advice(next: Kind, lips: Lips, needs_shush: Bool) -> Str {
   :wheeze or :gasp   | _     | true  => "Out of air! Press Shush! to breathe."
   :wheeze or :gasp   | _     | false => "Out of air! Stop a moment to breathe."
   :belly or :chuckle | :open | _     => "Now point to the right, and hold it in."
@@ -15,6 +14,7 @@ table advice(next: Kind, lips: Lips, is_joke_driving: Bool) -> Str {
 
 pub view Prompter() {
   live next_kind = kind_for(recital.show.breath.air, recital.show.breath.pressure)
+  live needs_shush = theater.is_joke_driving or theater.playing_id is not none
 
   if theater.is_sound_off {
     <p class="prompter" role="alert">"The browser has its sound off. Tap a key again."</p>
@@ -24,7 +24,7 @@ pub view Prompter() {
     <p class="prompter">"Keys make the laugh. The pointer pulls the strings."</p>
   } else {
     <p class="prompter">
-      {advice(@next_kind, lips_for(hands.strings.hold), theater.is_joke_driving)}
+      {advice(@next_kind, lips_for(theater.strings_on_stage.hold), @needs_shush)}
     </p>
   }
 }

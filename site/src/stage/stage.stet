@@ -8,7 +8,7 @@ import ./pose { pose_for }
 import ./puppet { Puppet }
 import ./room { Curtains, Room }
 
-live target = pose_for(recital.show.breath, hands.strings, recital.show.sounding())
+live target = pose_for(recital.show.breath, theater.strings_on_stage, recital.show.sounding())
 var drawn = @target
 
 task follow_target {
@@ -52,12 +52,12 @@ pub view Stage(children: view()) {
       viewBox="-230 0 460 520"
       preserveAspectRatio="xMidYMax meet"
       role="img"
-      aria-label="{hands.strings.singer.billing}, on stage"
+      aria-label="{theater.strings_on_stage.singer.billing}, on stage"
     >
       <Room uproar={F64(@tears) / F64(deepest_tears)}/>
       <Water depth={@tears} is_behind={true}/>
       <Ruler/>
-      <Puppet singer={hands.strings.singer} pose={@drawn} is_weeping={@is_laughing}/>
+      <Puppet singer={theater.strings_on_stage.singer} pose={@drawn} is_weeping={@is_laughing}/>
       <Flood depth={@tears}/>
       if @is_laughing and recital.show.is_underwater() { <Bubbles/> }
     </svg>
