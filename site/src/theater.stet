@@ -108,10 +108,18 @@ fn laugh_if_cued() {
   }
 }
 
+// A singer who rested while waiting for the output could finish a joke without a gasp, or a take
+// with air that its rehearsal never had.
+fn is_held_up() -> Bool {
+  if not recital.show.breath.is_free() { return false }
+  if @playback is none { return @cues.is_amused() and not is_output_ready() }
+
+  // A take's pause would go unheard if it ran out while the burst before it was stuck.
+  not is_output_ready() or recital.show.has_unheard()
+}
+
 fn tick() {
-  // A singer who rested while a joke waited for the output could finish it without a gasp.
-  is_joke_held_up = @cues.is_amused() and recital.show.breath.is_free() and not is_output_ready()
-  if not is_joke_held_up { recital.tick() }
+  if not is_held_up() { recital.tick() }
   @cues.tick()
   @ticks_without_sound = if Speaker.is_on() { 0 } else { @ticks_without_sound + 1 }
   laugh_if_cued()
