@@ -4,6 +4,7 @@ import ./audience { caption_of, hold_key, measure, takes_of, window_sizes }
 import ./rules/burst { Burst, Strings }
 import ./rules/show { Speaker }
 import ./rules/speakers { FakeSpeaker, StallingSpeaker }
+import ./voice/synth { render }
 
 with test_tabs, Speaker = FakeSpeaker {}
 
@@ -371,4 +372,22 @@ test "a pause isn't used up while the burst before it is stuck"
   for _ in 0..9 { wait(100ms) }
   expect caption_of(tab) == "HA"
   wait_for_bursts(tab, 2)
+}
+
+test "a take that joins a fit, once the singer is rested, sounds just as it was kept" {
+  set_time_limit(120s)
+  tab = open_tab("/")
+  for letter in ["a", "s"] { tab.press(letter) }
+  wait(1500ms)
+  tab.click("Keep laugh")
+  tab.press("1")
+  wait(500ms)
+  expect not played()[2].opens_fit() and played()[2..].map(render) == played()[..2].map(render)
+
+  // That whole fit can be kept in its turn.
+  tab.click("Keep laugh")
+  tab.click("Start over")
+  tab.press("2")
+  wait(3s)
+  expect played()[4..] == played()[..4]
 }

@@ -11,13 +11,13 @@ tested claim @show.sent.size == @bursts_played
 // This is only for the var's first value, which the claim in app.stet can't name.
 fn opening_show() -> Show { Show() }
 
-pub fn laugh(syllable: Syllable, strings: Strings) {
+pub fn laugh(syllable: Syllable, strings: Strings, seed: Size? = none) {
   // The show changes by just one `laugh`, so all that's proved of that is true of the page.
   claim Show.laugh.calls.size == 1
-  claim before Show.laugh(current, _, _) { current == old @show }
-  claim every Show.laugh(changed, _, _) returned _ { @show == changed }
+  claim before Show.laugh(current, _, _, _) { current == old @show }
+  claim every Show.laugh(changed, _, _, _) returned _ { @show == changed }
 
-  if @show.laugh(syllable, strings) { @bursts_played += 1 }
+  if @show.laugh(syllable, strings, seed: seed) { @bursts_played += 1 }
 }
 
 pub fn listen(unheard: Size) {

@@ -104,7 +104,7 @@ fn laugh_if_cued() {
     beat = current.next(recital.show.ticks_of_silence()) else return
     @last_syllable = beat.syllable
     @was_take = true
-    recital.laugh(beat.syllable, beat.strings)
+    recital.laugh(beat.syllable, beat.strings, seed: beat.seed)
   }
 }
 

@@ -37,6 +37,8 @@ pub data Burst {
   is_underwater: Bool = false,
   // When it started, in ticks from the start of its fit.
   starts_at: Size = 0,
+  // This picks its hiss and its waver, which differ from one burst to the next.
+  seed: Size = 0,
 }
 
 pub fn Burst.opens_fit(self) -> Bool { @starts_at == 0 }

@@ -2,7 +2,7 @@ import ./burst { Strings }
 import ./takes { Beat }
 
 fn named(name: Name) -> Take {
-  Take { id: name, name, beats: [Beat { syllable: :ha, strings: Strings {}, pause: 0 }] }
+  Take { id: name, name, beats: [Beat { syllable: :ha, strings: Strings {}, pause: 0, seed: 0 }] }
 }
 
 fn names_on(shelf: Shelf) -> Text { shelf.places.map(it => "{it?.name else "-"}").join("") }

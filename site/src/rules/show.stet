@@ -127,8 +127,8 @@ pub fn Show.is_underwater(self) -> Bool { @tears >= mouth_height }
 pub fn Show.is_at_rest(self) -> Bool { @breath.is_rested() and not @is_in_fit() and @tears == 0 }
 
 // Sends the speaker a burst. If the voice is busy or the sound is off, this does nothing, and
-// returns false.
-pub fn Show.laugh(edit self, syllable: Syllable, strings: Strings) -> Bool {
+// returns false. A burst that's being played again brings its `seed`, so that it sounds the same.
+pub fn Show.laugh(edit self, syllable: Syllable, strings: Strings, seed: Size? = none) -> Bool {
   // The show keeps exactly the bursts that it sends, and sends none to a speaker that's off.
   claim @sent == old @sent + Speaker.play.calls.map(call => call.args.burst)
   claim before Speaker.play(_) { last Speaker.is_on returned true }
@@ -142,6 +142,7 @@ pub fn Show.laugh(edit self, syllable: Syllable, strings: Strings) -> Bool {
     played.kind == breath.kind_for(old @breath.air, old @breath.pressure)
       and played.syllable == syllable
       and played.strings == strings
+      and played.seed == (seed else played.starts_at)
       and played.air == old @breath.air
       and played.is_underwater == (old @tears >= 1300)
       and (played.starts_at > 0) == old @is_in_fit()
@@ -189,6 +190,7 @@ pub fn Show.laugh(edit self, syllable: Syllable, strings: Strings) -> Bool {
     air,
     is_underwater,
     starts_at: @fit_ticks,
+    seed: seed else @fit_ticks,
   }
 
   @ticks_to_calm = ticks_to_calm_down

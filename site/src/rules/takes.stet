@@ -10,7 +10,7 @@ pub const longest_name = 24
 pub type Pause = Int where 0 <= it < 250
 
 // What the puppeteer did to make one burst. The kind isn't kept, since the breath chooses that.
-pub data Beat { syllable: Syllable, strings: Strings, pause: Pause }
+pub data Beat { syllable: Syllable, strings: Strings, pause: Pause, seed: Size }
 pub Beat is Json
 
 pub type Name = Text where 1 <= it.char_count() <= longest_name
@@ -31,6 +31,7 @@ pub fn Take.of_fit(fit: [Burst], id: Str) -> Take? {
     every i, beat in made.beats {
       beat.syllable == fit[i].syllable
         and beat.strings == fit[i].strings
+        and beat.seed == fit[i].seed
         and (i == 0
           or fit[i - 1].starts_at + fit[i - 1].kind.ticks + beat.pause == fit[i].starts_at)
     }
@@ -48,7 +49,7 @@ fn beat_of(fit: [Burst], i: Size) -> Beat {
     fit[i].starts_at - fit[i - 1].starts_at - fit[i - 1].kind.ticks
   }
 
-  Beat { syllable: fit[i].syllable, strings: fit[i].strings, pause }
+  Beat { syllable: fit[i].syllable, strings: fit[i].strings, pause, seed: fit[i].seed }
 }
 
 // The name that someone typed, or none if it's blank or too long.

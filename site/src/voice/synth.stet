@@ -36,7 +36,7 @@ const hum = [250.0, 1150.0, 2300.0]
 
 pub fn render(burst: Burst) -> List<F64> {
   voice = in_open_air(burst)
-  heard = if burst.is_underwater { gargled(voice, burst.starts_at) } else { voice }
+  heard = if burst.is_underwater { gargled(voice, burst.seed) } else { voice }
   heard.map(sample => loudest * (0.26 * sample).tanh())
 }
 
@@ -44,7 +44,7 @@ fn in_open_air(burst: Burst) -> List<F64> {
   size = burst.kind.ticks * samples_a_tick
   throat = trace_throat(burst.kind, size)
   bends = throat.map(it => it.pitch)
-  breath = noise(size, burst.starts_at)
+  breath = noise(size, burst.seed)
   pitches = unsteady(bends, base_hertz(burst), breath)
 
   tone = through_mouth(oscillate(pitches, vocal_folds), burst)
