@@ -56,7 +56,7 @@ aside { display: flex; flex-direction: column; gap: 10px; }
 .panel { display: grid; gap: 2px; padding: 10px 14px; border: var(--outline); border-radius: 18px; background: var(--paper); color: var(--ink); }
 .panel input[type="range"] { width: 100%; margin: 0; }
 
-:focus-visible:not(.panel *) { outline-color: var(--gold); }
+:focus-visible:not(.panel *, dialog *) { outline-color: var(--gold); }
 .toasts { --toasts-inset: 0.5rem 1rem auto auto; }
 main:has(.prompter[role="alert"]) .toasts { --toasts-inset: 2.75rem 1rem auto auto; }
 .toast { color: var(--ink); }

@@ -1,3 +1,4 @@
+import widgets/dialog
 import widgets/toasts
 import ./panels/caption { Caption }
 import ./panels/cast { Cast }
@@ -9,6 +10,7 @@ import ./panels/sliders { Sliders }
 import ./panels/souvenirs { Souvenirs }
 import ./panels/takes { Takes }
 import ./recital
+import ./repertoire
 import ./rules/show { Show, Speaker }
 import ./stage/stage { Stage }
 import ./theater
@@ -30,6 +32,10 @@ claim never uses theater.start_over except [souvenirs.StartOver]
 
 // Only the clock moves the show's time on.
 claim never uses Show.tick except [theater.keep_time]
+
+// What's stored changes only as a shelf of takes can, and no take is deleted without asking.
+claim never uses Storage.set except [repertoire.keep, repertoire.rename, repertoire.delete]
+claim before repertoire.delete(_, _) { last dialog.confirm returned true }
 
 fn key_down(event: KeyEvent) {
   keys.key_down(event)
@@ -55,6 +61,7 @@ view Page() {
       <Sliders/>
       <Souvenirs/>
     </aside>
+    <dialog.ConfirmDialog/>
     <toasts.ToastList/>
   </main>
 }

@@ -4,8 +4,8 @@ import json
 import page
 import storage
 import ./rules/burst { Burst }
-import ./rules/shelf { Shelf, ShelfFull }
-import ./rules/takes { Take }
+import ./rules/shelf { Place, Shelf, ShelfFull }
+import ./rules/takes { Name, Take }
 
 const storage_key = "takes"
 
@@ -48,3 +48,7 @@ pub fn keep(fit: [Burst]) -> Keeping {
   is_stored = change(it => { _ = it.keep(made) }) catch ShelfFull(_) { return :no_place }
   if is_stored { :kept } else { :not_stored }
 }
+
+// These return false if the browser wouldn't store the change.
+pub fn rename(place: Place, id: Str, name: Name) -> Bool { change(it => it.rename(place, id, name)) }
+pub fn delete(place: Place, id: Str) -> Bool { change(it => it.delete(place, id)) }

@@ -1,7 +1,7 @@
 .takes { display: grid; grid-template-columns: repeat(auto-fill, minmax(160px, 1fr)); grid-auto-rows: minmax(50px, auto); gap: 6px 8px; }
 .keep { height: auto; border: var(--outline); font-weight: 700; }
-p { grid-column: 1 / -1; align-self: center; margin: 0; font-size: 0.95rem; line-height: 1.25; }
-p[role="alert"] { color: var(--gold); font-weight: 700; }
+.takes > p { grid-column: 1 / -1; align-self: center; margin: 0; font-size: 0.95rem; line-height: 1.25; }
+.takes > p[role="alert"] { color: var(--gold); font-weight: 700; }
 
 .vacant { display: none; align-items: center; padding-left: 15px; border: 2px dashed #fff6e040; border-radius: 12px; color: #fff6e0a0; font-size: 0.9rem; font-weight: 700; }
 
@@ -28,7 +28,7 @@ p[role="alert"] { color: var(--gold); font-weight: 700; }
 .cue:has(.playing) { background: var(--gold); }
 .playing { position: absolute; top: -0.65rem; right: 0.4rem; padding: 0 0.5rem; border-radius: 1rem; background: #b3264a; color: white; font-size: 0.7rem; font-weight: 700; line-height: 1rem; }
 
-.name { flex: 1; min-width: 0; max-height: 3.45em; overflow: hidden; font-size: 0.78rem; font-weight: 700; line-height: 1.15; overflow-wrap: anywhere; }
+.name { flex: 1; min-width: 0; display: -webkit-box; -webkit-box-orient: vertical; -webkit-line-clamp: 3; overflow: hidden; font-size: 0.78rem; font-weight: 700; line-height: 1.15; overflow-wrap: anywhere; }
 
 kbd {
   flex: none;
@@ -42,10 +42,15 @@ kbd {
   text-align: center;
 }
 
+.tools { display: grid; gap: 2px; margin-left: 2px; }
+.tools button { width: 26px; height: 24px; min-height: 0; padding: 0; border: none; border-radius: 7px; background: none; box-shadow: none; color: var(--paper); }
+.tools button:hover { background: #fff2; }
+.refusal { margin: 0; color: #b3264a; font-size: 0.875rem; font-weight: 700; }
+
 /* Here there's room for every place, so a take's button never moves. */
 @media (min-width: 1240px) {
   .takes { grid-template: 50px 50px / repeat(5, minmax(0, 1fr)); }
   .vacant { display: flex; }
   .keep:has(+ p) { grid-row: span 2; }
-  p { grid-area: 1 / 2 / 3 / -1; align-self: stretch; align-content: center; border: 2px dashed #fff6e040; border-radius: 12px; text-align: center; }
+  .takes > p { grid-area: 1 / 2 / 3 / -1; align-self: stretch; align-content: center; border: 2px dashed #fff6e040; border-radius: 12px; text-align: center; }
 }

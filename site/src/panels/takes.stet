@@ -1,12 +1,13 @@
 // The laughs that have been kept.
 import icons { Icon }
+import widgets/dialog
 import widgets/shortcuts
 import widgets/toasts
 import ../recital
 import ../repertoire
 import ../rules/burst { latest_fit }
 import ../rules/shelf { Place, place_count }
-import ../rules/takes { Take, most_beats }
+import ../rules/takes { Take, longest_name, most_beats, name_from_typed }
 import ../theater
 import ./comedian
 
@@ -48,6 +49,26 @@ fn keep() {
   toasts.show(refusal, kind: :error)
 }
 
+action ask_to_delete(place: Place, kept: Take) {
+  skip if running
+
+  question = "Delete take {place + 1}, “{kept.name}”?"
+  if not await dialog.confirm(question, accept: "Delete", is_destructive: true) { return }
+  if not repertoire.delete(place, kept.id) {
+    toasts.show(
+      "The take couldn't be deleted, since this browser wouldn't store the change.",
+      kind: :error,
+    )
+  }
+}
+
+// It may be another tab that deletes it.
+task stop_deleted_take {
+  run while theater.playing_id is some(id) and not repertoire.shelf.places.any(it => it?.id == id)
+
+  theater.hush()
+}
+
 pub view Takes() {
   <section class="takes" aria-label="Takes">
     <button class="primary keep" disabled={recital.show.heard == 0} on.click={keep()}>
@@ -70,10 +91,64 @@ pub view Takes() {
 }
 
 view TakeButtons(place: Place, kept: Take) {
+  var is_renaming = false
+
   <div class="take">
     <button class="cue" aria-keyshortcuts="{place + 1}" on.click={play(place)}>
-      <kbd>"{place + 1}"</kbd>" "<span class="name">{kept.name}</span>
+      <kbd>"{place + 1}"</kbd>" "<span class="name" title={kept.name}>{kept.name}</span>
       if theater.playing_id == kept.id { " "<span class="playing">"playing"</span> }
     </button>
+    <div class="tools">
+      <button aria-label="Rename take {place + 1}" title="Rename" on.click={@is_renaming = true}>
+        <Icon name={icons.pencil}/>
+      </button>
+      <button
+        aria-label="Delete take {place + 1}"
+        title="Delete"
+        on.click={ask_to_delete(place, kept)}
+      >
+        <Icon name={icons.trash}/>
+      </button>
+    </div>
+    if @is_renaming {
+      <Renaming place={place} kept={kept} on.close={@is_renaming = false}/>
+    }
   </div>
+}
+
+view Renaming(place: Place, kept: Take, on.close) {
+  var typed: Text = kept.name
+  var refusal: Text? = none
+
+  fn submit() {
+    name = name_from_typed(@typed) else {
+      @refusal = "A name needs 1 to {longest_name} characters, not counting spaces at either end."
+      return
+    }
+
+    if repertoire.rename(place, kept.id, name) {
+      on.close()
+    } else {
+      @refusal = "The take couldn't be renamed, since this browser wouldn't store the change."
+    }
+  }
+
+  <dialog.Dialog aria-label="Rename" on.close={on.close()}>
+    <form on.submit={submit()}>
+      <label>
+        "Name of take {place + 1}"
+        <input
+          autofocus
+          autocomplete="off"
+          aria-invalid={@refusal is not none}
+          value={edit @typed}
+        />
+      </label>
+      if @refusal is some(refusal) { <p class="refusal" role="alert">{refusal}</p> }
+      <footer>
+        <button type="button" on.click={on.close()}>"Cancel"</button>
+        <button class="primary">"Rename"</button>
+      </footer>
+    </form>
+  </dialog.Dialog>
 }

@@ -148,3 +148,122 @@ test "at 1280 by 800, the stage, Keep laugh and nine takes are in sight with the
   expect boxes.size == 14 and boxes.all(box => is_in_window(box, 1280, 800))
   expect boxes.all(box => boxes.count(other => box.overlaps(other)) == 1)
 }
+
+fn delete(tab: BrowserTab, number: Int) {
+  tab.click("Delete take {number}")
+  tab.click("Delete")
+}
+
+fn rename(tab: BrowserTab, number: Int, name: Str) {
+  tab.click("Rename take {number}")
+  tab.type("Name of take {number}", name)
+  tab.press("enter")
+}
+
+// This is the ticket's case 6.
+test "a deleted take's place is used again, and a take can be renamed" {
+  set_time_limit(120s)
+  tab = open_tab("/")
+  tab.press("a")
+  for _ in 0..10 { tab.click("Keep laugh") }
+  var names = List.filled_by(9, i => "{i + 1} HA")
+  delete(tab, 4)
+  expect takes_of(tab) == names[..3] + names[4..]
+  wait(3s)
+  tab.press("g")
+  tab.click("Keep laugh")
+  names[3] = "4 HOO"
+  expect takes_of(tab) == names
+
+  rename(tab, 4, "  Witch 1 ")
+  wait(1s)
+  names[3] = "4 Witch 1"
+  expect takes_of(tab) == names and caption_of(tab) == "HA HOO"
+  for name in ["a".repeat(25), "   "] {
+    rename(tab, 4, name)
+    expect tab.is_visible("A name needs 1 to 24 characters, not counting spaces at either end.")
+    tab.click("Cancel")
+    expect takes_of(tab) == names
+  }
+
+  tab.reload()
+  tab.press("4")
+  wait(1s)
+  expect takes_of(tab) == names and caption_of(tab) == "HOO"
+}
+
+test "a take isn't deleted unless that's agreed, and the keys work afterwards" {
+  tab = open_tab("/")
+  tab.press("a")
+  for _ in 0..2 { tab.click("Keep laugh") }
+  tab.click("Delete take 1")
+  expect tab.is_visible("Delete take 1, “HA”?")
+  tab.click("Cancel")
+  expect takes_of(tab) == ["1 HA", "2 HA"]
+  delete(tab, 1)
+  tab.press("2")
+  wait(1s)
+  expect takes_of(tab) == ["2 HA"] and caption_of(tab) == "HA HA"
+}
+
+test "a change that the browser won't store leaves the takes as they were" {
+  tab = open_tab("/")
+  tab.press("a")
+  tab.click("Keep laugh")
+  tab.set_storage_full(true)
+  rename(tab, 1, "Witch")
+  expect tab.is_visible(
+    "The take couldn't be renamed, since this browser wouldn't store the change."
+  )
+  tab.click("Cancel")
+  delete(tab, 1)
+  expect tab.is_visible(
+    "The take couldn't be deleted, since this browser wouldn't store the change."
+  )
+  expect takes_of(tab) == ["1 HA"]
+}
+
+test "a take stops if any tab deletes it, but not if it's renamed or another is deleted" {
+  set_time_limit(120s)
+  (tab, other) = (open_tab("/"), open_tab("/"))
+  editor = if each(false, true) { other } else { tab }
+  hold_key(tab, "a", 1100ms)
+  for _ in 0..2 { tab.click("Keep laugh") }
+  tab.click("Start over")
+  tab.press("1")
+  rename(editor, 1, "Witch")
+  delete(editor, 2)
+  wait(600ms)
+  expect takes_of(tab) == ["1 Witch playing"]
+  delete(editor, 1)
+  wait(2s)
+  expect caption_of(tab) == "HA HA HA" and tab.is_disabled("Shush!")
+}
+
+test "an answer about a take that another tab has replaced leaves the new one alone" {
+  (tab, other) = (open_tab("/"), open_tab("/"))
+  other.press("a")
+  other.click("Keep laugh")
+  tab.click("Delete take 1")
+  delete(other, 1)
+  other.click("Keep laugh")
+  tab.click("Delete")
+  expect takes_of(tab) == ["1 HA"] and takes_of(other) == ["1 HA"]
+
+  tab.click("Rename take 1")
+  expect tab.count(role(:dialog)) == 1
+  delete(other, 1)
+  other.click("Keep laugh")
+  expect tab.count(role(:dialog)) == 0
+}
+
+test "a key that's let go while a question is open stops repeating" {
+  set_time_limit(120s)
+  tab = open_tab("/")
+  tab.key_down("a")
+  tab.click("Keep laugh")
+  tab.click(each("Delete take 1", "Rename take 1"))
+  tab.key_up("a")
+  wait(1s)
+  expect caption_of(tab) == "HA"
+}
