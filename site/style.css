@@ -68,6 +68,13 @@ main:has(.prompter[role="alert"]) .toasts { --toasts-inset: 2.75rem 1rem auto au
   .house { position: sticky; top: 10px; }
 }
 
+/* In a short window, the takes go below the other controls, so as not to push the stage away. */
+@media (min-width: 861px) and (max-height: 520px) {
+  .house { display: contents; }
+  .theater { grid-row: 2 / span 2; position: sticky; top: 10px; }
+  .takes { grid-area: 3 / 2; }
+}
+
 /* In a large window, the stage gives up enough room for the two rows of takes to fit as well. */
 @media (min-width: 1240px) and (min-height: 680px) {
   .theater { height: min(100dvh - 198px, 1000px); }

@@ -48,7 +48,7 @@ kbd {
 .refusal { margin: 0; color: #b3264a; font-size: 0.875rem; font-weight: 700; }
 
 /* Here there's room for every place, so a take's button never moves. */
-@media (min-width: 1240px) {
+@media (min-width: 1240px) and (min-height: 521px) {
   .takes { grid-template: 50px 50px / repeat(5, minmax(0, 1fr)); }
   .vacant { display: flex; }
   .keep:has(+ p) { grid-row: span 2; }

@@ -267,3 +267,15 @@ test "a key that's let go while a question is open stops repeating" {
   wait(1s)
   expect caption_of(tab) == "HA"
 }
+
+test "on a phone that's on its side, the takes don't push the stage away from the other controls" {
+  set_time_limit(120s)
+  tab = open_tab("/")
+  tab.resize(915, 412)
+  tab.press("a")
+  for _ in 0..9 { tab.click("Keep laugh") }
+  for control in [css("#hold"), "Start over", "Delete take 9"] {
+    tab.hover(control)
+    expect is_in_window(tab.bounding_box(css(".stage")), 915, 412)
+  }
+}
