@@ -35,7 +35,7 @@ claim never uses Show.tick except [theater.keep_time]
 
 // What's stored changes only as a shelf of takes can, and no take is deleted without asking.
 claim never uses Storage.set except [repertoire.keep, repertoire.rename, repertoire.delete]
-claim before repertoire.delete(_, _) { last dialog.confirm returned true }
+claim before repertoire.delete(_, _) { dialog.confirm returned true }
 
 fn key_down(event: KeyEvent) {
   keys.key_down(event)

@@ -50,5 +50,8 @@ pub fn keep(fit: [Burst]) -> Keeping {
 }
 
 // These return false if the browser wouldn't store the change.
-pub fn rename(place: Place, id: Str, name: Name) -> Bool { change(it => it.rename(place, id, name)) }
+pub fn rename(place: Place, id: Str, name: Name) -> Bool {
+  change(it => it.rename(place, id, name))
+}
+
 pub fn delete(place: Place, id: Str) -> Bool { change(it => it.delete(place, id)) }

@@ -93,6 +93,12 @@ fn laugh_if_cued() {
   // A take only gets the voice when no key wants it.
   claim before Playback.next(_, _) { last Cues.next returned none }
 
+  // Its pauses go by the show's own silence, and each beat that it gives up is performed as it is.
+  claim before Playback.next(_, silence) { last Show.ticks_of_silence returned silence }
+  claim after Playback.next(_, _) returned given {
+    if given is some(beat) { recital.laugh(beat.syllable, beat.strings, beat.seed) called }
+  }
+
   if not recital.show.breath.is_free() { return }
   if @playback is some(current) and current.is_done() { @playback = none }
   if not is_output_ready() { return }

@@ -78,7 +78,13 @@ pub view JokeForm() {
       <button class="primary">
         if @own_joke.is_blank() { "Tell a joke" } else { "Tell my joke" }
       </button>
-      <button type="button" disabled={not tell.running and theater.playing_id is none} on.click={stop()}>"Shush!"</button>
+      <button
+        type="button"
+        disabled={not tell.running and theater.playing_id is none}
+        on.click={stop()}
+      >
+        "Shush!"
+      </button>
     </div>
   </form>
 }

@@ -97,6 +97,10 @@ pub type Breath {
   claim @gulp <= @busy_ticks and @air + @gulp <= full_air
   claim last_gulp <= @next_gulp <= first_gulp
 
+  // Full lungs remember nothing of an earlier laugh.
+  claim @busy_ticks == 0 or @air + @gulp < full_air
+  claim if @air == full_air { @next_gulp == first_gulp and @loose_bursts == 0 }
+
 pub fn Breath.new() -> Breath {
   claim result.air == 100 and result.pressure == 0 and result.is_free()
 
@@ -151,6 +155,21 @@ pub fn Breath.spend(edit self, hold: Hold) -> Puff {
   }
 
   puff
+}
+
+// With full air and no pressure, the next burst and the breath that it leaves are a new singer's.
+// So a take starts from just the breath that its rehearsal did.
+pub proof fn rested_singers_are_alike(rested: Breath, hold: Hold) {
+  require rested.air == 100 and rested.pressure == 0
+  claim rested.is_free() and spent(rested, hold) == spent(Breath(), hold)
+}
+
+spec fn spent(before: Breath, hold: Hold) -> (Puff, Breath) {
+  require before.is_free()
+
+  var after = before
+  puff = after.spend(hold)
+  (puff, after)
 }
 
 fn pressure_after(puff: Puff, pressure: Pressure, hold: Hold) -> Pressure {

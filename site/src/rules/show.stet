@@ -57,9 +57,10 @@ pub type Show {
   // Whenever the singer can be heard, the fit is going on.
   claim @breath.is_free() or @ticks_to_calm > 0
 
-  // There's one voice, so no burst starts until the one before it has ended.
+  // There's one voice, so no burst starts until the one before it has ended. No pause in a fit is
+  // too long for a take to hold.
   claim every i in 1..@sent.size {
-    @sent[i].starts_at == 0 or silence_after(@sent[i - 1], @sent[i].starts_at) >= 0
+    @sent[i].starts_at == 0 or 0 <= silence_after(@sent[i - 1], @sent[i].starts_at) < 250
   }
 
   // The singer gasps when the air has run out, and only a gasp or a pause wins any back.
@@ -79,6 +80,15 @@ pub type Show {
         @breath.ticks_to_recovery == 40 - max(silence, 0)
           and (last.kind == :gasp or @breath.air + @breath.gulp <= last.air - 2)
       }
+  }
+
+  // The silence that ends a fit is long enough to restore the singer, so every fit starts rested.
+  claim if @ticks_to_calm == 0 { @breath.air == 100 and @breath.pressure == 0 }
+  claim if 0 < @ticks_to_calm <= 210 {
+    units = (210 - @ticks_to_calm + @breath.ticks_to_recovery) / 2
+    @breath.ticks_to_recovery == 2 - @ticks_to_calm % 2
+      and @breath.air >= min(units, 100)
+      and @breath.pressure <= max(100 - units, 0)
   }
 
   // Only a blast loosens the lips, and only for three bursts.

@@ -1,4 +1,7 @@
 import ./burst { latest_fit }
+import ./playback { Playback }
+import ./show { Show, Speaker }
+import ./speakers { FakeSpeaker }
 
 // Belly laughs, which last 24 ticks, at these times.
 fn fit_at(times: [Size]) -> List<Burst> {
@@ -36,5 +39,41 @@ test "a name has 1 to 24 characters, not counting spaces at either end" {
 
   for length in [0, 25] {
     expect name_from_typed(margin + letter.repeat(length) + margin) is none
+  }
+}
+
+// Each step is a burst and the silence after it. Most silences are cut to nothing, so that the
+// singer gets as far as blasts and gasps.
+fn rehearse(edit show: Show, steps: [(Syllable, Strings, u8)]) {
+  for (syllable, strings, silence) in steps {
+    expect show.laugh(syllable, strings)
+    for _ in 0..show.breath.busy_ticks + if silence % 4 == 1 { silence } else { 0 } { show.tick() }
+  }
+}
+
+test "whatever came before, a rested singer gives a take's very bursts and timing" (
+  rehearsal: [(Syllable, Strings, u8); 30],
+  since: List<(Syllable, Strings, u8)>,
+) with Speaker = FakeSpeaker {} {
+  var show = Show()
+  rehearse(edit show, rehearsal)
+  fit: List<Burst> = latest_fit(show.sent)
+  var playback = Playback(Take.of_fit(fit, "id") else panic("the fit is short"))
+  rehearse(edit show, since)
+  while show.breath.air < 100 or show.breath.pressure > 0 { show.tick() }
+
+  first = copy show.sent.size
+  while not playback.is_done() {
+    if show.breath.is_free() and playback.next(show.ticks_of_silence()) is some(beat) {
+      expect show.laugh(beat.syllable, beat.strings, seed: beat.seed)
+    }
+
+    show.tick()
+  }
+
+  expect show.sent.size == first + fit.size
+  for i, again in show.sent[first..] {
+    starts_at = again.starts_at - show.sent[first].starts_at
+    expect Burst { ..again, starts_at, is_underwater: fit[i].is_underwater } == fit[i]
   }
 }
