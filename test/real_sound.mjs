@@ -362,6 +362,32 @@ const tests = {
       assert.ok(end <= (sounds[number + 1]?.start ?? end), "a sound ran into the next");
     }
   },
+
+  async "a take is heard as it was rehearsed, though the output stalls"(tab) {
+    await tab.click("The Baron");
+    await tab.press("a");
+    await tab.waitFor(".syllable");
+    await until("the singer stops", async () => (await tab.count(".fountain")) === 0);
+    for (const key of "sdf") await tab.press(key);
+    await waitUntilSent(tab, 4);
+    const caption = await hearOut(tab);
+    const rehearsal = await saveLaugh(tab);
+    await tab.click("Keep laugh");
+    await tab.click("Start over");
+    await tab.click("Little Pip");
+
+    await tab.run(stall);
+    await tab.press("1");
+    await tab.waitFor(".prompter[role=alert]");
+    await tab.run(() => output.resume());
+    await waitUntilSent(tab, 8);
+    await waitForSilence(tab);
+    const sounds = (await tab.run(() => window.sounds)).slice(4);
+    assert.deepEqual(await tab.run(readCaption), caption);
+    assert.deepEqual(await saveLaugh(tab), rehearsal);
+    await expectCaptioned(tab, sounds, caption);
+    expectOneVoice(sounds, caption);
+  },
 };
 
 // Whatever a test does, the output is recorded and the caption has to keep time with it.

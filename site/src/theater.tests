@@ -11,6 +11,7 @@ type Step =
   | let_out
   | recast
   | joke
+  | keep_and_play
   | shush
   | copy_caption
   | save
@@ -31,6 +32,10 @@ fn take_step(tab: BrowserTab, step: Step) {
     :let_out => tab.type(css("#hold"), "0")
     :recast => tab.click("The Baron")
     :joke => tab.click("Tell a joke")
+    :keep_and_play => {
+      click_if_enabled(tab, "Keep laugh")
+      tab.press("1")
+    }
     :shush => click_if_enabled(tab, "Shush!")
     :copy_caption => click_if_enabled(tab, "Copy caption")
     :save => click_if_enabled(tab, "Save laugh")
@@ -45,11 +50,11 @@ fn take_step(tab: BrowserTab, step: Step) {
   }
 }
 
-// Each step is tried during a burst, between bursts, during a joke and after the fit.
+// Each step is tried during a burst, between bursts, during a joke or a take, and after the fit.
 test "whatever's done, the caption is all that's been played since Start over" {
   set_time_limit(120s)
   steps = [
-    each(Step.mash, Step.pause, Step.joke, Step.calm_down),
+    each(Step.mash, Step.pause, Step.joke, Step.keep_and_play, Step.calm_down),
     Step.all[each(0..Step.all.size)],
     :tap,
     :pause,
