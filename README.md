@@ -68,7 +68,8 @@ laugh has to wait for an output that's stalled or off, the singer waits too, and
 
 Keep laugh makes a take of the latest fit, as far as it's been heard, whatever played it. It's
 disabled while the caption is empty, and interrupts nothing. A take has each burst's syllable,
-singer, pitch and hold, and the pause before it. It has no joke card.
+singer, pitch and hold, and the pause before it. It also has the seed of the burst's hiss, so that
+it sounds the same even if it joins a fit that's under way. It has no joke card.
 
 There are nine places, 1 to 9, and a new take gets the lowest that's free. If all are full, or the
 fit has over 200 bursts, nothing is kept and the page says why.
@@ -79,13 +80,16 @@ the reason, and the old one stays. Delete asks first, and the other takes keep t
 
 Takes outlast Start over and a reload, and every tab has the same ones. If the browser won't store a
 change, the page says so, and the takes stay as they were. If what's stored can't be read, the page
-says so, and works as if there were no takes.
+says so, and works as if there were no takes. The next Keep laugh sets that text aside, under the
+key "takes.unread". A browser that's killed can lose its last minute of changes, and it has no lock
+to stop two tabs that make one within a few milliseconds from losing the first.
 
 ### Playing a take
 
 A take's number key plays it from the start, as does its button, which shows its number, its name
 and whether it's playing. Holding the key doesn't restart it. An empty place does nothing, and
-digits typed in a field are only text.
+digits typed in a field are only text. The top row's keys go by where they are, so they need no
+Shift on any keyboard.
 
 The singer performs a take with the breath of the moment, so a tired singer wheezes where the
 rehearsal had a belly laugh. The air, the tears, the caption and Save laugh treat these bursts like
@@ -94,14 +98,16 @@ any others.
 The first burst comes as soon as the voice is free. Each later one waits until the voice has been
 silent for its pause. Presses and held keys get the voice first, with the player's own singer, pitch
 and hold. The take then goes on, and loses nothing. While it waits for an output that's stalled or
-off, the singer gets no air beyond what the pause gives.
+off, the singer gets no air beyond what the pause gives. The pauses that such an output interrupts
+can be heard shorter, though the saved file has them whole.
 
 A take's bursts have their own singer, pitch and hold, wherever the pointer is. The stage shows
-those, through the pauses too. Afterwards the player's own are as the player left them.
+those, through the pauses too, and the player's own while a key has the voice. The sliders and the
+choice of singer always show the player's own, which afterwards are as the player left them.
 
 Playing a take stops any joke or take that's under way. Telling a joke stops a take, unless the joke
-is refused. Shush!, Start over and deleting the take stop it too. Only Start over cuts a burst
-short. During a take, the advice to a singer who's out of air is to press Shush!
+is refused. Shush!, Start over and deleting the take, in any tab, stop it too. Only Start over cuts
+a burst short. During a take, the advice to a singer who's out of air is to press Shush!
 
 At 1280 by 800, the stage, Keep laugh and all nine takes' buttons are in sight together. In a
 smaller window, playing a take brings the stage into sight. With no takes, the page says how to make
@@ -145,6 +151,8 @@ are counted in the rules' ticks, of which there are 100 in a second.
   checked each time. The speaker's answer, and how soon it's asked, are only tested.
 - Every burst raises the tears until the room is full, and they don't drain during a fit. A fit is
   over after 2.5 seconds of silence. A burst is underwater just when the tears are 130 cm or more.
+- Every fit starts with full air and no pressure. From those, a burst and the breath that it leaves
+  are the same whatever came before.
 
 These are proved of the code around the show, or checked by the compiler from app.stet and
 package.stet:
@@ -155,6 +163,15 @@ package.stet:
 - Each word of a joke earns a burst for every two characters, rounded up, so a long joke earns at
   least the 50 within which there's a gasp. While any of them are left, the queue always has a cue
   to give. It drops none, unless the joke is stopped or replaced.
+- A fit is too long for a take just when it has over 200 bursts. Otherwise the take has every
+  burst's syllable, singer, pitch, hold, seed and pause, in order.
+- A new take gets the lowest free place, and finds none just when all nine are full. Keeping,
+  renaming or deleting one changes no other, and renaming changes only its name. A typed name is
+  accepted just when it has 1 to 24 characters, not counting spaces at either end.
+- Only keeping, renaming and deleting write to the browser's storage, and nothing is deleted without
+  a yes. What they write, and that it's read back, are only tested.
+- A take that's playing is asked for a burst only when no key has one. It gives its next just when
+  the show has been silent for that pause, and each that it gives is passed to the show as it is.
 - The mouse lets go of the strings without changing where they rest. Setting the pitch, the hold or
   the singer changes nothing else, whether or not the mouse has the strings.
 - Nothing but the show sends the speaker a burst, and no other file uses the browser's sound.
@@ -178,6 +195,11 @@ These are **only tested**:
 - That the page feeds the show the right syllable, pitch and hold, and 100 ticks a second, and
   leaves no pause in a joke's laugh, even if the output stalls or goes off. A long joke's gasp rests
   on that.
+- That a rested singer gives a whole take's very bursts and timing. This is tried on generated fits,
+  on the page, and through the real speaker.
+- That a take gets no air while the output holds it up, what stops one, and its first name.
+- That the page keeps the fit that has been heard, that every tab has the same takes, and what
+  happens when the storage is full or can't be read.
 - That the field and the card keep a joke whole, where its punchline starts, and its timing.
 - Air does return after 0.4 seconds of silence, and three seconds restore the singer.
 - A blast does leave the lips open for three more bursts, unless the lungs fill first.
@@ -188,15 +210,18 @@ These are **only tested**:
   the map.
 - The stage, the caption and the keys fit the window together, from 320 by 480 or 568 by 320 up. So
   do the book's jokes, and 200 capitals of ordinary text. That many of the widest letters may not.
+- The takes are in sight at 1280 by 800, and playing one brings the stage into sight.
 
 ## The code
 
-In site/src, rules/ has the breath, the show, the queue of keys, the jokes and the strings, with no
-vars or views. voice/ turns a burst into samples, stage/ draws the singer and the room, and panels/
-has the controls. recital.stet, theater.stet and hands.stet hold the state.
+In site/src, rules/ has the breath, the show, the queue of keys, the jokes, the strings and the
+takes, with no vars or views. voice/ turns a burst into samples, stage/ draws the singer and the
+room, and panels/ has the controls. recital.stet, theater.stet, hands.stet and repertoire.stet hold
+the state. saved/ records the stored takes' type, so run `stet accept` after changing that.
 
-The page uses Stet's look, icons and toasts. It leaves out widgets/shortcuts, which reports presses,
-since these keys are held and let go. The messages about the sound aren't toasts, since the page
-can't take a toast back when the sound returns. The caption scrolls itself rather than using
-`follow`, which moved the page tests from the simulated browser to Chromium, and made them much
-slower.
+The page uses Stet's look, icons, toasts and dialogs, and widgets/shortcuts for the takes' keys.
+That reports presses, so the syllables' keys, which are held and let go, do without it. The takes
+aren't in a `storage.slot`, which goes on showing a change that the browser has refused. The
+messages about the sound aren't toasts, since the page can't take a toast back when the sound
+returns. The caption scrolls itself rather than using `follow`, which moved the page tests from the
+simulated browser to Chromium, and made them much slower.
