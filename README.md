@@ -16,7 +16,8 @@ It's written in Stet, whose pages are experimental. It has only been tried in Ch
   repeats, and several take turns. Pressing the stage repeats the last syllable.
 - **Point at the stage.** Up is a higher pitch, and right holds the laugh in. A mouse lets go when
   it leaves the stage. A finger, the arrow keys and the sliders leave things where they put them.
-- **Hold it in** for giggles, then snorts, and then a blast. **Stop** for a moment to breathe.
+- **Hold it in** for giggles, then snorts, and then a blast.
+- **B,** or the **Breathe** button, snatches a breath. Stopping wins air back too, but slowly.
 - **Tell a joke,** one of the page's or your own. The longer the joke, the longer the laugh.
 - **Keep laugh** keeps the latest fit as a take, and **1 to 9** play the takes on cue.
 - **Save laugh** downloads the latest fit, or its last minute, as a WAV file. **Copy caption**
@@ -37,6 +38,8 @@ These must always hold:
   timing that were kept. Only the gargle may differ, since it follows the tears.
 - A take gets no free air, and never sounds over another burst.
 - A take is kept whole or refused. Until it's deleted, only its name can change.
+- A breath makes no sound, no syllable and no tears, and no burst starts during one.
+- One press of B gives one breath at most, of 40 air at most.
 
 ### The sound
 
@@ -48,6 +51,29 @@ An output has stalled if the browser says that its sound is on, but plays nothin
 waited a second for one, the page says "The sound is stuck." until the output plays again or Start
 over is pressed. What was waiting is then heard and captioned in order, unless Start over cleared
 it. That message, and the one that the sound is off, are in sight whenever the stage is.
+
+### Snatching a breath
+
+B, or the Breathe button, has the singer snatch a breath. It lasts 0.4 seconds, even if the lungs
+fill sooner, and draws a unit of air every hundredth of a second, up to full. That's instead of the
+air that silence gives. The pressure and the end of the fit go on as in any silence, and a saved
+laugh has that silence.
+
+If a burst is sounding, the breath comes when it ends, ahead of any waiting presses, held keys, joke
+or take. Those go on afterwards. Presses made during a breath wait as they do during a burst. A
+breath also waits for a burst that's stuck in the output to begin, and it stands still whenever a
+joke or a take has the singer wait for the output.
+
+B does nothing if the lungs are full, or if a breath is already waiting or under way. Holding it
+doesn't repeat, and typed in a field it's only text. Start over cancels a breath, and Shush! doesn't.
+
+A long joke has to make the singer gasp, and that outranks B. So until its laugh has had a gasp, B
+does nothing if the rest of the laugh might not use up the air. That's reckoned at 2 air a burst,
+which is the least that one can cost. After the gasp, and in a shorter joke, B works as usual.
+
+The singer is seen to breathe in, with a face that isn't the gasp's. The button shows its key, and
+works under a second finger while a syllable is held. Unless a joke or a take drives the laugh, the
+advice to a singer who's out of air is "Out of air! Press B to breathe."
 
 ### Jokes
 
@@ -68,8 +94,9 @@ laugh has to wait for an output that's stalled or off, the singer waits too, and
 
 Keep laugh makes a take of the latest fit, as far as it's been heard, whatever played it. It's
 disabled while the caption is empty, and interrupts nothing. A take has each burst's syllable,
-singer, pitch and hold, and the pause before it. It also has the seed of the burst's hiss, so that
-it sounds the same even if it joins a fit that's under way. It has no joke card.
+singer, pitch and hold, and the pause before it, with any breaths that were snatched in that pause.
+It also has the seed of the burst's hiss, so that it sounds the same even if it joins a fit that's
+under way. It has no joke card.
 
 There are nine places, 1 to 9, and a new take gets the lowest that's free. If all are full, or the
 fit has over 200 bursts, nothing is kept and the page says why.
@@ -100,6 +127,10 @@ silent for its pause. Presses and held keys get the voice first, with the player
 and hold. The take then goes on, and loses nothing. While it waits for an output that's stalled or
 off, the singer gets no air beyond what the pause gives. The pauses that such an output interrupts
 can be heard shorter, though the saved file has them whole.
+
+A take snatches each of its breaths once, at the same point in its pause, unless the lungs are full.
+B works during a take too, and the take's own breath then waits for that one. Neither is free air,
+since each costs 0.4 seconds of silence.
 
 A take's bursts have their own singer, pitch and hold, wherever the pointer is. The stage shows
 those, through the pauses too, and the player's own while a key has the voice. The sliders and the
