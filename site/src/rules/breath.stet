@@ -79,11 +79,16 @@ const gulp_loss = 14
 const ticks_before_recovery = 40
 const ticks_between_units = 2
 
+// A breath that's snatched lasts this long, and draws a unit of air in each tick.
+pub const ticks_to_snatch = 40
+
 pub type Breath {
   pub readonly air: Air = full_air,
   pub readonly pressure: Pressure = 0,
   // How many more ticks the latest burst will sound for.
   pub readonly busy_ticks: Size = 0,
+  // How many more ticks a snatched breath will last.
+  pub readonly snatch_ticks: Size = 0,
   pub readonly ticks_to_recovery: Size = 0,
   // The air that a gasp has yet to draw in.
   pub readonly gulp: Air = 0,
@@ -97,12 +102,15 @@ pub type Breath {
   claim @gulp <= @busy_ticks and @air + @gulp <= full_air
   claim last_gulp <= @next_gulp <= first_gulp
 
+  // No burst sounds during a snatched breath.
+  claim @snatch_ticks <= 40 and (@snatch_ticks == 0 or @busy_ticks == 0)
+
   // Full lungs remember nothing of an earlier laugh.
   claim @busy_ticks == 0 or @air + @gulp < full_air
   claim if @air == full_air { @next_gulp == first_gulp and @loose_bursts == 0 }
 
 pub fn Breath.new() -> Breath {
-  claim result.air == 100 and result.pressure == 0 and result.is_free()
+  claim result.air == 100 and result.pressure == 0 and result.is_ready()
 
   Breath {}
 }
@@ -110,10 +118,22 @@ pub fn Breath.new() -> Breath {
 // There's one voice, so a burst has to end before the next can start.
 pub fn Breath.is_free(self) -> Bool { @busy_ticks == 0 }
 
-pub fn Breath.is_rested(self) -> Bool { @is_free() and @air == full_air and @pressure == 0 }
+pub fn Breath.is_snatching(self) -> Bool { @snatch_ticks > 0 }
+
+// Whether a burst or a snatched breath can start.
+pub fn Breath.is_ready(self) -> Bool { @is_free() and not @is_snatching() }
+
+pub fn Breath.is_rested(self) -> Bool { @is_ready() and @air == full_air and @pressure == 0 }
+
+pub fn Breath.snatch(edit self) {
+  require @is_ready()
+  claim identical(self, Breath { ..old self, snatch_ticks: 40 })
+
+  @snatch_ticks = ticks_to_snatch
+}
 
 pub fn Breath.spend(edit self, hold: Hold) -> Puff {
-  require @is_free()
+  require @is_ready()
   claim result.kind == kind_for(old @air, old @pressure)
   claim @busy_ticks == result.kind.ticks
 
@@ -157,15 +177,15 @@ pub fn Breath.spend(edit self, hold: Hold) -> Puff {
   puff
 }
 
-// With full air and no pressure, the next burst and the breath that it leaves are a new singer's.
-// So a take starts from just the breath that its rehearsal did.
+// With full air and no pressure, the next burst and the breath that it leaves are a new singer's,
+// once any snatched breath is over. So a take starts from just the breath that its rehearsal did.
 pub proof fn rested_singers_are_alike(rested: Breath, hold: Hold) {
-  require rested.air == 100 and rested.pressure == 0
+  require rested.air == 100 and rested.pressure == 0 and rested.snatch_ticks == 0
   claim rested.is_free() and spent(rested, hold) == spent(Breath(), hold)
 }
 
 spec fn spent(before: Breath, hold: Hold) -> (Puff, Breath) {
-  require before.is_free()
+  require before.is_ready()
 
   var after = before
   puff = after.spend(hold)
@@ -195,24 +215,36 @@ pub fn Breath.tick(edit self) {
   // Nobody breathes in while they're laughing out.
   claim if old @busy_ticks > 0 and old @gulp == 0 { @air == old @air }
 
+  // A snatched breath draws a unit in each tick, up to full, and lasts even if the lungs fill.
+  claim if old @snatch_ticks > 0 { @air == min(old @air + 1, 100) }
+  claim @snatch_ticks == max(old @snatch_ticks - 1, 0)
+
   if @busy_ticks > 0 {
     @busy_ticks -= 1
     if @gulp > 0 {
       @gulp -= 1
       @air += 1
     }
-  } else if @ticks_to_recovery > 1 {
-    @ticks_to_recovery -= 1
-  } else {
-    @recover()
+
+    return
   }
+
+  is_recovering = @ticks_to_recovery <= 1
+  if is_recovering {
+    @ticks_to_recovery = ticks_between_units
+    @pressure = max(@pressure - 1, 0)
+  } else {
+    @ticks_to_recovery -= 1
+  }
+
+  // A snatched breath's air comes instead of what silence gives.
+  if is_recovering or @is_snatching() { @draw_unit() }
+  @snatch_ticks = max(@snatch_ticks - 1, 0)
 }
 
-fn Breath.recover(edit self) {
+fn Breath.draw_unit(edit self) {
   require @is_free()
 
-  @ticks_to_recovery = ticks_between_units
-  @pressure = max(@pressure - 1, 0)
   @air = min(@air + 1, full_air)
   if @air == full_air {
     @next_gulp = first_gulp

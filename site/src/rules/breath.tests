@@ -97,3 +97,25 @@ test "whatever came before, three seconds of rest restores the singer" (holds: L
   rest(edit breath, 300)
   expect breath.air == 100 and breath.pressure == 0
 }
+
+test "a snatched breath draws a unit a tick for 40 ticks, whenever it comes in a silence" {
+  (silence, air) = each((0, 6), (39, 6), (60, 17), (61, 17))
+  var breath = Breath()
+  _ = laugh(edit breath, 0, 14)
+  rest(edit breath, silence)
+  breath.snatch()
+  for drawn in 0..40 {
+    expect breath.air == air + drawn and not breath.is_ready()
+    breath.tick()
+  }
+
+  expect breath.air == air + 40 and breath.is_ready()
+}
+
+test "a snatched breath that fills the lungs makes the next gasp a deep one again" {
+  var breath = Breath()
+  expect air_after_gasp(edit breath) == 60
+  breath.snatch()
+  rest(edit breath, 40)
+  expect air_after_gasp(edit breath) == 60
+}

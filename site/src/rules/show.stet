@@ -1,5 +1,5 @@
 // The whole performance: the breath, the tears on the floor, and the caption.
-import ./breath { Breath, Kind }
+import ./breath { Breath, Kind, full_air }
 import ./burst { Burst, Strings, Syllable }
 import ./history { follows_on, silence_after, was_blast }
 
@@ -57,6 +57,9 @@ pub type Show {
   // Whenever the singer can be heard, the fit is going on.
   claim @breath.is_free() or @ticks_to_calm > 0
 
+  // No burst is left to begin sounding, or to join the caption, during a snatched breath.
+  claim if @breath.snatch_ticks > 0 { @heard == @sent.size }
+
   // There's one voice, so no burst starts until the one before it has ended. No pause in a fit is
   // too long for a take to hold.
   claim every i in 1..@sent.size {
@@ -78,7 +81,9 @@ pub type Show {
       and @ticks_to_calm == 250 - max(silence, 0)
       and if silence < 40 {
         @breath.ticks_to_recovery == 40 - max(silence, 0)
-          and (last.kind == :gasp or @breath.air + @breath.gulp <= last.air - 2)
+          and (last.kind == :gasp
+            or @breath.air + @breath.gulp <= last.air - 2
+            or @breath.snatch_ticks + silence >= 40)
       }
   }
 
@@ -136,17 +141,19 @@ pub fn Show.is_underwater(self) -> Bool { @tears >= mouth_height }
 // Whether time has nothing left to change.
 pub fn Show.is_at_rest(self) -> Bool { @breath.is_rested() and not @is_in_fit() and @tears == 0 }
 
-// Sends the speaker a burst. If the voice is busy or the sound is off, this does nothing, and
-// returns false. A burst that's being played again brings its `seed`, so that it sounds the same.
+// Sends the speaker a burst. During a burst or a snatched breath, or if the sound is off, this does
+// nothing, and returns false. A burst that's being played again brings its `seed`, so that it
+// sounds the same.
 pub fn Show.laugh(edit self, syllable: Syllable, strings: Strings, seed: Size? = none) -> Bool {
   // The show keeps exactly the bursts that it sends, and sends none to a speaker that's off.
   claim @sent == old @sent + Speaker.play.calls.map(call => call.args.burst)
   claim before Speaker.play(_) { last Speaker.is_on returned true }
 
-  // Only a busy voice or a speaker that's off refuses a burst. Without the first line, the second
-  // would allow any refusal that came before the speaker was asked.
-  claim if old @breath.busy_ticks == 0 { Speaker.is_on called }
-  claim result == (old @breath.is_free() and Speaker.is_on returned true)
+  // Only a busy voice, a snatched breath or a speaker that's off refuses a burst. Without the first
+  // claim, the second would allow any refusal that came before the speaker was asked.
+  spec was_ready = old @breath.busy_ticks == 0 and old @breath.snatch_ticks == 0
+  claim if was_ready { Speaker.is_on called }
+  claim result == (was_ready and Speaker.is_on returned true)
   claim Speaker.play.calls.size == if result { 1 } else { 0 }
   claim before Speaker.play(played) {
     played.kind == breath.kind_for(old @breath.air, old @breath.pressure)
@@ -186,7 +193,7 @@ pub fn Show.laugh(edit self, syllable: Syllable, strings: Strings, seed: Size? =
 
   claim if not result { identical(self, old self) }
 
-  if not @breath.is_free() or not Speaker.is_on() { return false }
+  if not @breath.is_ready() or not Speaker.is_on() { return false }
   if not @is_in_fit() { @fit_ticks = 0 }
 
   air = @breath.air
@@ -207,6 +214,23 @@ pub fn Show.laugh(edit self, syllable: Syllable, strings: Strings, seed: Size? =
   @tears = min(@tears + tears_from(puff.kind), deepest_tears)
   Speaker.play(next)
   @sent.push(next)
+  true
+}
+
+// Starts a snatched breath. If the lungs are full, the singer is busy or a burst has yet to sound,
+// this does nothing, and returns false.
+pub fn Show.breathe(edit self) -> Bool {
+  spec was_ready = old @breath.busy_ticks == 0 and old @breath.snatch_ticks == 0
+  claim result == (was_ready and old @breath.air < 100 and old @heard == old @sent.size)
+  claim if result { @breath.snatch_ticks == 40 } else { identical(self, old self) }
+
+  // It makes no sound, no syllable and no tears, and doesn't put off the end of the fit.
+  claim never uses Speaker
+  claim identical(self, Show { ..old self, breath: @breath })
+  claim @breath.air == old @breath.air and @breath.pressure == old @breath.pressure
+
+  if not @breath.is_ready() or @breath.air == full_air or @has_unheard() { return false }
+  @breath.snatch()
   true
 }
 

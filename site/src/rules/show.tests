@@ -114,3 +114,53 @@ test "a singer who stops for a second after each burst never runs out of air" (s
     pass(edit show, show.breath.busy_ticks + 100)
   }
 }
+
+test "a breath needs a free voice, room in the lungs and every burst heard" {
+  var show = Show()
+  expect not show.breathe()
+  expect show.laugh(:ha, Strings {})
+  var stuck = copy show
+  show.listen(0)
+  pass(edit show, 23)
+  expect not show.breathe()
+  pass(edit show, 1)
+  expect show.breathe()
+  pass(edit stuck, 24)
+  expect not stuck.breathe()
+}
+
+test "neither a burst nor another breath starts during a breath, even once the lungs are full" {
+  var show = Show()
+  expect show.laugh(:ha, Strings {})
+  show.listen(0)
+  pass(edit show, 24)
+  expect show.breathe()
+  for _ in 0..40 {
+    expect not show.laugh(:hee, Strings {}) and not show.breathe() and show.sounding() is none
+    show.tick()
+  }
+
+  expect show.laugh(:ho, Strings {}) and show.sent[1].starts_at == 64 and show.sent[1].air == 100
+}
+
+test "the pressure, the tears and the end of the fit go on through a breath as in any silence" (
+  laugh: [Strings; 14],
+  silence: u8,
+) {
+  var show = Show()
+  for strings in laugh {
+    expect show.laugh(:ha, strings)
+    pass(edit show, show.breath.busy_ticks)
+  }
+
+  show.listen(0)
+  pass(edit show, silence)
+  var silent = copy show
+  expect show.breathe() == (silent.breath.air < 100)
+  for _ in 0..300 {
+    show.tick()
+    silent.tick()
+    expect Show { ..show, breath: silent.breath } == silent
+    expect show.breath.pressure == silent.breath.pressure
+  }
+}
