@@ -22,6 +22,9 @@ with Speaker = WebSpeaker {}
 claim never uses Speaker.play except [Show.laugh]
 claim never uses Show.laugh except [theater.laugh_if_cued]
 
+// A breath is only ever snatched on cue, too.
+claim never uses Show.breathe except [theater.laugh_if_cued]
+
 // Nothing adds to the caption but the one function that asks the speaker what has been heard.
 claim never uses Show.listen except [theater.listen]
 

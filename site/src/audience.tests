@@ -1,5 +1,7 @@
 // What the page tests do and look at.
 import test_tabs { BrowserTab, css, wait }
+import ./rules/burst { Burst }
+import ./rules/show { Speaker }
 
 pub fn caption_of(tab: BrowserTab) -> Text { tab.texts(css(".syllable")).join(" ") }
 
@@ -7,6 +9,18 @@ pub fn hold_key(tab: BrowserTab, letter: Str, time: Duration) {
   tab.key_down(letter)
   wait(time)
   tab.key_up(letter)
+}
+
+pub fn played() -> List<Burst> { Speaker.play.calls.map(call => call.args.burst) }
+
+// This takes short steps, since the clock that a fake reads can fall behind during a long wait.
+pub fn wait_for_bursts(tab: BrowserTab, count: Int) {
+  for _ in 0..200 {
+    if tab.is_visible(count.with_noun("burst", "bursts")) { return }
+    wait(50ms)
+  }
+
+  panic("there were never {count} bursts")
 }
 
 // What each take's button shows.

@@ -1,24 +1,12 @@
 // How a take is played. Keeping one is tested in panels/takes.tests.
 import test_tabs { BrowserTab, css, open_tab, wait }
-import ./audience { caption_of, hold_key, measure, takes_of, window_sizes }
-import ./rules/burst { Burst, Strings }
+import ./audience { caption_of, hold_key, measure, played, takes_of, wait_for_bursts, window_sizes }
+import ./rules/burst { Strings }
 import ./rules/show { Speaker }
 import ./rules/speakers { FakeSpeaker, StallingSpeaker }
 import ./voice/synth { render }
 
 with test_tabs, Speaker = FakeSpeaker {}
-
-fn played() -> List<Burst> { Speaker.play.calls.map(call => call.args.burst) }
-
-// This takes short steps, since the clock that a fake reads can fall behind during a long wait.
-fn wait_for_bursts(tab: BrowserTab, count: Int) {
-  for _ in 0..200 {
-    if tab.is_visible(count.with_noun("burst", "bursts")) { return }
-    wait(50ms)
-  }
-
-  panic("there were never {count} bursts")
-}
 
 // Take 1 is "HA HEE HO HEH HOO", with no pauses.
 fn open_with_five_vowels() -> BrowserTab {

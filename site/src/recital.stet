@@ -1,5 +1,5 @@
 // The page's one show. Only this file can assign to it, and no proof would stop a new function here
-// from putting back an earlier value. So keep this file to these four steps.
+// from putting back an earlier value. So keep this file to these five steps.
 import ./rules/burst { Strings, Syllable }
 import ./rules/show { Show, Speaker }
 
@@ -18,6 +18,14 @@ pub fn laugh(syllable: Syllable, strings: Strings, seed: Size? = none) {
   claim every Show.laugh(changed, _, _, _) returned _ { @show == changed }
 
   if @show.laugh(syllable, strings, seed: seed) { @bursts_played += 1 }
+}
+
+pub fn breathe() {
+  claim Show.breathe.calls.size == 1
+  claim before Show.breathe(current) { current == old @show }
+  claim every Show.breathe(changed) returned _ { @show == changed }
+
+  _ = @show.breathe()
 }
 
 pub fn listen(unheard: Size) {

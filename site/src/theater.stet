@@ -65,6 +65,11 @@ pub fn release(grip: Grip) {
 
 pub fn release_all() { @cues.release_all() }
 
+pub fn breathe() {
+  @cues.ask_for_breath(recital.show.breath)
+  laugh_if_cued()
+}
+
 pub fn amuse(laugh: [Syllable]) { @cues.amuse(laugh) }
 
 pub fn hush() {
@@ -99,8 +104,15 @@ fn laugh_if_cued() {
     if given is some(beat) { recital.laugh(beat.syllable, beat.strings, beat.seed) called }
   }
 
-  if not recital.show.breath.is_free() { return }
+  if not recital.show.breath.is_ready() { return }
   if @playback is some(current) and current.is_done() { @playback = none }
+  if @cues.wants_breath {
+    // A burst that's stuck would begin to sound in the middle of the breath.
+    if recital.show.has_unheard() or is_held_up() { return }
+    if @cues.next_breath() { recital.breathe() }
+    if recital.show.breath.is_snatching() { return }
+  }
+
   if not is_output_ready() { return }
   if @cues.next() is some(syllable) {
     @last_syllable = syllable
@@ -118,7 +130,10 @@ fn laugh_if_cued() {
 // with air that its rehearsal never had.
 fn is_held_up() -> Bool {
   if not recital.show.breath.is_free() { return false }
-  if @playback is none { return @cues.is_amused() and not is_output_ready() }
+  if @playback is none {
+    is_breath_stuck = @cues.wants_breath and recital.show.has_unheard()
+    return @cues.is_amused() and (is_breath_stuck or not is_output_ready())
+  }
 
   // A take's pause would go unheard if it ran out while the burst before it was stuck.
   not is_output_ready() or recital.show.has_unheard()

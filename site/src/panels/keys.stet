@@ -1,11 +1,19 @@
-// The five syllables, on the screen and on the keyboard.
+// The five syllables and the breath, on the screen and on the keyboard.
 import ../rules/burst { Syllable }
 import ../theater
+
+const breath_shortcut = "B"
 
 pub fn key_down(event: KeyEvent) {
   // While Command is down, a Mac doesn't report the other keys as they're let go.
   if event.meta { theater.release_all() }
   if event.in_text_field or event.ctrl or event.alt or event.meta { return }
+  if letter_for(event) == breath_shortcut {
+    event.prevent_default()
+    if not event.repeat { theater.breathe() }
+    return
+  }
+
   syllable = syllable_for(event) else return
   event.prevent_default()
   if not event.repeat { theater.press(:keyboard(event.code), syllable) }
@@ -14,13 +22,14 @@ pub fn key_down(event: KeyEvent) {
 pub fn key_up(event: KeyEvent) { theater.release(:keyboard(event.code)) }
 
 // A keyboard that has no Latin letters goes by where its keys are.
-fn syllable_for(event: KeyEvent) -> Syllable? {
-  letter: Text = if event.key.size == 1 {
-    event.key.upper_ascii()
-  } else {
-    try event.code.strip_prefix("Key")
-  }
+fn letter_for(event: KeyEvent) -> Text? {
+  if event.key.size == 1 { event.key.upper_ascii() } else { try event.code.strip_prefix("Key") }
+}
 
+expect letter_for(KeyEvent { key: "и", code: "KeyB" }) == breath_shortcut
+
+fn syllable_for(event: KeyEvent) -> Syllable? {
+  letter = try letter_for(event)
   Syllable.all.first_where(syllable => syllable.shortcut == letter)
 }
 

@@ -5,7 +5,7 @@ import ../theater
 
 table advice(next: Kind, lips: Lips, needs_shush: Bool) -> Str {
   :wheeze or :gasp   | _     | true  => "Out of air! Press Shush! to breathe."
-  :wheeze or :gasp   | _     | false => "Out of air! Stop a moment to breathe."
+  :wheeze or :gasp   | _     | false => "Out of air! Press B to breathe."
   :belly or :chuckle | :open | _     => "Now point to the right, and hold it in."
   _                  | :open | _     => "Phew! The pressure is leaking out."
   :snort or :blast   | _     | _     => "It's going to blow!"

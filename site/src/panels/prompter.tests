@@ -7,7 +7,7 @@ import ../rules/speakers { FakeSpeaker, StallingSpeaker }
 test "the advice follows the laugh" with test_tabs, Speaker = FakeSpeaker {} {
   (hold, time, line) = each(
     ("0", 100ms, "Now point to the right, and hold it in."),
-    ("0", 3s, "Out of air! Stop a moment to breathe."),
+    ("0", 3s, "Out of air! Press B to breathe."),
     ("100", 100ms, "Holding it in builds pressure…"),
     ("100", 900ms, "It's going to blow!"),
   )
@@ -20,7 +20,7 @@ test "the advice follows the laugh" with test_tabs, Speaker = FakeSpeaker {} {
   expect tab.is_visible("Keys make the laugh. The pointer pulls the strings.")
 }
 
-const stop_advice = "Out of air! Stop a moment to breathe."
+const key_advice = "Out of air! Press B to breathe."
 const shush_advice = "Out of air! Press Shush! to breathe."
 
 test "a singer who's wheezing at a joke is told to press Shush, which works"
@@ -32,7 +32,7 @@ test "a singer who's wheezing at a joke is told to press Shush, which works"
   expect becomes_true(10s, () => tab.count(css(".syllable.wheeze")) > 0)
   expect tab.texts(css(".prompter")) == [shush_advice]
   tab.click("Shush!")
-  expect tab.texts(css(".prompter")) == [stop_advice]
+  expect tab.texts(css(".prompter")) == [key_advice]
   wait(3s)
   expect tab.is_visible("Air: 100")
 }
@@ -54,14 +54,14 @@ test "the advice names Shush for just as long as a joke drives the laugh"
     if not line.starts_with("Out of air!") { continue }
 
     // The joke would go on if the key were let go.
-    expect line == if is_key_held or tab.is_enabled("Shush!") { shush_advice } else { stop_advice }
+    expect line == if is_key_held or tab.is_enabled("Shush!") { shush_advice } else { key_advice }
     seen.add(line)
   }
 
   expect seen.size == if is_key_held { 1 } else { 2 }
 }
 
-test "a key that's held after a joke's laugh, or before it, gets the advice to stop"
+test "a key that's held after a joke's laugh, or before it, gets the advice to press B"
     with test_tabs, Speaker = FakeSpeaker {} {
   tab = open_tab("/")
   tab.set_frame_rate(12)
@@ -70,9 +70,9 @@ test "a key that's held after a joke's laugh, or before it, gets the advice to s
   wait(800ms)
   tab.key_down("a")
   expect becomes_true(5s, () => tab.count(css(".syllable.wheeze")) > 0)
-  expect tab.texts(css(".prompter")) == [stop_advice]
+  expect tab.texts(css(".prompter")) == [key_advice]
   tab.click("Tell a joke")
-  expect tab.texts(css(".prompter")) == [stop_advice]
+  expect tab.texts(css(".prompter")) == [key_advice]
 }
 
 // Like a phone's, this refuses the first attempt to switch it on.

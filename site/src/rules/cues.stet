@@ -1,4 +1,5 @@
-// The syllables that the puppeteer has asked for, which wait until the voice is free.
+// The syllables and the breath that the puppeteer has asked for, which wait their turn.
+import ./breath { Breath, full_air }
 import ./burst { Syllable }
 
 // What's holding a key down: a key of the keyboard, by its code, or a mouse or finger, by its id.
@@ -18,6 +19,7 @@ pub type Cues {
   from_joke: List<Syllable> = [],
   // Whether the latest cue came from the joke that's being told.
   pub readonly was_joke: Bool = false,
+  pub readonly wants_breath: Bool = false,
 }
   claim @waiting.size <= most_waiting
 
@@ -27,10 +29,13 @@ pub type Cues {
   // Keys can't shorten a joke's laugh.
   claim every method except [amuse, next] { @from_joke == old @from_joke }
 
+  // Only asking makes a breath wait, and it's lost only by being given out.
+  claim every method except [ask_for_breath, next_breath] { @wants_breath == old @wants_breath }
+
 pub fn Cues.new() -> Cues { Cues {} }
 
 pub fn Cues.is_empty(self) -> Bool {
-  @waiting.is_empty() and @held.is_empty() and not @is_amused()
+  @waiting.is_empty() and @held.is_empty() and not @is_amused() and not @wants_breath
 }
 
 pub fn Cues.is_amused(self) -> Bool { not @from_joke.is_empty() }
@@ -55,6 +60,19 @@ pub fn Cues.release(edit self, grip: Grip) { @held.retain(it => it.grip != grip)
 
 pub fn Cues.release_all(edit self) { @held.clear() }
 
+pub fn Cues.ask_for_breath(edit self, lungs: Breath) {
+  claim @wants_breath == (old @wants_breath or (lungs.air < 100 and lungs.snatch_ticks == 0))
+
+  if lungs.air < full_air and not lungs.is_snatching() { @wants_breath = true }
+}
+
+// Gives out the breath that's waiting, if there is one.
+pub fn Cues.next_breath(edit self) -> Bool {
+  claim result == old @wants_breath and not @wants_breath
+
+  replace(edit @wants_breath, false)
+}
+
 // This replaces what's left of any earlier joke's laugh.
 pub fn Cues.amuse(edit self, laugh: [Syllable]) {
   claim @from_joke == laugh
@@ -70,6 +88,9 @@ pub fn Cues.tick(edit self) {
 // Presses come first, in order. After them, the keys that are held take turns, and a joke has the
 // voice when they don't.
 pub fn Cues.next(edit self) -> Syllable? {
+  // A breath that's waiting comes before them all.
+  proved require not @wants_breath
+
   claim if old @waiting.is_empty() {
     @waiting.is_empty()
   } else {

@@ -1,0 +1,114 @@
+// How the player snatches a breath.
+import test_tabs { BrowserTab, css, open_tab, wait }
+import ./audience { caption_of, played, wait_for_bursts }
+import ./rules/show { Speaker }
+import ./rules/speakers { FakeSpeaker, StallingSpeaker }
+
+with test_tabs, Speaker = FakeSpeaker {}
+
+// The ticks of silence before each burst but the first.
+fn pauses() -> List<Int> {
+  all = played()
+  List.filled_by(all.size - 1, i => all[i + 1].starts_at - all[i].starts_at - all[i].kind.ticks)
+}
+
+// Holds A until that many bursts have begun.
+fn open_laughing(bursts: Int) -> BrowserTab {
+  tab = open_tab("/")
+  tab.key_down("a")
+  wait_for_bursts(tab, bursts)
+  tab
+}
+
+// This is the ticket's case 1.
+test "B during a held key's burst gives 40 air after it, and the key goes on" {
+  set_time_limit(120s)
+  (key, word, pause, air) = each(("b", "ha", 40, 58), ("ctrl+b", "hhhah", 0, 18))
+  tab = open_laughing(11)
+  expect tab.is_visible("Air: 24") and tab.is_visible("Out of air! Press B to breathe.")
+  tab.press(key)
+  wait_for_bursts(tab, 12)
+  expect caption_of(tab) == "HA HA HA HA HA ha ha ha ha ha ha {word}"
+  expect pauses()[10] == pause and tab.is_visible("Air: {air}")
+}
+
+// This is the ticket's case 2.
+test "a breath adds to what a gasp wins back" {
+  set_time_limit(120s)
+  tab = open_laughing(15)
+  tab.press("b")
+  wait_for_bursts(tab, 16)
+  expect caption_of(tab).ends_with(" HAAAH HA") and tab.is_visible("Air: 92")
+  expect pauses()[14] == 40
+}
+
+// This is the ticket's case 3.
+test "a breath lasts though the lungs fill early, and the pressure leaks as in any silence" {
+  set_time_limit(120s)
+  tab = open_tab("/")
+  tab.type(css("#hold"), "100")
+  tab.key_down("s")
+  wait_for_bursts(tab, 6)
+  expect tab.texts(css(".reading span"))[..2] == ["85", "78"]
+  tab.press("b")
+  wait_for_bursts(tab, 7)
+  expect tab.texts(css(".reading span"))[..2] == ["97", "90"] and pauses()[5] == 40
+  wait_for_bursts(tab, 8)
+  expect caption_of(tab) == "HMPH mmf mmf mmf mmf sngk sngk PFEEE"
+}
+
+// This is the ticket's case 4.
+test "a breath comes before the presses that are waiting, and is saved as silence" {
+  set_time_limit(120s)
+  tab = open_tab("/")
+  for letter in ["a", "s", "d", "b"] { tab.press(letter) }
+  wait_for_bursts(tab, 3)
+  expect caption_of(tab) == "HA HEE HO" and tab.is_visible("Air: 84") and pauses() == [40, 0]
+  tab.click("Save laugh")
+  wait(1s)
+
+  // A tick is 480 bytes, and a belly laugh lasts 24 ticks.
+  sound = tab.downloads()[0].body[44..]
+  expect sound.size == 480 * (3 * 24 + 40)
+  expect sound[480 * 24..480 * 64].all(it => it == 0)
+  expect sound[480 * 64..480 * 66].any(it => it != 0)
+}
+
+// This is the ticket's case 5.
+test "pressing B again, or holding it, gives no second breath" {
+  set_time_limit(120s)
+  tab = open_laughing(14)
+  expect tab.is_visible("Air: 6")
+  for _ in 0..2 { tab.press("b") }
+  tab.key_down("b")
+  while played().size < 19 {
+    wait(50ms)
+    tab.key_repeat("b")
+  }
+
+  expect played()[14].air == 46 and pauses()[13..] == [40, 0, 0, 0, 0]
+  expect caption_of(tab).ends_with(" hhhah ha ha ha hhhah hhhah")
+}
+
+test "during a breath, B does nothing and three presses wait" {
+  set_time_limit(120s)
+  tab = open_laughing(14)
+  tab.key_up("a")
+  tab.press("b")
+  wait(500ms)
+  for letter in ["b", "s", "d", "b", "f", "g"] { tab.press(letter) }
+  expect played().size == 14
+  wait(2s)
+  expect caption_of(tab).ends_with(" hhhah hee ho heh") and pauses()[13..] == [40, 0, 0]
+}
+
+test "a breath waits for a burst that's stuck, so that none begins during it"
+    with Speaker = StallingSpeaker([(0s, 500ms)]) {
+  tab = open_tab("/")
+  for letter in ["a", "b", "s"] { tab.press(letter) }
+  for _ in 0..49 { wait(10ms) }
+  expect caption_of(tab) == "" and tab.is_visible("Air: 92")
+  for _ in 0..39 { wait(10ms) }
+  expect caption_of(tab) == "HA" and tab.is_visible("Air: 100")
+  wait_for_bursts(tab, 2)
+}
