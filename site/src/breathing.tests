@@ -112,3 +112,56 @@ test "a breath waits for a burst that's stuck, so that none begins during it"
   expect caption_of(tab) == "HA" and tab.is_visible("Air: 100")
   wait_for_bursts(tab, 2)
 }
+
+// Tells a joke that earns 50 bursts, and presses B ten times a second until they've all been sent,
+// or one has followed a gasp.
+fn breathe_through_joke(joke: Str, hold: Str) {
+  tab = open_tab("/")
+  tab.set_frame_rate(10)
+  tab.type(css("#hold"), hold)
+  tab.paste("Your own joke", joke)
+  tab.press("enter")
+  for _ in 0..500 {
+    wait(100ms)
+    sent = played()
+    if sent.size == 50 or (sent.size > 1 and sent[sent.size - 2].kind == :gasp) { return }
+    tab.press("b")
+  }
+
+  panic("the laugh didn't end")
+}
+
+test "a long joke makes the singer gasp however often B is pressed, and then B works" {
+  set_time_limit(120s)
+  breathe_through_joke("ha".repeat(50), each("0", "40", "100"))
+  gasp = played().find_where(it => it.kind == :gasp) else panic("there was no gasp")
+
+  // A breath is allowed while 48 bursts are left, and one that's refused leaves no pause.
+  expect pauses()[..3] == [40, 40, 0] and pauses().all(it => it is 0 | 40)
+  expect pauses()[gasp] == 40
+}
+
+test "B works in a long joke before the gasp, if enough of the laugh is left to use up the air" {
+  set_time_limit(120s)
+  tab = open_tab("/")
+  tab.paste("Your own joke", "ha".repeat(50))
+  tab.press("enter")
+  wait_for_bursts(tab, 11)
+  tab.press("b")
+  wait_for_bursts(tab, 12)
+  expect played()[11].air == 64
+}
+
+test "B can get the singer through a joke that's one character short of long" {
+  set_time_limit(120s)
+  breathe_through_joke("ha".repeat(49) + "a", "0")
+  expect played().all(it => it.kind == :belly)
+}
+
+test "a joke's singer doesn't rest while a breath waits for the output"
+    with Speaker = StallingSpeaker([(each(0s, 3s), 7s)], admits_it: each(false, true)) {
+  set_time_limit(240s)
+  breathe_through_joke("ha".repeat(50), "40")
+  gasp = played().find_where(it => it.kind == :gasp) else panic("there was no gasp")
+  expect every i in 2..gasp { played()[i + 1].air < played()[i].air }
+}

@@ -4,6 +4,7 @@ import ./recital
 import ./rules/breath { ticks_a_second }
 import ./rules/burst { Syllable }
 import ./rules/cues { Cues, Grip }
+import ./rules/jokes { Joke }
 import ./rules/playback { Playback }
 import ./rules/show { Show, Speaker }
 import ./rules/takes { Take }
@@ -70,7 +71,7 @@ pub fn breathe() {
   laugh_if_cued()
 }
 
-pub fn amuse(laugh: [Syllable]) { @cues.amuse(laugh) }
+pub fn amuse(joke: Joke) { @cues.amuse(joke.laugh(), is_long: joke.is_long()) }
 
 pub fn hush() {
   @cues.amuse([])
@@ -109,7 +110,7 @@ fn laugh_if_cued() {
   if @cues.wants_breath {
     // A burst that's stuck would begin to sound in the middle of the breath.
     if recital.show.has_unheard() or is_held_up() { return }
-    if @cues.next_breath() { recital.breathe() }
+    if @cues.next_breath(recital.show.breath.air) { recital.breathe() }
     if recital.show.breath.is_snatching() { return }
   }
 
@@ -118,6 +119,7 @@ fn laugh_if_cued() {
     @last_syllable = syllable
     @was_take = false
     recital.laugh(syllable, hands.strings)
+    if recital.show.sounding()?.kind == :gasp { @cues.note_gasp() }
   } else if edit @playback is some(current) {
     beat = current.next(recital.show.ticks_of_silence()) else return
     @last_syllable = beat.syllable

@@ -20,7 +20,7 @@ action tell(next: Joke) {
   await sleep(reading_time * next.setup.char_count())
   @has_landed = true
   await sleep(700ms)
-  theater.amuse(next.laugh())
+  theater.amuse(next)
   await until not theater.cues.is_amused() and recital.show.breath.is_free()
 }
 

@@ -1,6 +1,7 @@
 // The syllables and the breath that the puppeteer has asked for, which wait their turn.
-import ./breath { Breath, full_air }
+import ./breath { Air, Breath, full_air, ticks_to_snatch, wheeze_air }
 import ./burst { Syllable }
+import ./history { must_gasp }
 
 // What's holding a key down: a key of the keyboard, by its code, or a mouse or finger, by its id.
 pub type Grip = keyboard(Text) | pointer(Int)
@@ -11,6 +12,9 @@ const most_waiting = 3
 // A key has to be down this long before it repeats, so a tap makes just one burst.
 const ticks_before_repeat = 24
 
+// No burst but a gasp costs less air than this.
+const least_cost = 2
+
 data Held { grip: Grip, syllable: Syllable, ticks_to_repeat: Size = ticks_before_repeat }
 
 pub type Cues {
@@ -19,6 +23,8 @@ pub type Cues {
   from_joke: List<Syllable> = [],
   // Whether the latest cue came from the joke that's being told.
   pub readonly was_joke: Bool = false,
+  // Whether the joke is a long one, and has yet to make the singer gasp.
+  owes_gasp: Bool = false,
   pub readonly wants_breath: Bool = false,
 }
   claim @waiting.size <= most_waiting
@@ -28,6 +34,9 @@ pub type Cues {
 
   // Keys can't shorten a joke's laugh.
   claim every method except [amuse, next] { @from_joke == old @from_joke }
+
+  // Nothing but a gasp, or the end of the joke, lets a long joke off.
+  claim every method except [amuse, note_gasp] { @owes_gasp == old @owes_gasp }
 
   // Only asking makes a breath wait, and it's lost only by being given out.
   claim every method except [ask_for_breath, next_breath] { @wants_breath == old @wants_breath }
@@ -66,18 +75,31 @@ pub fn Cues.ask_for_breath(edit self, lungs: Breath) {
   if lungs.air < full_air and not lungs.is_snatching() { @wants_breath = true }
 }
 
-// Gives out the breath that's waiting, if there is one.
-pub fn Cues.next_breath(edit self) -> Bool {
-  claim result == old @wants_breath and not @wants_breath
+// Gives out the breath that's waiting, if there is one. It's dropped instead if a singer who has
+// this much air could then get through a long joke without a gasp.
+pub fn Cues.next_breath(edit self, air: Air) -> Bool {
+  claim not @wants_breath
+  claim result
+    == (old @wants_breath
+      and (not @owes_gasp or not @is_amused() or must_gasp(min(air + 40, 100), @from_joke.size)))
 
-  replace(edit @wants_breath, false)
+  most_at_last_burst = min(air + ticks_to_snatch, full_air) - least_cost * (@from_joke.size - 1)
+  could_spare_gasp = @owes_gasp and @is_amused() and most_at_last_burst >= wheeze_air
+  replace(edit @wants_breath, false) and not could_spare_gasp
+}
+
+pub fn Cues.note_gasp(edit self) {
+  claim not @owes_gasp
+
+  @owes_gasp = false
 }
 
 // This replaces what's left of any earlier joke's laugh.
-pub fn Cues.amuse(edit self, laugh: [Syllable]) {
-  claim @from_joke == laugh
+pub fn Cues.amuse(edit self, laugh: [Syllable], is_long: Bool = false) {
+  claim @from_joke == laugh and @owes_gasp == is_long
 
   @from_joke = laugh
+  @owes_gasp = is_long
   @was_joke = false
 }
 

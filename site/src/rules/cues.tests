@@ -43,3 +43,24 @@ test "a key that two fingers hold stays down until both have lifted" {
   cues.release(:pointer(2))
   expect not cues.is_held(:ha)
 }
+
+test "a breath is dropped just when a long joke that owes a gasp might not use up its air" {
+  (is_long, air, bursts, is_given) = each(
+    (true, 24, 30, true),
+    (true, 25, 30, false),
+    (true, 24, 29, false),
+    (true, 99, 48, true),
+    (true, 99, 47, false),
+    (false, 99, 1, true),
+  )
+
+  var lungs = Breath(), cues = Cues()
+  _ = lungs.spend(0)
+  cues.amuse(List.filled(bursts, Syllable.ha), is_long: is_long)
+  cues.ask_for_breath(lungs)
+  expect cues.next_breath(air) == is_given and not cues.wants_breath
+
+  cues.note_gasp()
+  cues.ask_for_breath(lungs)
+  expect cues.next_breath(air) and not cues.next_breath(air)
+}

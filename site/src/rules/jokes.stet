@@ -81,6 +81,9 @@ pub fn Joke.laugh(self) -> List<Syllable> {
   syllables
 }
 
+// A long joke has to make the singer gasp.
+pub fn Joke.is_long(self) -> Bool { @text().words().list().sum(word => word.char_count()) >= 100 }
+
 // In UTF-8, each character has just one byte that isn't from 0x80 to 0xbf.
 spec fn characters_without_spaces(text: [u8]) -> Int {
   text.count(byte => byte & 0xc0 != 0x80 and byte is not (' ' | '\t' | '\n' | '\r' | 12))

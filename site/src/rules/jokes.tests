@@ -57,3 +57,9 @@ test "the punchline follows the last sentence end, and the split leaves the laug
   expect joke.setup == spell(pieces[..start]) and joke.punchline == spell(pieces[start..])
   expect joke.laugh() == Joke { punchline: spell(pieces) }.laugh()
 }
+
+test "a joke is long from 100 characters, not counting spaces" {
+  letter = each("a", "ё", "🤡")
+  expect Joke { setup: letter.repeat(40), punchline: "{letter} ".repeat(60) }.is_long()
+  expect not Joke { setup: letter.repeat(40), punchline: "{letter} ".repeat(59) }.is_long()
+}
