@@ -165,3 +165,76 @@ test "a joke's singer doesn't rest while a breath waits for the output"
   gasp = played().find_where(it => it.kind == :gasp) else panic("there was no gasp")
   expect every i in 2..gasp { played()[i + 1].air < played()[i].air }
 }
+
+// Take 1 is six bursts that leave 54 air, a breath straight after them, and "HEE".
+fn open_with_a_kept_breath() -> BrowserTab {
+  tab = open_laughing(6)
+  tab.key_up("a")
+  for letter in ["b", "s"] { tab.press(letter) }
+  wait_for_bursts(tab, 7)
+  tab.click("Keep laugh")
+  tab.click("Start over")
+  tab
+}
+
+test "after a reload, a take snatches its breaths just where the rehearsal did" {
+  set_time_limit(120s)
+  tab = open_laughing(14)
+  tab.key_up("a")
+  tab.press("b")
+  wait(950ms)
+  for letter in ["b", "s"] { tab.press(letter) }
+  wait_for_bursts(tab, 15)
+  tab.click("Keep laugh")
+  tab.reload()
+  tab.press("1")
+  wait_for_bursts(tab, 15)
+  expect played()[14].breaths.size == 2 and played()[15..] == played()[..15]
+}
+
+test "a take that was stored before there were breaths plays as it did" {
+  tab = open_tab("/")
+  strings = `"strings":{"singer":"diva","pitch":50,"hold":0}`
+  first = `{"syllable":"ha",` + strings + `,"pause":0,"seed":0}`
+  second = `{"syllable":"hee",` + strings + `,"pause":41,"seed":65}`
+  kept = `{"id":"old","name":"HA HEE","beats":[` + first + "," + second + "]}"
+  tab.store(:local, "takes", `{"places":[` + kept + ",null".repeat(8) + "]}")
+  tab.press("1")
+  wait_for_bursts(tab, 2)
+  expect caption_of(tab) == "HA HEE" and pauses() == [41] and played()[1].air == 93
+}
+
+test "B works during a take, which then goes on and loses nothing" {
+  set_time_limit(120s)
+  (burst, gaps) = each((2, [0, 40, 0, 0, 0, 40]), (6, [0, 0, 0, 0, 0, 80]))
+  tab = open_with_a_kept_breath()
+  tab.press("1")
+  wait_for_bursts(tab, burst)
+  tab.press("b")
+  wait_for_bursts(tab, 7)
+  expect pauses()[7..] == gaps and played()[13].air == 100
+}
+
+test "a key that makes a take's pause start again doesn't win its breath twice" {
+  set_time_limit(120s)
+  tab = open_with_a_kept_breath()
+  tab.press("1")
+  wait_for_bursts(tab, 6)
+  wait(300ms)
+  tab.press("g")
+  wait_for_bursts(tab, 8)
+  expect pauses()[12..] == [40, 40] and played()[13..].map(it => Int(it.air)) == [94, 87]
+}
+
+// The take starts at 3 seconds. Its sixth burst sounds from 4.2 seconds, and its breath from 4.38.
+test "however the output holds up a take's breath, the take comes out the same"
+    with Speaker =
+      StallingSpeaker([(each(4100ms, 4300ms, 4600ms), 7s)], admits_it: each(false, true)) {
+  set_time_limit(120s)
+  opened = Clock.now()
+  tab = open_with_a_kept_breath()
+  wait(3s - (Clock.now() - opened))
+  tab.press("1")
+  wait_for_bursts(tab, 7)
+  expect played()[7..] == played()[..7]
+}

@@ -98,9 +98,11 @@ fn is_output_ready() -> Bool { Speaker.is_on() and not Speaker.is_behind() }
 fn laugh_if_cued() {
   // A take only gets the voice when no key wants it.
   claim before Playback.next(_, _) { last Cues.next returned none }
+  claim before Playback.next_breath(_, _) { last Cues.next returned none }
 
   // Its pauses go by the show's own silence, and each beat that it gives up is performed as it is.
   claim before Playback.next(_, silence) { last Show.ticks_of_silence returned silence }
+  claim before Playback.next_breath(_, silence) { last Show.ticks_of_silence returned silence }
   claim after Playback.next(_, _) returned given {
     if given is some(beat) { recital.laugh(beat.syllable, beat.strings, beat.seed) called }
   }
@@ -121,7 +123,13 @@ fn laugh_if_cued() {
     recital.laugh(syllable, hands.strings)
     if recital.show.sounding()?.kind == :gasp { @cues.note_gasp() }
   } else if edit @playback is some(current) {
-    beat = current.next(recital.show.ticks_of_silence()) else return
+    silence = recital.show.ticks_of_silence()
+    if not recital.show.has_unheard() and current.next_breath(silence) {
+      recital.breathe()
+      return
+    }
+
+    beat = current.next(silence) else return
     @last_syllable = beat.syllable
     @was_take = true
     recital.laugh(beat.syllable, beat.strings, seed: beat.seed)
@@ -142,6 +150,8 @@ fn is_held_up() -> Bool {
 }
 
 fn tick() {
+  // A take's breath that the output has held up mustn't start a tick late.
+  if @playback is not none { laugh_if_cued() }
   if not is_held_up() { recital.tick() }
   @cues.tick()
   @ticks_without_sound = if Speaker.is_on() { 0 } else { @ticks_without_sound + 1 }

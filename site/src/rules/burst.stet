@@ -27,6 +27,9 @@ pub Syllable is Json
 pub Singer is Json
 pub Strings is Json
 
+// In ticks. A longer silence would have ended the fit.
+pub type Pause = Int where 0 <= it < 250
+
 pub data Burst {
   syllable: Syllable,
   kind: Kind,
@@ -39,6 +42,8 @@ pub data Burst {
   starts_at: Size = 0,
   // This picks its hiss and its waver, which differ from one burst to the next.
   seed: Size = 0,
+  // How far into the pause before it each snatched breath started.
+  breaths: List<Pause> = [],
 }
 
 pub fn Burst.opens_fit(self) -> Bool { @starts_at == 0 }

@@ -1,6 +1,6 @@
 // The whole performance: the breath, the tears on the floor, and the caption.
 import ./breath { Breath, Kind, full_air }
-import ./burst { Burst, Strings, Syllable }
+import ./burst { Burst, Pause, Strings, Syllable }
 import ./history { follows_on, silence_after, was_blast }
 
 pub port Speaker {
@@ -51,6 +51,8 @@ pub type Show {
   pub readonly heard: Size = 0,
   fit_ticks: Size = 0,
   ticks_to_calm: Size = 0,
+  // When each breath since the last burst started, for the next burst to record.
+  breaths: List<Pause> = [],
 }
   claim @heard <= @sent.size
 
@@ -105,6 +107,9 @@ pub type Show {
   claim every method {
     @sent == old @sent + Speaker.play.calls.map(call => call.args.burst)
   }
+
+  // A burst records just the breaths that were snatched since the one before it.
+  claim every method except [laugh, breathe] { @breaths == old @breaths }
 
   // Only listening changes the caption.
   claim every method except [listen] { @heard == old @heard }
@@ -163,7 +168,10 @@ pub fn Show.laugh(edit self, syllable: Syllable, strings: Strings, seed: Size? =
       and played.air == old @breath.air
       and played.is_underwater == (old @tears >= 1300)
       and (played.starts_at > 0) == old @is_in_fit()
+      and if played.starts_at > 0 { played.breaths == old @breaths } else { played.breaths.is_empty() }
   }
+
+  claim if result { @breaths.is_empty() }
 
   // The breath changes by just one `spend`, so all that's proved of that is true of the show.
   claim Breath.spend.calls.size == if result { 1 } else { 0 }
@@ -194,7 +202,10 @@ pub fn Show.laugh(edit self, syllable: Syllable, strings: Strings, seed: Size? =
   claim if not result { identical(self, old self) }
 
   if not @breath.is_ready() or not Speaker.is_on() { return false }
-  if not @is_in_fit() { @fit_ticks = 0 }
+  if not @is_in_fit() {
+    @fit_ticks = 0
+    @breaths.clear()
+  }
 
   air = @breath.air
   is_underwater = @is_underwater()
@@ -208,6 +219,7 @@ pub fn Show.laugh(edit self, syllable: Syllable, strings: Strings, seed: Size? =
     is_underwater,
     starts_at: @fit_ticks,
     seed: seed else @fit_ticks,
+    breaths: replace(edit @breaths, []),
   }
 
   @ticks_to_calm = ticks_to_calm_down
@@ -224,12 +236,15 @@ pub fn Show.breathe(edit self) -> Bool {
   claim result == (was_ready and old @breath.air < 100 and old @heard == old @sent.size)
   claim if result { @breath.snatch_ticks == 40 } else { identical(self, old self) }
 
+  claim if result { @breaths == old @breaths + [old @ticks_of_silence()] }
+
   // It makes no sound, no syllable and no tears, and doesn't put off the end of the fit.
   claim never uses Speaker
-  claim identical(self, Show { ..old self, breath: @breath })
+  claim identical(self, Show { ..old self, breath: @breath, breaths: @breaths })
   claim @breath.air == old @breath.air and @breath.pressure == old @breath.pressure
 
   if not @breath.is_ready() or @breath.air == full_air or @has_unheard() { return false }
+  @breaths.push(@ticks_of_silence())
   @breath.snatch()
   true
 }

@@ -1,16 +1,21 @@
 // A take is a laugh that has been kept, to be performed again.
 import json { Json }
 import unicode
-import ./burst { Burst, Strings, Syllable }
+import ./burst { Burst, Pause, Strings, Syllable }
 
 pub const most_beats = 200
 pub const longest_name = 24
 
-// In ticks. A longer silence would have ended the fit.
-pub type Pause = Int where 0 <= it < 250
-
 // What the puppeteer did to make one burst. The kind isn't kept, since the breath chooses that.
-pub data Beat { syllable: Syllable, strings: Strings, pause: Pause, seed: Size }
+pub data Beat {
+  syllable: Syllable,
+  strings: Strings,
+  pause: Pause,
+  seed: Size,
+  // Takes that were stored before the singer could snatch a breath don't have this.
+  breaths: List<Pause> = [],
+}
+
 pub Beat is Json
 
 pub type Name = Text where 1 <= it.char_count() <= longest_name
@@ -32,6 +37,7 @@ pub fn Take.of_fit(fit: [Burst], id: Str) -> Take? {
       beat.syllable == fit[i].syllable
         and beat.strings == fit[i].strings
         and beat.seed == fit[i].seed
+        and beat.breaths == fit[i].breaths
         and (i == 0
           or fit[i - 1].starts_at + fit[i - 1].kind.ticks + beat.pause == fit[i].starts_at)
     }
@@ -49,7 +55,14 @@ fn beat_of(fit: [Burst], i: Size) -> Beat {
     fit[i].starts_at - fit[i - 1].starts_at - fit[i - 1].kind.ticks
   }
 
-  Beat { syllable: fit[i].syllable, strings: fit[i].strings, pause, seed: fit[i].seed }
+  made = fit[i]
+  Beat {
+    syllable: made.syllable,
+    strings: made.strings,
+    pause,
+    seed: made.seed,
+    breaths: made.breaths,
+  }
 }
 
 // The name that someone typed, or none if it's blank or too long.

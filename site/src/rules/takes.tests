@@ -42,18 +42,26 @@ test "a name has 1 to 24 characters, not counting spaces at either end" {
   }
 }
 
+type Step = (Syllable, Strings, u8, u8)
+
 // Each step is a burst and the silence after it. Most silences are cut to nothing, so that the
-// singer gets as far as blasts and gasps.
-fn rehearse(edit show: Show, steps: [(Syllable, Strings, u8)]) {
-  for (syllable, strings, silence) in steps {
+// singer gets as far as blasts and gasps. After some steps the singer snatches up to three breaths.
+fn rehearse(edit show: Show, steps: [Step]) {
+  for (syllable, strings, silence, breath) in steps {
     expect show.laugh(syllable, strings)
+    show.listen(0)
     for _ in 0..show.breath.busy_ticks + if silence % 4 == 1 { silence } else { 0 } { show.tick() }
+    for _ in 0..if breath % 8 == 7 { 1 + breath % 3 } else { 0 } {
+      if show.breathe() {
+        for _ in 0..40 + breath / 32 { show.tick() }
+      }
+    }
   }
 }
 
 test "whatever came before, a rested singer gives a take's very bursts and timing" (
-  rehearsal: [(Syllable, Strings, u8); 30],
-  since: List<(Syllable, Strings, u8)>,
+  rehearsal: [Step; 30],
+  since: List<Step>,
 ) with Speaker = FakeSpeaker {} {
   var show = Show()
   rehearse(edit show, rehearsal)
@@ -64,8 +72,13 @@ test "whatever came before, a rested singer gives a take's very bursts and timin
 
   first = copy show.sent.size
   while not playback.is_done() {
-    if show.breath.is_free() and playback.next(show.ticks_of_silence()) is some(beat) {
+    if show.breath.is_ready() and playback.next_breath(show.ticks_of_silence()) {
+      expect show.breathe()
+    }
+
+    if show.breath.is_ready() and playback.next(show.ticks_of_silence()) is some(beat) {
       expect show.laugh(beat.syllable, beat.strings, seed: beat.seed)
+      show.listen(0)
     }
 
     show.tick()
@@ -74,6 +87,9 @@ test "whatever came before, a rested singer gives a take's very bursts and timin
   expect show.sent.size == first + fit.size
   for i, again in show.sent[first..] {
     starts_at = again.starts_at - show.sent[first].starts_at
-    expect Burst { ..again, starts_at, is_underwater: fit[i].is_underwater } == fit[i]
+
+    // A breath before the take's first burst is no part of it.
+    breaths: List<Pause> = if i == 0 { [] } else { again.breaths }
+    expect Burst { ..again, starts_at, breaths, is_underwater: fit[i].is_underwater } == fit[i]
   }
 }
