@@ -90,6 +90,18 @@ test "pressing B again, or holding it, gives no second breath" {
   expect caption_of(tab).ends_with(" hhhah ha ha ha hhhah hhhah")
 }
 
+test "the singer is seen to breathe in for just as long as the breath lasts" {
+  tab = open_tab("/")
+  for letter in ["a", "b"] { tab.press(letter) }
+  wait(220ms)
+  expect tab.count(css(".draft")) == 0 and tab.count(css(".fountain")) == 2
+  wait(400ms)
+  expect tab.count(css(".draft")) == 2 and tab.count(css(".fountain")) == 0
+  expect tab.count(css(".stage .shut")) == 2
+  wait(150ms)
+  expect tab.count(css(".draft, .stage .shut")) == 0
+}
+
 test "during a breath, B does nothing and three presses wait" {
   set_time_limit(120s)
   tab = open_laughing(14)

@@ -11,6 +11,13 @@
 .teeth { fill: white; stroke: none; }
 .lips { fill: none; stroke: var(--lips); stroke-width: 7; }
 .eye { animation: blink 4.5s infinite; }
+.draft { fill: white; stroke: #0f5c9c; stroke-width: 4; }
+.gust { fill: none; stroke: white; stroke-width: 8; stroke-dasharray: 46 24; animation: rush 200ms linear infinite; }
+.gust.edge { stroke: #0f5c9c; stroke-width: 14; }
+
+@keyframes rush {
+  to { stroke-dashoffset: -70; }
+}
 
 @keyframes blink {
   94%, 100% { scale: 1 1; }

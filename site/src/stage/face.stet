@@ -83,3 +83,17 @@ view Mouth(jaw: F64, grin: F64) {
     <path class="lips" d={@outline}/>
   </g>
 }
+
+// The air that rushes to the mouth during a snatched breath. Its arrows show which way it goes,
+// even on a page that has its animations off.
+pub view Draft() {
+  for side in sides {
+    <g transform="scale({side} 1)">
+      <path class="gust edge" d={gusts}/>
+      <path class="gust" d={gusts}/>
+      <path class="draft" d="M 46 68 l 36 -24 v 48 Z"/>
+    </g>
+  }
+}
+
+const gusts = "M 215 0 Q 160 50 96 52 M 235 68 H 96 M 215 136 Q 160 86 96 84"

@@ -1,6 +1,6 @@
 // How the puppet stands and what its face is doing, as numbers that can be blended.
 import math { pi }
-import ../rules/breath { Breath }
+import ../rules/breath { Breath, ticks_to_snatch }
 import ../rules/burst { Burst, Strings, Syllable }
 
 // `tilt` is in degrees, `hop` is in the picture's units, and the rest run from 0 to 1.
@@ -33,6 +33,7 @@ table mouth_for(syllable: Syllable) -> (F64, F64) {
 
 pub fn pose_for(breath: Breath, strings: Strings, sounding: Burst?) -> Pose {
   still = between_bursts(breath, strings)
+  if breath.is_snatching() { return breathing_in(still, breath) }
   burst = sounding else return still
 
   // This swells from 0 to 1 and back in the course of the burst.
@@ -56,6 +57,22 @@ fn between_bursts(breath: Breath, strings: Strings) -> Pose {
     belly: air,
     neck: F64(strings.pitch) / 100.0,
     hands_up: (3.0 * hold - 1.6).clamp(0.0, 1.0),
+  }
+}
+
+// A gasp gapes and stares. This purses the lips and shuts the eyes, as the singer swells and rises.
+fn breathing_in(still: Pose, breath: Breath) -> Pose {
+  drawn = 1.0 - F64(breath.snatch_ticks) / F64(ticks_to_snatch)
+  Pose {
+    ..still,
+    jaw: 0.4,
+    grin: 0.0,
+    cheeks: max(still.cheeks, 0.6 * drawn),
+    squint: 1.0,
+    stare: 0.0,
+    worry: 0.0,
+    hands_up: 0.0,
+    hop: 26.0 * drawn,
   }
 }
 

@@ -23,3 +23,15 @@ test "the puppet moves as far in one long frame as in two short ones" {
   twice = Pose {}.eased(target, 8.0).eased(target, 8.0)
   expect twice.jaw.is_near(Pose {}.eased(target, 16.0).jaw, 1e-9)
 }
+
+test "a breath parts the lips however they're held, and doesn't look like a gasp" (hold: Hold) {
+  var breath = Breath()
+  _ = breath.spend(hold)
+  gasping = pose_for(breath, Strings { hold }, Burst { syllable: :ha, kind: :gasp })
+  while not breath.is_free() { breath.tick() }
+  breath.snatch()
+  breathing = pose_for(breath, Strings { hold }, none)
+  expect 0.0 < breathing.jaw < gasping.jaw / 2.0 and breathing.hands_up == 0.0
+  expect (breathing.squint, breathing.stare) == (1.0, 0.0)
+  expect (gasping.squint, gasping.stare) == (0.0, 1.0)
+}

@@ -1,11 +1,11 @@
 // The singer, from shoes to hat.
 import ../rules/burst { Singer }
 import ./costumes { DressedHead, Outfit }
-import ./face { sides }
+import ./face { Draft, sides }
 import ./flood { Fountains }
 import ./pose { Pose }
 
-pub view Puppet(singer: Singer, pose: Pose, is_weeping: Bool) {
+pub view Puppet(singer: Singer, pose: Pose, is_weeping: Bool, is_breathing: Bool) {
   // The belly is as round as the lungs are full, and the neck stretches for the high notes.
   live girth = 78.0 + 58.0 * pose.belly
   live head_y = 244.0 - 44.0 * pose.neck - pose.hop
@@ -27,6 +27,7 @@ pub view Puppet(singer: Singer, pose: Pose, is_weeping: Bool) {
     <g transform="translate(0 {@head_y}) rotate({pose.tilt} 0 90)">
       <DressedHead singer={singer} pose={pose}/>
       if is_weeping { <Fountains/> }
+      if is_breathing { <Draft/> }
     </g>
     for side in sides {
       <g transform="scale({side} 1)">
