@@ -1,6 +1,6 @@
 // How the player snatches a breath.
-import test_tabs { BrowserTab, css, open_tab, wait }
-import ./audience { caption_of, played, wait_for_bursts }
+import test_tabs { BrowserTab, css, open_tab, role, wait }
+import ./audience { caption_of, played, wait_for_bursts, window_sizes }
 import ./rules/show { Speaker }
 import ./rules/speakers { FakeSpeaker, StallingSpeaker }
 
@@ -88,6 +88,116 @@ test "pressing B again, or holding it, gives no second breath" {
 
   expect played()[14].air == 46 and pauses()[13..] == [40, 0, 0, 0, 0]
   expect caption_of(tab).ends_with(" hhhah ha ha ha hhhah hhhah")
+}
+
+fn air_of(tab: BrowserTab) -> Int {
+  tab.texts(css(".reading span"))[0].to_int() else panic("the air is a number")
+}
+
+// This is the ticket's case 6.
+test "Breathe in a silence gives exactly 40 air, and no sound, syllable or tears" {
+  set_time_limit(120s)
+  tab = open_laughing(14)
+  tab.key_up("a")
+  wait(940ms)
+  tab.set_frame_rate(100)
+  air = air_of(tab)
+  expect 6 < air < 30 and tab.is_visible("Tears: 14 cm")
+  tab.click("Breathe")
+  wait(200ms)
+  expect tab.count(css(".draft")) == 2 and tab.count(css(".breathe.down")) == 1
+  wait(200ms)
+  expect air_of(tab) == air + 40 and tab.count(css(".draft, .breathe.down")) == 0
+  expect played().size == 14 and tab.is_visible("14 bursts") and tab.is_visible("Tears: 14 cm")
+}
+
+// This and the next two are the ticket's case 7.
+test "B does nothing if the lungs are full" {
+  tab = open_tab("/")
+  for letter in ["b", "a"] { tab.press(letter) }
+  expect caption_of(tab) == "HA"
+  wait(400ms)
+  expect air_of(tab) == 92
+}
+
+test "a b that's typed in a field is only text" {
+  tab = open_tab("/")
+  tab.press("a")
+  wait(300ms)
+  tab.press_in("Your own joke", "b")
+  wait(200ms)
+  expect tab.value("Your own joke") == "b" and air_of(tab) == 92
+}
+
+test "Start over cancels a breath that's waiting or under way" {
+  (time, drafts) = each((100ms, 0), (400ms, 2))
+  tab = open_tab("/")
+  resting = tab.attribute(css(".stage .lips"), "d")
+  tab.press("a")
+  tab.click("Breathe")
+  wait(time)
+  expect tab.count(css(".draft")) == drafts and tab.count(css(".breathe.down")) == 1
+  tab.click("Start over")
+  expect air_of(tab) == 100 and tab.count(css(".draft, .breathe.down")) == 0
+  if each(false, true) {
+    wait(450ms)
+    expect tab.attribute(css(".stage .lips"), "d") == resting
+  }
+
+  for letter in ["a", "s"] { tab.press(letter) }
+  expect caption_of(tab) == "HA"
+  wait(300ms)
+  expect caption_of(tab) == "HA HEE"
+}
+
+// This is the ticket's case 8.
+test "on a small phone, a second finger on Breathe works while the first holds a syllable" {
+  set_time_limit(240s)
+  tab = open_tab("/")
+  tab.resize(320, 480)
+  tab.finger_down(role(:button, "ha"), 20.0, 20.0, finger: 1)
+  wait(2s)
+  wait_for_bursts(tab, 11)
+  tab.finger_down(role(:button, "Breathe"), 20.0, 20.0, finger: 2)
+  tab.finger_up(finger: 2)
+  wait_for_bursts(tab, 12)
+  expect played()[11].spelling() == "ha" and pauses()[10] == 40 and air_of(tab) == 58
+  boxes = tab.bounding_boxes(css(".stage, .caption, .key"))
+  expect boxes.size == 8 and boxes.all(box => box.y >= 0.0 and box.y + box.height <= 480.0)
+}
+
+test "Breathe gives one breath, however long the mouse or Enter holds it down" {
+  set_time_limit(240s)
+  is_mouse = each(false, true)
+  tab = open_laughing(8)
+  if is_mouse {
+    tab.hover(role(:button, "Breathe"))
+    tab.pointer_down()
+  } else {
+    tab.focus(role(:button, "Breathe"))
+    tab.key_down("enter")
+  }
+
+  wait_for_bursts(tab, 9)
+  if is_mouse { tab.pointer_up() } else { tab.key_repeat("enter") }
+  wait(700ms)
+  expect pauses()[7..10] == [40, 0, 0]
+}
+
+test "in every window, Breathe shows its key, and each of the six keys is big enough to hit" {
+  set_time_limit(240s)
+  tab = open_tab("/")
+  for (width, height) in window_sizes() {
+    tab.resize(width, height)
+    expect tab.is_visible(css(".breathe kbd", text: "B"))
+    for box in tab.bounding_boxes(css(".key")) {
+      expect box.width >= 44.0 and box.x + box.width <= F64(width)
+      expect box.height >= 44.0 and box.y + box.height <= F64(height)
+    }
+
+    expect not tab.overflows_horizontally(css(".breathe"))
+    expect not tab.overflows_horizontally(css(".key.hoo"))
+  }
 }
 
 test "the singer is seen to breathe in for just as long as the breath lasts" {

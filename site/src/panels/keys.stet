@@ -1,4 +1,5 @@
 // The five syllables and the breath, on the screen and on the keyboard.
+import ../recital
 import ../rules/burst { Syllable }
 import ../theater
 
@@ -38,8 +39,9 @@ expect syllable_for(KeyEvent { key: "a", code: "KeyQ" }) == :ha
 expect syllable_for(KeyEvent { key: "q", code: "KeyA" }) is none
 
 pub view Keys() {
-  <div class="keys" role="group" aria-label="Syllables">
+  <div class="keys" role="group" aria-label="Syllables and breath">
     for syllable in Syllable.all { <Key syllable={syllable}/> }
+    <BreathKey/>
   </div>
 }
 
@@ -60,5 +62,23 @@ view Key(syllable: Syllable) {
   >
     {syllable.name}
     <kbd>{syllable.shortcut}</kbd>
+  </button>
+}
+
+view BreathKey() {
+  <button
+    class="key breathe"
+    class.down={theater.cues.wants_breath or recital.show.breath.is_snatching()}
+    aria-label="Breathe"
+    aria-keyshortcuts={breath_shortcut}
+    // A second finger makes no click.
+    on.pointerdown={if event.button == 0 { theater.breathe() }}
+    on.contextmenu.prevent={}
+    on.click={if event.click_count == 0 { theater.breathe() }}
+    // Enter would click again and again while it's held.
+    on.keydown={if event.repeat and event.key == "Enter" { event.prevent_default() }}
+  >
+    "Breathe"
+    <kbd>{breath_shortcut}</kbd>
   </button>
 }
