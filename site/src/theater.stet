@@ -107,16 +107,25 @@ fn laugh_if_cued() {
     if given is some(beat) { recital.laugh(beat.syllable, beat.strings, beat.seed) called }
   }
 
+  // Each breath uses up a press, or one of a take's own.
+  claim recital.breathe.calls.size <= 1
+  claim before recital.breathe() {
+    Cues.next_breath returned true or Playback.next_breath returned true
+  }
+
   if not recital.show.breath.is_ready() { return }
   if @playback is some(current) and current.is_done() { @playback = none }
+  can_sound = is_output_ready()
   if @cues.wants_breath {
     // A burst that's stuck would begin to sound in the middle of the breath.
     if recital.show.has_unheard() or is_held_up() { return }
-    if @cues.next_breath(recital.show.breath.air) { recital.breathe() }
-    if recital.show.breath.is_snatching() { return }
+    if @cues.next_breath(recital.show.breath.air) {
+      recital.breathe()
+      return
+    }
   }
 
-  if not is_output_ready() { return }
+  if not can_sound { return }
   if @cues.next() is some(syllable) {
     @last_syllable = syllable
     @was_take = false

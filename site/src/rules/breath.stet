@@ -242,6 +242,46 @@ pub fn Breath.tick(edit self) {
   @snatch_ticks = max(@snatch_ticks - 1, 0)
 }
 
+// A snatched breath gives 40 air, up to full, and no more. The pressure is what silence would
+// leave.
+pub proof fn a_breath_gives_forty(lungs: Breath) {
+  require lungs.is_ready()
+
+  spec after = ticked(snatched(lungs), 40)
+  claim after.is_ready() and after.air == min(lungs.air + 40, 100)
+  claim after.pressure == ticked(lungs, 40).pressure
+  claim after.ticks_to_recovery == ticked(lungs, 40).ticks_to_recovery
+
+  partway_through_breath(lungs, 40)
+}
+
+proof fn partway_through_breath(lungs: Breath, ticks: Size) {
+  require lungs.is_ready() and ticks <= 40
+
+  spec now = ticked(snatched(lungs), ticks)
+  spec silent = ticked(lungs, ticks)
+  claim now.snatch_ticks == 40 - ticks and now.air == min(lungs.air + ticks, 100)
+  claim now.is_free() and silent.is_free()
+  claim now.pressure == silent.pressure and now.ticks_to_recovery == silent.ticks_to_recovery
+
+  if ticks > 0 { partway_through_breath(lungs, ticks - 1) }
+}
+
+spec fn snatched(before: Breath) -> Breath {
+  require before.is_ready()
+
+  var after = before
+  after.snatch()
+  after
+}
+
+spec fn ticked(before: Breath, ticks: Size) -> Breath {
+  if ticks == 0 { return before }
+  var after = ticked(before, ticks - 1)
+  after.tick()
+  after
+}
+
 fn Breath.draw_unit(edit self) {
   require @is_free()
 

@@ -82,7 +82,12 @@ pub fn Joke.laugh(self) -> List<Syllable> {
 }
 
 // A long joke has to make the singer gasp.
-pub fn Joke.is_long(self) -> Bool { @text().words().list().sum(word => word.char_count()) >= 100 }
+pub fn Joke.is_long(self) -> Bool {
+  claim if characters_without_spaces(@text()) >= 100 { result }
+
+  proof words_earn_half(@text())
+  @text().words().list().sum(word => word.char_count()) >= 100
+}
 
 // In UTF-8, each character has just one byte that isn't from 0x80 to 0xbf.
 spec fn characters_without_spaces(text: [u8]) -> Int {
@@ -93,6 +98,7 @@ proof fn words_earn_half(text: [u8]) {
   decreases text.size
   claim 2 * text.word_list().sum(word => (word.char_count() + 1) / 2)
     >= characters_without_spaces(text)
+  claim text.word_list().sum(word => word.char_count()) >= characters_without_spaces(text)
 
   start = text.word_start(0)
   prove characters_without_spaces(text[..start]) == 0

@@ -21,9 +21,10 @@ pub fn Playback.is_done(self) -> Bool { @played == @of.beats.size }
 
 // Gives the next breath before the next beat, once the silence has got as far as its start.
 pub fn Playback.next_breath(edit self, ticks_of_silence: Size) -> Bool {
-  claim result == (@played < @of.beats.size
-    and old @breathed < @of.beats[@played].breaths.size
-    and ticks_of_silence >= @of.beats[@played].breaths[old @breathed])
+  claim result
+    == (@played < @of.beats.size
+      and old @breathed < @of.beats[@played].breaths.size
+      and ticks_of_silence >= @of.beats[@played].breaths[old @breathed])
 
   // None is given twice, even if a key makes the pause start again.
   claim @played == old @played and @breathed == old @breathed + if result { 1 } else { 0 }
@@ -34,11 +35,13 @@ pub fn Playback.next_breath(edit self, ticks_of_silence: Size) -> Bool {
   true
 }
 
-// Gives the next beat, once its breaths have been given and the voice has been silent for its pause.
+// Gives the next beat, once its breaths have been given and the voice has been silent for its
+// pause.
 pub fn Playback.next(edit self, ticks_of_silence: Size) -> Beat? {
-  claim (result is not none) == (old @played < @of.beats.size
-    and old @breathed >= @of.beats[old @played].breaths.size
-    and ticks_of_silence >= @of.beats[old @played].pause)
+  claim (result is not none)
+    == (old @played < @of.beats.size
+      and old @breathed >= @of.beats[old @played].breaths.size
+      and ticks_of_silence >= @of.beats[old @played].pause)
 
   // The beats come in order, and none is lost or repeated.
   claim if result is some(beat) {

@@ -83,9 +83,11 @@ pub type Show {
       and @ticks_to_calm == 250 - max(silence, 0)
       and if silence < 40 {
         @breath.ticks_to_recovery == 40 - max(silence, 0)
-          and (last.kind == :gasp
-            or @breath.air + @breath.gulp <= last.air - 2
-            or @breath.snatch_ticks + silence >= 40)
+          and if @breath.snatch_ticks > 0 {
+            @breath.snatch_ticks + silence >= 40
+          } else {
+            last.kind == :gasp or @breath.air + @breath.gulp <= last.air - 2
+          }
       }
   }
 
@@ -168,7 +170,11 @@ pub fn Show.laugh(edit self, syllable: Syllable, strings: Strings, seed: Size? =
       and played.air == old @breath.air
       and played.is_underwater == (old @tears >= 1300)
       and (played.starts_at > 0) == old @is_in_fit()
-      and if played.starts_at > 0 { played.breaths == old @breaths } else { played.breaths.is_empty() }
+      and if played.starts_at > 0 {
+        played.breaths == old @breaths
+      } else {
+        played.breaths.is_empty()
+      }
   }
 
   claim if result { @breaths.is_empty() }
@@ -241,7 +247,11 @@ pub fn Show.breathe(edit self) -> Bool {
   // It makes no sound, no syllable and no tears, and doesn't put off the end of the fit.
   claim never uses Speaker
   claim identical(self, Show { ..old self, breath: @breath, breaths: @breaths })
-  claim @breath.air == old @breath.air and @breath.pressure == old @breath.pressure
+
+  // The breath changes by just one `snatch`, which draws no air until time passes.
+  claim Breath.snatch.calls.size == if result { 1 } else { 0 }
+  claim before Breath.snatch(lungs) { lungs == old @breath }
+  claim every Breath.snatch(snatched) returned _ { @breath == snatched }
 
   if not @breath.is_ready() or @breath.air == full_air or @has_unheard() { return false }
   @breaths.push(@ticks_of_silence())

@@ -57,7 +57,12 @@ pub view Stage(children: view()) {
       <Room uproar={F64(@tears) / F64(deepest_tears)}/>
       <Water depth={@tears} is_behind={true}/>
       <Ruler/>
-      <Puppet singer={theater.strings_on_stage.singer} pose={@drawn} is_weeping={@is_laughing} is_breathing={recital.show.breath.is_snatching()}/>
+      <Puppet
+        singer={theater.strings_on_stage.singer}
+        pose={@drawn}
+        is_weeping={@is_laughing}
+        is_breathing={recital.show.breath.is_snatching()}
+      />
       <Flood depth={@tears}/>
       if @is_laughing and recital.show.is_underwater() { <Bubbles/> }
     </svg>
