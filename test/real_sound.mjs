@@ -363,6 +363,28 @@ const tests = {
     }
   },
 
+  async "a breath makes no sound, and is saved as silence"(tab) {
+    await tab.press("a");
+    await tab.waitFor(".syllable");
+    await waitForSilence(tab);
+    await tab.click("Start over");
+
+    // These come in one turn of the page, so all are during the first burst on any machine.
+    await tab.run(() => {
+      for (const key of ["ha", "hee", "breathe"]) document.querySelector(`.key.${key}`).click();
+    });
+    await waitUntilSent(tab, 3);
+    await waitForSilence(tab);
+    const sounds = (await tab.run(() => window.sounds)).slice(1);
+    const caption = await tab.run(readCaption);
+    assert.equal(await captionOf(tab), "HA HEE");
+    await expectCaptioned(tab, sounds, caption);
+    expectOneVoice(sounds, caption);
+
+    // The pause is longer if the breath had to wait for a slow output to begin the first burst.
+    assert.ok((await saveLaugh(tab)).length >= 2 * lengths.belly + 400 * ms);
+  },
+
   async "a take is heard as it was rehearsed, though the output stalls"(tab) {
     await tab.click("The Baron");
     await tab.press("a");

@@ -7,6 +7,7 @@ with test_tabs, Speaker = FakeSpeaker {}
 type Step =
   | tap
   | mash
+  | breathe
   | hold_in
   | let_out
   | recast
@@ -28,6 +29,7 @@ fn take_step(tab: BrowserTab, step: Step) {
   match step {
     :tap => tab.press("a")
     :mash => for letter in ["s", "d", "f", "g", "a"] { tab.press(letter) }
+    :breathe => tab.press("b")
     :hold_in => tab.type(css("#hold"), "100")
     :let_out => tab.type(css("#hold"), "0")
     :recast => tab.click("The Baron")
@@ -50,11 +52,12 @@ fn take_step(tab: BrowserTab, step: Step) {
   }
 }
 
-// Each step is tried during a burst, between bursts, during a joke or a take, and after the fit.
+// Each step is tried during a burst, with a breath waiting, between bursts, during a joke or a
+// take, and after the fit.
 test "whatever's done, the caption is all that's been played since Start over" {
   set_time_limit(120s)
   steps = [
-    each(Step.mash, Step.pause, Step.joke, Step.keep_and_play, Step.calm_down),
+    each(Step.mash, Step.breathe, Step.pause, Step.joke, Step.keep_and_play, Step.calm_down),
     Step.all[each(0..Step.all.size)],
     :tap,
     :pause,

@@ -157,10 +157,12 @@ test "the pressure, the tears and the end of the fit go on through a breath as i
   pass(edit show, silence)
   var silent = copy show
   expect show.breathe() == (silent.breath.air < 100)
+  expect show.breaths.map(it => Int(it))
+    == if silent.breath.air < 100 { [Int(silence)] } else { [] }
   for _ in 0..300 {
     show.tick()
     silent.tick()
-    expect Show { ..show, breath: silent.breath } == silent
+    expect Show { ..show, breath: silent.breath, breaths: [] } == silent
     expect show.breath.pressure == silent.breath.pressure
   }
 }
