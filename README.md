@@ -10,6 +10,13 @@ It's written in Stet, whose pages are experimental. It has only been tried in Ch
     stet prove --thorough
     stet test --thorough --scripts    # needs Chromium
 
+## Open questions
+
+- **Should B work all through a long joke?** It could then spare the singer the gasp that every long
+  joke must have. For now the gasp wins, and B does nothing where it might be lost.
+- **Is a breath in a take "free air"?** For now it isn't. A take keeps its breaths, or it couldn't
+  give the very bursts that were kept, and the player's B works during one.
+
 ## How to play
 
 - **A, S, D, F and G** fire *ha, hee, ho, heh* and *hoo*, as do the keys on the screen. A held key
@@ -65,7 +72,7 @@ breath also waits for a burst that's stuck in the output to begin, and it stands
 joke or a take has the singer wait for the output.
 
 B does nothing if the lungs are full, or if a breath is already waiting or under way. Holding it
-doesn't repeat, and typed in a field it's only text. Start over cancels a breath, and Shush! doesn't.
+doesn't repeat, and typed in a field it's only text. Start over cancels a breath. Shush! doesn't.
 
 A long joke has to make the singer gasp, and that outranks B. So until its laugh has had a gasp, B
 does nothing if the rest of the laugh might not use up the air. That's reckoned at 2 air a burst,
@@ -173,8 +180,12 @@ are counted in the rules' ticks, of which there are 100 in a second.
 - A suppressed burst costs half the air, and builds pressure unless that's already full. No other
   burst builds any, nor does time.
 - However it's held, a laugh with no pause of 0.4 seconds reaches a gasp within 50 bursts.
-- There's one voice: the show refuses a burst until the last has ended, and then accepts one
-  whenever the speaker is on.
+- There's one voice: the show refuses a burst until the last has ended, as has any snatched breath,
+  and then accepts one whenever the speaker is on.
+- A breath can start just when no burst or breath is under way, every burst has begun to sound, and
+  the lungs aren't full. It lasts 0.4 seconds, gives exactly 40 air or fills the lungs, and leaves
+  the pressure as silence would. It sends the speaker nothing, adds no syllable or tears, and
+  doesn't put off the end of the fit.
 - The show keeps exactly the bursts that are sent to the speaker, in order, and none of its methods
   drops one. None is sent while the speaker says that it's off.
 - The caption is those bursts, less the latest ones that the speaker said had yet to begin when it
@@ -189,20 +200,27 @@ These are proved of the code around the show, or checked by the compiler from ap
 package.stet:
 
 - The queue keeps up to three presses, gives them out in order, and drops any more.
+- Asking for a breath makes one wait, unless the lungs are full or one is waiting or under way. No
+  key, joke or take is asked for a burst while it waits. Each breath uses up that request, or one of
+  a take's own.
+- While a long joke owes a gasp, the queue gives a breath just when the bursts that are left would
+  still reach one, at 2 air each. That the page tells it of the joke, the air and the gasp is only
+  tested.
 - Typed text is refused just when it's over 200 characters, not counting spaces at either end.
   Otherwise the joke that's made of it has all of that text, in order.
 - Each word of a joke earns a burst for every two characters, rounded up, so a long joke earns at
   least the 50 within which there's a gasp. While any of them are left, the queue always has a cue
   to give. It drops none, unless the joke is stopped or replaced.
 - A fit is too long for a take just when it has over 200 bursts. Otherwise the take has every
-  burst's syllable, singer, pitch, hold, seed and pause, in order.
+  burst's syllable, singer, pitch, hold, seed, pause and breaths, in order.
 - A new take gets the lowest free place, and finds none just when all nine are full. Keeping,
   renaming or deleting one changes no other, and renaming changes only its name. A typed name is
   accepted just when it has 1 to 24 characters, not counting spaces at either end.
 - Only keeping, renaming and deleting write to the browser's storage, and nothing is deleted without
   a yes. What they write, and that it's read back, are only tested.
 - A take that's playing is asked for a burst only when no key has one. It gives its next just when
-  the show has been silent for that pause, and each that it gives is passed to the show as it is.
+  it has given that pause's breaths and the show has been silent for the pause, and each that it
+  gives is passed to the show as it is. It gives each breath once, and not before its time.
 - The mouse lets go of the strings without changing where they rest. Setting the pitch, the hold or
   the singer changes nothing else, whether or not the mouse has the strings.
 - Nothing but the show sends the speaker a burst, and no other file uses the browser's sound.
@@ -210,10 +228,10 @@ package.stet:
 - Only the Start over button can start over or silence the speaker, and starting over always
   silences it. Only the page's clock moves the show's time on.
 
-Only recital.stet can change the page's show, and its four functions are proved to do just one
-laugh, one tick, one update of the caption or a start over. Nothing stops a fifth from putting back
-an earlier show, so a `tested claim` there looks for lost bursts after every event of every page
-test.
+Only recital.stet can change the page's show, and its five functions are proved to do just one
+laugh, one breath, one tick, one update of the caption or a start over. Nothing stops a sixth from
+putting back an earlier show, so a `tested claim` there looks for lost bursts after every event of
+every page test.
 
 These are **only tested**:
 
@@ -224,10 +242,12 @@ These are **only tested**:
   bursts at most. Start over stops the sounds that it clears, within 40 ms and without a click.
 - The messages about the sound: when they come and go, and that they're inside the window.
 - That the page feeds the show the right syllable, pitch and hold, and 100 ticks a second, and
-  leaves no pause in a joke's laugh, even if the output stalls or goes off. A long joke's gasp rests
-  on that.
+  leaves no pause in a joke's laugh but a breath, even if the output stalls or goes off. A long
+  joke's gasp rests on that.
+- That a press of B or Breathe asks for one breath, however long it's held, that Start over cancels
+  it, and that takes which were stored before there were breaths still play.
 - That a rested singer gives a whole take's very bursts and timing. This is tried on generated fits,
-  on the page, and through the real speaker.
+  on the page, and through the real speaker, though there without breaths.
 - That a take gets no air while the output holds it up, what stops one, and its first name.
 - That the page keeps the fit that has been heard, that every tab has the same takes, and what
   happens when the storage is full or can't be read.
@@ -239,8 +259,9 @@ These are **only tested**:
   yet judged it by ear, and the levels to tune are in site/src/voice/gesture.stet.
 - The controls, the advice, the saved file, and all that the page draws, including the caption and
   the map.
-- The stage, the caption and the keys fit the window together, from 320 by 480 or 568 by 320 up. So
-  do the book's jokes, and 200 capitals of ordinary text. That many of the widest letters may not.
+- The stage, the caption, the keys and Breathe fit the window together, from 320 by 480 or 568 by
+  320 up. So do the book's jokes, and 200 capitals of ordinary text. That many of the widest letters
+  may not.
 - The takes are in sight at 1280 by 800, and playing one brings the stage into sight.
 
 ## The code
@@ -251,7 +272,8 @@ room, and panels/ has the controls. recital.stet, theater.stet, hands.stet and r
 the state. saved/ records the stored takes' type, so run `stet accept` after changing that.
 
 The page uses Stet's look, icons, toasts and dialogs, and widgets/shortcuts for the takes' keys.
-That reports presses, so the syllables' keys, which are held and let go, do without it. The takes
+That reports presses, so the syllables' keys, which are held and let go, do without it. B shares
+their handler, so that it too goes by its place on a keyboard with no Latin letters. The takes
 aren't in a `storage.slot`, which goes on showing a change that the browser has refused. The
 messages about the sound aren't toasts, since the page can't take a toast back when the sound
 returns. The caption scrolls itself rather than using `follow`, which moved the page tests from the
