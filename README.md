@@ -167,8 +167,11 @@ Air and pressure are whole numbers from 0 to 100, and together they choose each 
 
 ## What's proved, and what's tested
 
-These are **proved** of the `Show` that the page runs, by the claims in site/src/rules. Their times
-are counted in the rules' ticks, of which there are 100 in a second.
+The *show* is the page's record of the singer: the air, the pressure, the tears and the bursts. Its
+time goes in ticks, 100 to a second. No proof says when a burst is really heard. The sound can run
+behind the show, and then a pause or a breath is heard shorter, or not at all (see REVIEWS.md).
+
+These are **proved** of the show, by the claims in site/src/rules:
 
 - Air never goes below empty or above full.
 - Every burst spends air. Only a gasp spends the last of it, and it draws more in before it ends, so
@@ -180,37 +183,36 @@ are counted in the rules' ticks, of which there are 100 in a second.
 - A suppressed burst costs half the air, and builds pressure unless that's already full. No other
   burst builds any, nor does time.
 - However it's held, a laugh with no pause of 0.4 seconds reaches a gasp within 50 bursts.
-- There's one voice: the show refuses a burst until the last has ended, as has any snatched breath,
-  and then accepts one whenever the speaker is on.
+- There's one voice. The show refuses a burst during another burst or a breath, and otherwise
+  accepts it whenever the speaker is on.
 - A breath can start just when no burst or breath is under way, every burst has begun to sound, and
-  the lungs aren't full. It lasts 0.4 seconds, gives exactly 40 air or fills the lungs, and leaves
-  the pressure as silence would. It sends the speaker nothing, adds no syllable or tears, and
-  doesn't put off the end of the fit.
-- The show keeps exactly the bursts that are sent to the speaker, in order, and none of its methods
-  drops one. None is sent while the speaker says that it's off.
-- The caption is those bursts, less the latest ones that the speaker said had yet to begin when it
-  was last asked. Each is spelled as one word, of letters alone. That the caption doesn't shrink is
-  checked each time. The speaker's answer, and how soon it's asked, are only tested.
+  the lungs aren't full.
+- A breath lasts 0.4 seconds, gives exactly 40 air or fills the lungs, and leaves the pressure as
+  silence would. It makes no sound, syllable or tears, and doesn't put off the end of the fit.
+- The show keeps exactly the bursts that are sent to the speaker, in order, and never drops one.
+  None is sent while the speaker says that it's off.
+- The caption has one word for each of those bursts that the speaker says has begun. That it doesn't
+  shrink is checked each time. The speaker's answer, and how soon it's asked, are only tested.
 - Every burst raises the tears until the room is full, and they don't drain during a fit. A fit is
   over after 2.5 seconds of silence. A burst is underwater just when the tears are 130 cm or more.
-- Every fit starts with full air and no pressure. From those, a burst and the breath that it leaves
-  are the same whatever came before.
+- Every fit starts with full air and no pressure. With full air and no pressure, a singer spends
+  air and builds pressure just as a fresh one would, whatever came before.
 
 These are proved of the code around the show, or checked by the compiler from app.stet and
 package.stet:
 
-- The queue keeps up to three presses, gives them out in order, and drops any more.
-- Asking for a breath makes one wait, unless the lungs are full or one is waiting or under way. No
-  key, joke or take is asked for a burst while it waits. Each breath uses up that request, or one of
-  a take's own.
-- While a long joke owes a gasp, the queue gives a breath just when the bursts that are left would
-  still reach one, at 2 air each. That the page tells it of the joke, the air and the gasp is only
-  tested.
+- Up to three presses wait their turn, in order, and any more are dropped.
+- A request for a breath is kept, unless the lungs are full or a breath is already waiting or under
+  way. No key, joke or take gets a burst while it waits. Each breath uses up one request, or one of
+  a take's own breaths.
+- Until a long joke has had its gasp, a breath is allowed just when the bursts that are left would
+  still reach one, at 2 air each. Keeping track of whether the joke is long, the air and the gasp
+  for this rule is only tested.
 - Typed text is refused just when it's over 200 characters, not counting spaces at either end.
   Otherwise the joke that's made of it has all of that text, in order.
 - Each word of a joke earns a burst for every two characters, rounded up, so a long joke earns at
-  least the 50 within which there's a gasp. While any of them are left, the queue always has a cue
-  to give. It drops none, unless the joke is stopped or replaced.
+  least the 50 within which there's a gasp. None is dropped, unless the joke is stopped or
+  replaced.
 - A fit is too long for a take just when it has over 200 bursts. Otherwise the take has every
   burst's syllable, singer, pitch, hold, seed, pause and breaths, in order.
 - A new take gets the lowest free place, and finds none just when all nine are full. Keeping,
@@ -218,12 +220,11 @@ package.stet:
   accepted just when it has 1 to 24 characters, not counting spaces at either end.
 - Only keeping, renaming and deleting write to the browser's storage, and nothing is deleted without
   a yes. What they write, and that it's read back, are only tested.
-- A take that's playing is asked for a burst only when no key has one. It gives its next just when
-  it has given that pause's breaths and the show has been silent for the pause, and each that it
-  gives is passed to the show as it is. It gives each breath once, and not before its time.
+- A take's turn comes only when no key wants the voice. It gives its bursts in order, each once its
+  pause has passed and that pause's breaths have been given. It gives no breath twice, or early.
 - The mouse lets go of the strings without changing where they rest. Setting the pitch, the hold or
   the singer changes nothing else, whether or not the mouse has the strings.
-- Nothing but the show sends the speaker a burst, and no other file uses the browser's sound.
+- Only the show sends the speaker a burst, and only the speaker uses the browser's sound.
 - The speaker synthesizes the very burst that it's sent. The proof stops before Web Audio.
 - Only the Start over button can start over or silence the speaker, and starting over always
   silences it. Only the page's clock moves the show's time on.
@@ -241,9 +242,10 @@ These are **only tested**:
   syllable may be drawn before its sound has begun, or long after, and a stalled output is sent two
   bursts at most. Start over stops the sounds that it clears, within 40 ms and without a click.
 - The messages about the sound: when they come and go, and that they're inside the window.
-- That the page feeds the show the right syllable, pitch and hold, and 100 ticks a second, and
-  leaves no pause in a joke's laugh but a breath, even if the output stalls or goes off. A long
-  joke's gasp rests on that.
+- That the singer performs what a key, a joke or a take gives: each burst with the right syllable,
+  singer, pitch, hold and seed, and each breath that's due.
+- That the show gets 100 ticks a second, and that a joke's laugh has no pause but a breath, even if
+  the output stalls or goes off. A long joke's gasp rests on that.
 - That a press of B or Breathe asks for one breath, however long it's held, that Start over cancels
   it, and that takes which were stored before there were breaths still play.
 - That a rested singer gives a whole take's very bursts and timing. This is tried on generated fits,
