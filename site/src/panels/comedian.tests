@@ -222,3 +222,40 @@ test "the book's penguin joke reaches a gasp under the hold that saves the most 
   expect tab.is_visible("83 bursts") and tab.is_disabled("Shush!")
   expect Speaker.play.calls.find_where(call => call.args.burst.kind == :gasp) == 35
 }
+
+const cow_punchline = "To get to the moovies!"
+const ladder_question = "Why did the singer climb a ladder?"
+
+// This is the ticket's case 1.
+test "a double click or a double tap tells the typed joke, and leaves the book at its start" {
+  set_time_limit(240s)
+  (is_finger, gap) = each((false, 80ms), (false, 150ms), (false, 300ms), (true, 150ms))
+  tab = open_tab("/")
+  if is_finger { tab.resize(1024, 768) }
+  tab.set_frame_rate(12)
+  tab.type("Your own joke", "{cow_question} {cow_punchline}")
+  for _ in 0..2 {
+    if is_finger { tab.tap(css(".jokes .primary")) } else { tab.click(css(".jokes .primary")) }
+    wait(gap)
+  }
+
+  expect tab.texts(css(".joke")) == [cow_question]
+  wait(2s)
+  expect tab.texts(css(".joke strong")) == [cow_punchline]
+  expect becomes_true(15s, () => tab.is_disabled("Shush!")) and tab.is_visible("26 bursts")
+  tab.click("Tell a joke")
+  expect tab.texts(css(".joke")) == [ladder_question]
+}
+
+// This is the ticket's case 2.
+test "soon after a typed joke, Tell a joke steps through the book as quickly as it's pressed" {
+  tab = open_tab("/")
+  tab.type("Your own joke", "{cow_question} {cow_punchline}")
+  tab.click("Tell my joke")
+  wait(1500ms)
+  tab.click("Tell a joke")
+  wait(150ms)
+  expect tab.texts(css(".joke")) == [ladder_question]
+  tab.click("Tell a joke")
+  expect tab.texts(css(".joke")) == ["What do you call a bear with no teeth?"]
+}
