@@ -225,6 +225,7 @@ test "the book's penguin joke reaches a gasp under the hold that saves the most 
 
 const cow_punchline = "To get to the moovies!"
 const ladder_question = "Why did the singer climb a ladder?"
+const tell_button = css(".jokes .primary")
 
 // This is the ticket's case 1.
 test "a double click or a double tap tells the typed joke, and leaves the book at its start" {
@@ -235,7 +236,7 @@ test "a double click or a double tap tells the typed joke, and leaves the book a
   tab.set_frame_rate(12)
   tab.type("Your own joke", "{cow_question} {cow_punchline}")
   for _ in 0..2 {
-    if is_finger { tab.tap(css(".jokes .primary")) } else { tab.click(css(".jokes .primary")) }
+    if is_finger { tab.tap(tell_button) } else { tab.click(tell_button) }
     wait(gap)
   }
 
@@ -258,4 +259,61 @@ test "soon after a typed joke, Tell a joke steps through the book as quickly as 
   expect tab.texts(css(".joke")) == [ladder_question]
   tab.click("Tell a joke")
   expect tab.texts(css(".joke")) == ["What do you call a bear with no teeth?"]
+}
+
+type Gap = Int where 1 <= it <= 12
+data Press { tenths_later: Gap, types_first: Bool, by_enter: Bool }
+type Presses = List<Press> where it.size <= 8
+
+test "the book never replaces a typed joke in its first second, and otherwise steps on" (
+  presses: Presses,
+) {
+  set_time_limit(120s)
+  tab = open_tab("/")
+  tab.set_frame_rate(4)
+  var typed_at: Moment? = none, from_book = 0, setup = ""
+  for i, press in presses {
+    // The odd millisecond keeps a press off the very end of the second.
+    wait(100ms * press.tenths_later + 1ms)
+    if press.types_first {
+      setup = "Have you heard my joke number {i}, which takes a while to set up?"
+      tab.paste("Your own joke", "{setup} No!")
+      typed_at = Clock.now()
+    } else if not (typed_at is some(time) and Clock.now() - time < 1s) {
+      setup = book[from_book].setup
+      from_book += 1
+    }
+
+    if press.by_enter { tab.press_in("Your own joke", "enter") } else { tab.click(tell_button) }
+    expect tab.texts(css(".joke")) == [setup] and tab.is_focused(css(".stage"))
+  }
+}
+
+// Telling a joke scrolls to the stage, which can bring any other control under the pointer.
+test "in every window, a second click in the same place changes nothing" {
+  set_time_limit(300s)
+  tab = open_tab("/")
+  tab.set_frame_rate(4)
+  tab.press("a")
+  for _ in 0..8 { tab.click("Keep laugh") }
+  wait(4s)
+  for (width, height) in [(320, 480), (390, 664), (568, 320), (700, 900), (915, 412), (1024, 768)] {
+    tab.resize(width, height)
+    for room_below in [10.0, 60.0, 130.0, 250.0] {
+      tab.paste("Your own joke", "{cow_question} {cow_punchline}")
+      box = tab.bounding_box(tell_button)
+      tab.scroll_by(css(".jokes"), 0.0, box.y + box.height + room_below - F64(height))
+      tab.point_at(tell_button, box.width - 10.0, box.height / 2.0)
+      var screens = List<Text>()
+      for _ in 0..2 {
+        tab.pointer_down()
+        tab.pointer_up()
+        wait(400ms)
+        screens.push(tab.texts(css(".joke, .syllable, .cue, dialog")).join(" | "))
+      }
+
+      expect screens[0].starts_with(cow_question) and screens[1] == screens[0]
+      expect tab.is_focused(css(".stage"))
+    }
+  }
 }
