@@ -39,6 +39,7 @@ These must always hold:
 - The caption never shows a syllable that hasn't begun to sound, and shows every one that has, until
   Start over.
 - A typed joke is told whole or refused, and never cut.
+- One click or two, the joke that was typed is the one that's told.
 - Every long joke that's told to its end makes the singer gasp, however it's held. A long joke has
   100 characters or more, not counting spaces.
 - Played to a singer with full air and no pressure, and left alone, a take gives the very bursts and
@@ -88,6 +89,10 @@ A typed joke can have 200 characters, not counting spaces at either end. A longe
 when it's told: the page says by how much it's too long, it stays in the field, and any joke that's
 under way goes on. A joke that's told empties the field. A character is a Unicode code point, so
 some emoji count as several.
+
+For one second after a typed joke is told, pressing that button with the field empty does nothing.
+Nor does a second click where the button was, if the page has scrolled to the stage. Otherwise, Tell
+a joke steps through the book as quickly as it's pressed.
 
 A typed joke is timed like the book's. Its punchline is all that follows the last sentence end with
 more text after it. A sentence end is ".", "?", "!" or "…", then any closing quotation marks, then a
@@ -254,6 +259,7 @@ These are **only tested**:
 - That the page keeps the fit that has been heard, that every tab has the same takes, and what
   happens when the storage is full or can't be read.
 - That the field and the card keep a joke whole, where its punchline starts, and its timing.
+- That a second click leaves a typed joke alone.
 - Air does return after 0.4 seconds of silence, and three seconds restore the singer.
 - A blast does leave the lips open for three more bursts, unless the lungs fill first.
 - Each gasp wins back less air than the last, down to 18, until the lungs have been full again.

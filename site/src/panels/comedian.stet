@@ -1,4 +1,5 @@
 // Tells a joke, and has the singer laugh at it.
+import page { Rect }
 import ../recital
 import ../rules/jokes { Joke, book }
 import ../rules/show { Speaker }
@@ -11,6 +12,9 @@ var next_in_book = 0
 // A child needs about this long to read each letter.
 const reading_time = 55ms
 
+// The windows in which style.css puts the form below the stage, the keys and the takes.
+const below_the_stage = "(max-width: 860px)"
+
 action tell(next: Joke) {
   restart if running
 
@@ -22,6 +26,13 @@ action tell(next: Joke) {
   await sleep(700ms)
   theater.amuse(next)
   await until not theater.cues.is_amused() and recital.show.breath.is_free()
+}
+
+// A typed joke empties the field, so a second click would replace it with one of the book's.
+action allow_for_second_click() {
+  restart if running
+
+  await sleep(1s)
 }
 
 // Stops any joke or take that's under way.
@@ -39,13 +50,20 @@ pub view JokeForm() {
   // Once a joke has been refused, this counts down as it's shortened.
   var excess: Size = 0
 
+  // Where the button was as it told the latest typed joke, if it had to scroll away.
+  var told_from: Rect? = none
+
   fn submit() {
     Speaker.switch_on()
     if @own_joke.is_blank() {
-      tell(book[@next_in_book])
-      @next_in_book = (@next_in_book + 1) % book.size
+      if not allow_for_second_click.running {
+        tell(book[@next_in_book])
+        @next_in_book = (@next_in_book + 1) % book.size
+      }
     } else if Joke.from_typed(@own_joke) is some(typed) {
       tell(typed)
+      allow_for_second_click()
+      @told_from = if Window.matches_media(below_the_stage) { page.rect("#tell") } else { none }
     } else {
       @excess = jokes.excess(@own_joke)
       Window.scroll_into_view("jokes")
@@ -75,8 +93,9 @@ pub view JokeForm() {
       </p>
     }
     <div class="buttons">
-      <button class="primary">
+      <button id="tell" class="primary">
         if @own_joke.is_blank() { "Tell a joke" } else { "Tell my joke" }
+        if allow_for_second_click.running and @told_from is some(place) { <StandIn place={place}/> }
       </button>
       <button
         type="button"
@@ -87,6 +106,18 @@ pub view JokeForm() {
       </button>
     </div>
   </form>
+}
+
+// Scrolling to the stage can bring another control under the pointer. So this unseen part of the
+// button stays where the first click was, and takes the second.
+view StandIn(place: Rect) {
+  <span
+    class="stand-in"
+    style.left="{place.x}px"
+    style.top="{place.y}px"
+    style.width="{place.width}px"
+    style.height="{place.height}px"
+  ></span>
 }
 
 pub view JokeCard() {
