@@ -95,6 +95,14 @@ function watchCaption(rate) {
   })();
 }
 
+// This runs in the page. On the sound before each breath, it notes when the singer is first seen to
+// breathe in, by the output's clock.
+function watchBreaths(rate) {
+  new MutationObserver(() => {
+    if (document.querySelector(".draft")) sounds.at(-1).breath ??= output.currentTime * rate;
+  }).observe(document.querySelector(".stage"), { childList: true, subtree: true });
+}
+
 // This runs in the page. The output says that it's running, but its clock waits for `resume`.
 function stall() {
   Object.defineProperty(output, "state", { value: "running" });
@@ -217,6 +225,18 @@ async function expectCaptionKeptTime(tab) {
   }
 }
 
+// No breath was seen until the sound before it had ended, or heard as under 0.35 seconds of silence.
+async function expectSilentBreaths(tab) {
+  const sounds = await tab.run(() => sounds.map(({ samples, ...it }) => it));
+  for (const [number, { breath, end }] of sounds.entries()) {
+    if (breath === undefined) continue;
+    const name = `the breath after sound ${number + 1}`;
+    assert.ok(breath >= end - 1, `${name} began ${(end - breath) / ms} ms early`);
+    const silence = (sounds[number + 1]?.start ?? Infinity) - end;
+    assert.ok(silence >= 350 * ms, `${name} had ${silence / ms} ms of silence`);
+  }
+}
+
 // Waits for the laugh to end, and checks all of it.
 async function hearOut(tab) {
   await waitForSilence(tab);
@@ -253,6 +273,10 @@ const tests = {
     });
     await tab.keyDown("a");
     await tab.waitFor(".syllable.gasp");
+    for (let breath = 0; breath < 3; breath++) {
+      await tab.press("b");
+      await waitUntilSent(tab, (await tab.run(() => sounds.length)) + 2);
+    }
     await tab.keyUp("a");
     await tab.run(() => clearInterval(hog));
     await hearOut(tab);
@@ -385,6 +409,27 @@ const tests = {
     assert.ok((await saveLaugh(tab)).length >= 2 * lengths.belly + 400 * ms);
   },
 
+  async "a breath is silent, whether the output stalls before it or during it"(tab) {
+    const pause = async () => {
+      await tab.run(stall);
+      await sleep(500);
+      await tab.run(() => output.resume());
+    };
+
+    await tab.keyDown("a");
+    await waitUntilSent(tab, 2);
+    await Promise.all([pause(), tab.press("b")]);
+    await waitUntilSent(tab, 6);
+    await tab.press("b");
+    await until("the singer breathes again", () =>
+      tab.run(() => sounds.filter((it) => it.breath).length === 2),
+    );
+    await pause();
+    await waitUntilSent(tab, (await tab.run(() => sounds.length)) + 1);
+    await tab.keyUp("a");
+    await hearOut(tab);
+  },
+
   async "a take is heard as it was rehearsed, though the output stalls"(tab) {
     await tab.click("The Baron");
     await tab.press("a");
@@ -412,12 +457,14 @@ const tests = {
   },
 };
 
-// Whatever a test does, the output is recorded and the caption has to keep time with it.
+// Whatever a test does, the output is recorded, and the caption and breaths have to keep time with it.
 const watched = (test) => async (tab) => {
   await tab.run(listen, rate);
   await tab.run(watchCaption, rate);
+  await tab.run(watchBreaths, rate);
   await test(tab);
   await expectCaptionKeptTime(tab);
+  await expectSilentBreaths(tab);
 };
 
 await runInChromium(

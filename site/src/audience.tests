@@ -5,6 +5,10 @@ import ./rules/show { Speaker }
 
 pub fn caption_of(tab: BrowserTab) -> Text { tab.texts(css(".syllable")).join(" ") }
 
+pub fn air_of(tab: BrowserTab) -> Int {
+  tab.texts(css(".reading span"))[0].to_int() else panic("the air is a number")
+}
+
 pub fn hold_key(tab: BrowserTab, letter: Str, time: Duration) {
   tab.key_down(letter)
   wait(time)

@@ -1,6 +1,6 @@
 // How the player snatches a breath.
 import test_tabs { BrowserTab, css, open_tab, role, wait }
-import ./audience { caption_of, played, wait_for_bursts, window_sizes }
+import ./audience { air_of, caption_of, played, wait_for_bursts, window_sizes }
 import ./rules/show { Speaker }
 import ./rules/speakers { FakeSpeaker, StallingSpeaker }
 
@@ -88,10 +88,6 @@ test "pressing B again, or holding it, gives no second breath" {
 
   expect played()[14].air == 46 and pauses()[13..] == [40, 0, 0, 0, 0]
   expect caption_of(tab).ends_with(" hhhah ha ha ha hhhah hhhah")
-}
-
-fn air_of(tab: BrowserTab) -> Int {
-  tab.texts(css(".reading span"))[0].to_int() else panic("the air is a number")
 }
 
 // This is the ticket's case 6.
