@@ -46,7 +46,7 @@ These must always hold:
   timing that were kept. Only the gargle may differ, since it follows the tears.
 - A take gets no free air, and never sounds over another burst.
 - A take is kept whole or refused. Until it's deleted, only its name can change.
-- A breath makes no sound, no syllable and no tears, and no burst starts during one.
+- A breath makes no sound, no syllable and no tears, and nothing is heard during one.
 - One press of B gives one breath at most, of 40 air at most.
 
 ### The sound
@@ -55,10 +55,10 @@ A syllable joins the caption, its count and what's copied or saved once its soun
 working output, that's within 50 ms. It goes by the output's own clock, so a delay after that, as in
 wireless headphones, isn't counted. The air, the tears and the face change when the burst is sent.
 
-An output has stalled if the browser says that its sound is on, but plays nothing. Once a burst has
-waited a second for one, the page says "The sound is stuck." until the output plays again or Start
-over is pressed. What was waiting is then heard and captioned in order, unless Start over cleared
-it. That message, and the one that the sound is off, are in sight whenever the stage is.
+An output has stalled if the browser says that its sound is on, but plays nothing. Once a burst or a
+breath has waited a second for one, the page says "The sound is stuck." until the output plays again
+or Start over is pressed. What was waiting is then heard and captioned in order, unless Start over
+cleared it. That message, and the one that the sound is off, are in sight whenever the stage is.
 
 ### Snatching a breath
 
@@ -68,9 +68,12 @@ air that silence gives. The pressure and the end of the fit go on as in any sile
 laugh has that silence.
 
 If a burst is sounding, the breath comes when it ends, ahead of any waiting presses, held keys, joke
-or take. Those go on afterwards. Presses made during a breath wait as they do during a burst. A
-breath also waits for a burst that's stuck in the output to begin, and it stands still whenever a
-joke or a take has the singer wait for the output.
+or take. Those go on afterwards. Presses made during a breath wait as they do during a burst.
+
+Whatever the output did earlier, a breath is seen to start only once the burst before it has
+finished sounding, and is heard as at least 0.35 seconds of silence. That goes for a take's own
+breaths too. The singer stands still while waiting for that, and gets no extra air. A breath also
+stands still whenever a joke or a take has the singer wait for the output.
 
 B does nothing if the lungs are full, or if a breath is already waiting or under way. Holding it
 doesn't repeat, and typed in a field it's only text. Start over cancels a breath. Shush! doesn't.
@@ -174,7 +177,7 @@ Air and pressure are whole numbers from 0 to 100, and together they choose each 
 
 The *show* is the page's record of the singer: the air, the pressure, the tears and the bursts. Its
 time goes in ticks, 100 to a second. No proof says when a burst is really heard. The sound can run
-behind the show, and then a pause or a breath is heard shorter, or not at all (see REVIEWS.md).
+behind the show, and then a pause with no breath in it is heard shorter, or not at all.
 
 These are **proved** of the show, by the claims in site/src/rules:
 
@@ -210,6 +213,8 @@ package.stet:
 - A request for a breath is kept, unless the lungs are full or a breath is already waiting or under
   way. No key, joke or take gets a burst while it waits. Each breath uses up one request, or one of
   a take's own breaths.
+- No breath starts unless the speaker has just said that it has nothing left to play. That its answer
+  is right is only tested.
 - Until a long joke has had its gasp, a breath is allowed just when the bursts that are left would
   still reach one, at 2 air each. Keeping track of whether the joke is long, the air and the gasp
   for this rule is only tested.
@@ -246,6 +251,8 @@ These are **only tested**:
   caption. No two sounds may overlap, even if frames come late or the output is interrupted. No
   syllable may be drawn before its sound has begun, or long after, and a stalled output is sent two
   bursts at most. Start over stops the sounds that it clears, within 40 ms and without a click.
+- That a breath is seen only after the sound before it, is heard as 0.35 seconds of silence or more,
+  and gives no air while it waits. This is tried with stalls before and during it.
 - The messages about the sound: when they come and go, and that they're inside the window.
 - That the singer performs what a key, a joke or a take gives: each burst with the right syllable,
   singer, pitch, hold and seed, and each breath that's due.

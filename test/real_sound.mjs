@@ -195,14 +195,14 @@ async function expectCaptioned(tab, sounds, caption) {
   assert.equal(at, saved.length, "the saved file ends with the last sound");
 }
 
-// No two sounds overlap, and none waits for anything but the one before it.
+// No two sounds overlap, and none waits for anything but the one before it and a breath's silence.
 function expectOneVoice(sounds, caption) {
   let last = { end: 0, free: 0 };
-  for (const [number, { start, end, due, sent }] of sounds.entries()) {
+  for (const [number, { start, end, due, sent, breath }] of sounds.entries()) {
     const name = `sound ${number + 1}`;
     assert.ok(start >= last.end, `${name} overlaps the last by ${(last.end - start) / ms} ms`);
     assert.ok(due <= Math.max(sent, last.free), `${name} was put off for no reason`);
-    last = { end, free: due + lengths[caption[number].kind] };
+    last = { end, free: due + lengths[caption[number].kind] + (breath ? 360 * ms : 0) };
   }
 }
 

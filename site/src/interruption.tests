@@ -6,30 +6,34 @@ import ./rules/speakers { StallingSpeaker }
 
 with test_tabs
 
-// `starts` has when each burst began to sound, in milliseconds on the output's clock. It can be
-// 10 too early, since that's how often this listens.
-type Ear { tab: BrowserTab, starts: List<Int> = [] }
-
-fn output_ms() -> Int {
-  (1000.0 * Speaker.clock()).round().to_int() else panic("it's a number")
+// The times are in milliseconds, and can be 10 out, since that's how often this listens.
+type Ear {
+  tab: BrowserTab,
+  // When the latest burst to begin will end, on the output's clock.
+  end: Int = 0,
+  // The silence after each burst that has begun. A stall between bursts is heard as silence too.
+  silences: List<Int> = [],
 }
 
-fn Ear.end_of(self, burst: Int) -> Int { @starts[burst] + 10 * played()[burst].kind.ticks }
-
-fn Ear.silence_before(self, burst: Int) -> Int { @starts[burst] - @end_of(burst - 1) }
+fn output_ms() -> Int {
+  (1000.0 * Speaker.clock()).round().to_int() else panic("the clock is a number")
+}
 
 fn Ear.sees_breath(self) -> Bool { @tab.count(css(".draft")) > 0 }
 
 fn Ear.listen(edit self) {
   before = output_ms()
   wait(10ms)
-  sent = played().size
-  @starts.grow_by(sent - Speaker.unheard() - @starts.size, before)
+  (sent, unheard) = (played(), Speaker.unheard())
+  if sent.size - unheard > @silences.size {
+    @end = before + 10 * sent[@silences.size].kind.ticks
+    @silences.push(0)
+  } else if before >= @end and not @silences.is_empty() {
+    @silences[@silences.size - 1] += 10
+  }
 
   // Nothing is heard while the singer is seen to breathe in.
-  if @sees_breath() {
-    expect @starts.size == sent and output_ms() >= @end_of(sent - 1)
-  }
+  if @sees_breath() { expect unheard == 0 and output_ms() >= @end }
 }
 
 fn Ear.listen_for(edit self, time: Duration) {
@@ -38,7 +42,7 @@ fn Ear.listen_for(edit self, time: Duration) {
 
 fn Ear.hear(edit self, bursts: Int) {
   for _ in 0..1000 {
-    if @starts.size >= bursts { return }
+    if @silences.size >= bursts { return }
     @listen()
   }
 
@@ -57,12 +61,11 @@ test "a breath waits for the end of a gasp that was interrupted"
   tab.press("b")
   ear.hear(16)
   ear.listen_for(50ms)
-  expect ear.silence_before(15) >= 350
+  expect ear.silences[14] >= 350
   expect caption_of(tab).ends_with(" HAAAH HA") and tab.is_visible("Air: 92")
 }
 
 type Driver = held_key | joke | kept_take
-type Tenths = Int where 0 <= it <= 9
 
 // Take 1 has a breath straight after its third burst, and one a little way into the next pause.
 fn store_take(tab: BrowserTab) {
@@ -81,19 +84,23 @@ fn store_take(tab: BrowserTab) {
   tab.store(:local, "takes", `{"places":[` + kept + ",null".repeat(8) + "]}")
 }
 
-// The laugh starts at 0.7 seconds, and these come after its second burst.
-fn stall(start: Tenths, length: Tenths) -> (Duration, Duration) {
-  (1200ms + 100ms * start, 1200ms + 100ms * (start + length))
+// The laugh starts at 0.7 seconds. Its third burst is due from 1.18 to 1.42, and B comes at 1.3.
+table Stall            | from: Duration | to: Duration {
+  in_an_earlier_burst  | 800ms          | 1s
+  as_the_burst_is_sent | 1150ms         | 1400ms
+  in_the_burst         | 1250ms         | 1450ms
+  long_enough_to_rest  | 1250ms         | 2200ms
+  in_the_breath        | 1500ms         | 1700ms
 }
 
-test "whatever the output does, a breath is heard as silence, and waiting for it gives no air" (
-  driver: Driver,
-  stall_start: Tenths,
-  stall_length: Tenths,
-  admits_it: Bool,
-  press_time: Tenths,
-) with Speaker = StallingSpeaker([stall(stall_start, stall_length)], admits_it: admits_it) {
+fn speaker_with(stall: Stall) -> StallingSpeaker {
+  StallingSpeaker([(stall.from, stall.to)], admits_it: each(false, true))
+}
+
+test "whatever the output does, a breath is heard as silence, and waiting for it gives no air"
+    with Speaker = speaker_with(Stall.all[each(0..Stall.all.size)]) {
   set_time_limit(120s)
+  driver = each(Driver.held_key, Driver.joke, Driver.kept_take)
   tab = open_tab("/")
   var ear = Ear { tab }
   tab.set_frame_rate(25)
@@ -108,7 +115,7 @@ test "whatever the output does, a breath is heard as silence, and waiting for it
     tab.key_down(if driver == :held_key { "a" } else { "1" })
   }
 
-  ear.listen_for(600ms + 100ms * press_time)
+  ear.listen_for(600ms)
   tab.press("b")
   air = air_of(tab)
   while not ear.sees_breath() {
@@ -117,9 +124,23 @@ test "whatever the output does, a breath is heard as silence, and waiting for it
   }
 
   next = played().size
-  ear.hear(max(next + 1, 6))
+  ear.hear(if driver == :kept_take { 5 } else { next + 1 })
   expect played()[next].air <= air + 40 * played()[next].breaths.size
-  for i in 1..ear.starts.size {
-    expect ear.silence_before(i) >= 350 * played()[i].breaths.size - 10
-  }
+  for i in 1..ear.silences.size { expect ear.silences[i - 1] >= 350 * played()[i].breaths.size }
+}
+
+test "a breath that has waited a second says that the sound is stuck, and the singer doesn't rest"
+    with Speaker = StallingSpeaker([(each(100ms, 235ms), 3s)]) {
+  set_time_limit(120s)
+  tab = open_tab("/")
+  var ear = Ear { tab }
+  for letter in ["a", "s", "b"] { tab.press(letter) }
+  ear.listen_for(1200ms)
+  expect not tab.is_visible("The sound is stuck.")
+  ear.listen_for(1700ms)
+  expect tab.is_visible("The sound is stuck.") and air_of(tab) == 92 and not ear.sees_breath()
+  ear.listen_for(300ms)
+  expect not tab.is_visible("The sound is stuck.") and ear.sees_breath()
+  ear.hear(2)
+  expect played()[1].starts_at == 24 + 40
 }

@@ -36,6 +36,12 @@ pub live strings_on_stage = if recital.show.sounding() is some(burst) {
 pub live is_joke_driving =
   @cues.is_amused() or (@cues.was_joke and not recital.show.breath.is_free())
 
+// Only the output can keep such a breath waiting.
+live is_breath_due = recital.show.breath.is_ready()
+  and (@cues.wants_breath or @playback?.is_breath_due(recital.show.ticks_of_silence()) == true)
+
+live is_waiting_for_output = recital.show.has_unheard() or @is_breath_due
+
 // A browser takes a moment to start its sound, so a short wait isn't worth mentioning.
 var ticks_without_sound = 0
 pub live is_sound_off = @ticks_without_sound > ticks_a_second / 2
@@ -113,12 +119,17 @@ fn laugh_if_cued() {
     Cues.next_breath returned true or Playback.next_breath returned true
   }
 
+  // No breath starts until the speaker has said that it has nothing left to play.
+  claim before recital.breathe() { last Speaker.time_left returned left and left == 0.0 }
+
   if not recital.show.breath.is_ready() { return }
   if @playback is some(current) and current.is_done() { @playback = none }
   can_sound = is_output_ready()
+
+  // The sound can run behind the show, so a burst that's over on the stage may still be heard.
+  is_quiet = not recital.show.has_unheard() and Speaker.time_left() == 0.0
   if @cues.wants_breath {
-    // A burst that's stuck would begin to sound in the middle of the breath.
-    if recital.show.has_unheard() or is_held_up() { return }
+    if is_held_up() or not is_quiet { return }
     if @cues.next_breath(recital.show.breath.air) {
       recital.breathe()
       return
@@ -133,7 +144,7 @@ fn laugh_if_cued() {
     if recital.show.sounding()?.kind == :gasp { @cues.note_gasp() }
   } else if edit @playback is some(current) {
     silence = recital.show.ticks_of_silence()
-    if not recital.show.has_unheard() and current.next_breath(silence) {
+    if is_quiet and current.next_breath(silence) {
       recital.breathe()
       return
     }
@@ -149,19 +160,18 @@ fn laugh_if_cued() {
 // with air that its rehearsal never had.
 fn is_held_up() -> Bool {
   if not recital.show.breath.is_free() { return false }
-  if @playback is none {
-    is_breath_stuck = @cues.wants_breath and recital.show.has_unheard()
-    return @cues.is_amused() and (is_breath_stuck or not is_output_ready())
-  }
+  if @playback is none { return @cues.is_amused() and not is_output_ready() }
 
   // A take's pause would go unheard if it ran out while the burst before it was stuck.
   not is_output_ready() or recital.show.has_unheard()
 }
 
 fn tick() {
-  // A take's breath that the output has held up mustn't start a tick late.
+  // What the output has held up in a take mustn't start a tick late.
   if @playback is not none { laugh_if_cued() }
-  if not is_held_up() { recital.tick() }
+
+  // Time stands still until a breath that's due has started, so waiting for it gives no air.
+  if not @is_breath_due and not is_held_up() { recital.tick() }
   @cues.tick()
   @ticks_without_sound = if Speaker.is_on() { 0 } else { @ticks_without_sound + 1 }
   laugh_if_cued()
@@ -193,7 +203,7 @@ task follow_output {
   restart on recital.show.sent.size
 
   loop {
-    await until recital.show.has_unheard()
+    await until @is_waiting_for_output or @is_sound_stuck
     listen()
     clock = Speaker.clock()
     if clock != @output_clock {
@@ -206,7 +216,7 @@ task follow_output {
 }
 
 task notice_stall {
-  run while recital.show.has_unheard() and not @is_sound_off
+  run while @is_waiting_for_output and not @is_sound_off
   restart on @output_clock
 
   await sleep(1s)

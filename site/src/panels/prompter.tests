@@ -83,6 +83,7 @@ ReluctantSpeaker is Speaker {
   fn is_on(self) -> Bool { @attempts > 1 }
   fn is_behind(self) -> Bool { false }
   fn unheard(self) -> Size { 0 }
+  fn time_left(self) -> F64 { 0.0 }
   fn clock(self) -> F64 { 0.0 }
   fn play(self, _burst: Burst) {}
   fn silence(self) {}

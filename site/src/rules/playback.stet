@@ -19,7 +19,12 @@ pub fn Playback.new(of: Take) -> Playback {
 
 pub fn Playback.is_done(self) -> Bool { @played == @of.beats.size }
 
-// Gives the next breath before the next beat, once the silence has got as far as its start.
+// Whether the silence has got as far as the start of the next breath before the next beat.
+pub fn Playback.is_breath_due(self, ticks_of_silence: Size) -> Bool {
+  @of.beats.get(@played)?.breaths.get(@breathed) is some(start) and ticks_of_silence >= start
+}
+
+// Gives that breath, once it's due.
 pub fn Playback.next_breath(edit self, ticks_of_silence: Size) -> Bool {
   claim result
     == (@played < @of.beats.size
@@ -29,8 +34,7 @@ pub fn Playback.next_breath(edit self, ticks_of_silence: Size) -> Bool {
   // None is given twice, even if a key makes the pause start again.
   claim @played == old @played and @breathed == old @breathed + if result { 1 } else { 0 }
 
-  start = @of.beats.get(@played)?.breaths.get(@breathed) else return false
-  if ticks_of_silence < start { return false }
+  if not @is_breath_due(ticks_of_silence) { return false }
   @breathed += 1
   true
 }

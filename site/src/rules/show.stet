@@ -14,10 +14,13 @@ pub port Speaker {
   // How many of the bursts that it has been sent have yet to begin sounding.
   unheard() -> Size
 
+  // How many seconds it has left to play. This is 0 once every burst has ended.
+  time_left() -> F64
+
   // The output's own clock, in seconds. It stands still while the output is off or stalled.
   clock() -> F64
 
-  // A burst starts as soon as the one before it has ended.
+  // A burst starts as soon as the one before it has ended, and any breaths have had their silence.
   play(burst: Burst)
 
   // Stops every burst that hasn't ended. One that's sounding takes an instant to die away.

@@ -9,6 +9,7 @@ pub FakeSpeaker is Speaker {
   fn is_on(self) -> Bool { @is_working }
   fn is_behind(self) -> Bool { false }
   fn unheard(self) -> Size { 0 }
+  fn time_left(self) -> F64 { 0.0 }
   fn clock(self) -> F64 { 0.0 }
   fn play(self, _burst: Burst) {}
   fn silence(self) {}
@@ -18,7 +19,7 @@ data Span { start: Duration, end: Duration }
 
 // This plays bursts one after another in the test's time, on a clock that stands still during each
 // of `stalls`. Those are timed from the start of the test. If it `admits_it`, it says that it's off
-// during them.
+// during them. It adds no silence for a breath, so any that a test hears is the page's own doing.
 pub type StallingSpeaker {
   stalls: List<(Duration, Duration)>,
   admits_it: Bool,
@@ -50,6 +51,7 @@ pub StallingSpeaker is Speaker {
 
   fn is_behind(self) -> Bool { @sounds.any(it => it.start > @time()) }
   fn unheard(self) -> Size { @sounds.count(it => it.start >= @time()) }
+  fn time_left(self) -> F64 { F64(max((@sounds.last()?.end else 0s) - @time(), 0s).ms()) / 1000.0 }
   fn clock(self) -> F64 { F64(@time().ms()) / 1000.0 }
 
   fn play(edit self, burst: Burst) {

@@ -15,6 +15,9 @@ fn Sound.has_begun(self, now: F64) -> Bool { now > @start + 1.0 / F64(signal.sam
 // A sound that's stopped dead clicks, so it's given this long to die away.
 const fade_seconds = 0.03
 
+// Ticks are made up after a late frame, which can hurry a breath. It's never heard as less than this.
+const least_breath_seconds = 0.36
+
 var audio: AudioContext? = none
 
 // The sounds that may not have ended yet, in order.
@@ -39,6 +42,8 @@ pub WebSpeaker is Speaker {
     speaker.sounds.count(it => not it.has_begun(now))
   }
 
+  fn time_left(self) -> F64 { max((speaker.sounds.last()?.end else 0.0) - @clock(), 0.0) }
+
   fn clock(self) -> F64 { speaker.audio?.current_time else 0.0 }
 
   fn play(self, burst: Burst) {
@@ -56,8 +61,9 @@ pub WebSpeaker is Speaker {
 
     // Bursts are sent on frames, which come unevenly, so the last one may still be sounding.
     now = context.current_time
+    breathing = least_breath_seconds * F64(burst.breaths.size)
+    due = max((speaker.sounds.last()?.end else 0.0) + breathing, now)
     while speaker.sounds.first() is some(oldest) and oldest.end <= now { speaker.sounds.remove(0) }
-    due = speaker.sounds.last()?.end else now
     end = due + buffer.duration
     source.start(due)
 
