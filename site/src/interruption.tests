@@ -144,3 +144,31 @@ test "a breath that has waited a second says that the sound is stuck, and the si
   ear.hear(2)
   expect played()[1].starts_at == 24 + 40
 }
+
+// This is the ticket's case 4. The take starts at 4 seconds, and a third burst 0.48 seconds in.
+test "after an interruption, a breath follows the burst that was heard, and so does a take's"
+    with Speaker =
+      StallingSpeaker([(500ms, 700ms), (4500ms, 4700ms)], admits_it: each(false, true)) {
+  set_time_limit(120s)
+  opened = Clock.now()
+  twelve = "HA HA HA HA HA ha ha ha ha ha ha ha"
+  tab = open_tab("/")
+  var ear = Ear { tab }
+  tab.key_down("a")
+  ear.hear(11)
+  ear.listen_for(90ms)
+  tab.press("b")
+  ear.hear(12)
+  tab.key_up("a")
+  ear.listen_for(300ms)
+  expect caption_of(tab) == twelve and air_of(tab) == 58 and ear.silences[10] >= 350
+
+  tab.click("Keep laugh")
+  tab.click("Start over")
+  wait(4s - (Clock.now() - opened))
+  tab.press("1")
+
+  ear.hear(24)
+  ear.listen_for(50ms)
+  expect caption_of(tab) == twelve and ear.silences[22] >= 350 and played()[12..] == played()[..12]
+}
