@@ -172,3 +172,20 @@ test "after an interruption, a breath follows the burst that was heard, and so d
   ear.listen_for(50ms)
   expect caption_of(tab) == twelve and ear.silences[22] >= 350 and played()[12..] == played()[..12]
 }
+
+test "after any stall, the stage gets back in step with the sound, and leaves no gap in it"
+    with Speaker =
+      StallingSpeaker([(300ms, each(400ms, 600ms, 1200ms))], admits_it: each(false, true)) {
+  set_time_limit(120s)
+  tab = open_tab("/")
+  var ear = Ear { tab }
+  tab.key_down("a")
+  ear.hear(4)
+
+  // From here on, no burst is sent much before it's heard.
+  for bursts in 5..8 {
+    while played().size < bursts { ear.listen() }
+    ear.listen_for(80ms)
+    expect ear.silences.size == bursts and ear.silences[bursts - 2] <= 10
+  }
+}
