@@ -60,6 +60,9 @@ breath has waited a second for one, the page says "The sound is stuck." until th
 or Start over is pressed. What was waiting is then heard and captioned in order, unless Start over
 cleared it. That message, and the one that the sound is off, are in sight whenever the stage is.
 
+If the sound has fallen more than 40 ms behind the face, as after an interruption, the singer stands
+still while it catches up. That gives no air, and isn't kept in a take or a saved laugh.
+
 ### Snatching a breath
 
 B, or the Breathe button, has the singer snatch a breath. It lasts 0.4 seconds, even if the lungs
@@ -253,11 +256,12 @@ These are **only tested**:
   bursts at most. Start over stops the sounds that it clears, within 40 ms and without a click.
 - That a breath is seen only after the sound before it, is heard as 0.35 seconds of silence or more,
   and gives no air while it waits. This is tried with stalls before and during it.
+- That the face gets back in step with the sound after a stall.
 - The messages about the sound: when they come and go, and that they're inside the window.
 - That the singer performs what a key, a joke or a take gives: each burst with the right syllable,
   singer, pitch, hold and seed, and each breath that's due.
-- That the show gets 100 ticks a second, and that a joke's laugh has no pause but a breath, even if
-  the output stalls or goes off. A long joke's gasp rests on that.
+- That the show gets 100 ticks a second unless it's waiting for the output, and that a joke's laugh
+  has no pause but a breath, even if the output stalls or goes off. A long joke's gasp rests on that.
 - That a press of B or Breathe asks for one breath, however long it's held, that Start over cancels
   it, and that takes which were stored before there were breaths still play.
 - That a rested singer gives a whole take's very bursts and timing. This is tried on generated fits,

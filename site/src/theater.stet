@@ -14,6 +14,9 @@ const tick_ms = 1000.0 / F64(ticks_a_second)
 // A hidden tab gets no frames, so a long gap between two counts as a short one.
 const longest_frame_ms = 100.0
 
+// A sound that's no further than this behind the face is in step with it.
+const longest_lag_ms = 40.0
+
 pub var cues = Cues()
 var last_syllable = Syllable.ha
 
@@ -166,12 +169,18 @@ fn is_held_up() -> Bool {
   not is_output_ready() or recital.show.has_unheard()
 }
 
-fn tick() {
+// After an interruption, the sound would stay behind the face, and B would come a burst too late.
+fn is_burst_ahead_of_sound() -> Bool {
+  ms_left = tick_ms * F64(recital.show.breath.busy_ticks)
+  ms_left > 0.0 and 1000.0 * Speaker.time_left() > ms_left + longest_lag_ms
+}
+
+fn tick(is_sound_catching_up: Bool) {
   // What the output has held up in a take mustn't start a tick late.
   if @playback is not none { laugh_if_cued() }
 
   // Time stands still until a breath that's due has started, so waiting for it gives no air.
-  if not @is_breath_due and not is_held_up() { recital.tick() }
+  if not @is_breath_due and not is_held_up() and not is_sound_catching_up { recital.tick() }
   @cues.tick()
   @ticks_without_sound = if Speaker.is_on() { 0 } else { @ticks_without_sound + 1 }
   laugh_if_cued()
@@ -181,12 +190,17 @@ task keep_time {
   run while not recital.show.is_at_rest() or not @cues.is_empty() or @playback is not none
 
   var ticked_to = await Window.next_frame()
+  var clock = Speaker.clock()
   loop {
     now = await Window.next_frame()
     ticked_to = max(ticked_to, now - longest_frame_ms)
+
+    // An output that's standing still would never catch up.
+    last_clock = replace(edit clock, Speaker.clock())
+    is_sound_catching_up = clock > last_clock and is_burst_ahead_of_sound()
     while ticked_to + tick_ms <= now {
       ticked_to += tick_ms
-      tick()
+      tick(is_sound_catching_up)
     }
   }
 }
