@@ -77,6 +77,15 @@ async function openTab(send, url, downloads) {
       run((text) => {
         [...document.querySelectorAll("button")].find((it) => it.textContent === text).click();
       }, label),
+    // Goes to another page, does `whileAway`, and comes back to this one as it was left.
+    async leave(whileAway) {
+      const { currentIndex, entries } = await command("Page.getNavigationHistory");
+      await command("Page.navigate", { url: "about:blank" });
+      await until("the page has gone", async () => (await count(".key")) === 0);
+      await whileAway();
+      await command("Page.navigateToHistoryEntry", { entryId: entries[currentIndex].id });
+      await waitFor(".key");
+    },
     async takeDownload(name) {
       const file = join(downloads, name);
       await until(`${name} is saved`, () => existsSync(file) && !existsSync(`${file}.crdownload`));

@@ -430,6 +430,21 @@ const tests = {
     await hearOut(tab);
   },
 
+  // The page tests can't come back to a page as it was left.
+  async "a key that's let go on another page isn't down on coming back"(tab) {
+    await tab.keyDown("a");
+    await waitUntilSent(tab, 4);
+    await tab.leave(() => tab.keyUp("a"));
+    assert.equal(await tab.count(".key.down"), 0, "a key is still down");
+    const sent = await tab.run(() => sounds.length);
+    await until("the air is back", () =>
+      tab.run(() => document.querySelector(".sign.air").textContent === "Air: 100"),
+    );
+    await tab.press("s");
+    await waitForSilence(tab);
+    assert.deepEqual((await tab.run(readCaption)).slice(sent), [{ word: "HEE", kind: "belly" }]);
+  },
+
   async "a take is heard as it was rehearsed, though the output stalls"(tab) {
     await tab.click("The Baron");
     await tab.press("a");
