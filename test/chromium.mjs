@@ -62,6 +62,21 @@ async function openTab(send, url, downloads) {
     return command("Input.dispatchKeyEvent", { type, key, code });
   }
 
+  function middleOf(selector) {
+    const box = document.querySelector(selector).getBoundingClientRect();
+    return { x: box.x + box.width / 2, y: box.y + box.height / 2 };
+  }
+
+  async function sendMouse(type, selector) {
+    const point = await run(middleOf, selector);
+    return command("Input.dispatchMouseEvent", { type, ...point, button: "left", clickCount: 1 });
+  }
+
+  async function sendTouch(type, selector) {
+    const touchPoints = selector ? [await run(middleOf, selector)] : [];
+    return command("Input.dispatchTouchEvent", { type, touchPoints });
+  }
+
   const count = (selector) => run((it) => document.querySelectorAll(it).length, selector);
   const waitFor = (selector) => until(`the page shows ${selector}`, () => count(selector));
   await command("Page.navigate", { url });
@@ -73,6 +88,10 @@ async function openTab(send, url, downloads) {
     keyDown: (key) => sendKey("keyDown", key),
     keyUp: (key) => sendKey("keyUp", key),
     press: (key) => Promise.all([sendKey("keyDown", key), sendKey("keyUp", key)]),
+    mouseDown: (selector) => sendMouse("mousePressed", selector),
+    mouseUp: () => sendMouse("mouseReleased", "html"),
+    fingerDown: (selector) => sendTouch("touchStart", selector),
+    fingerUp: () => sendTouch("touchEnd"),
     click: (label) =>
       run((text) => {
         [...document.querySelectorAll("button")].find((it) => it.textContent === text).click();

@@ -445,6 +445,35 @@ const tests = {
     assert.deepEqual((await tab.run(readCaption)).slice(sent), [{ word: "HEE", kind: "belly" }]);
   },
 
+  async "however the player leaves, every key, mouse button and finger is let go"(tab) {
+    const lift = () => Promise.all([tab.keyUp("a"), tab.mouseUp(), tab.fingerUp()]);
+    const fire = (name, selector) =>
+      tab.run(
+        (name, selector) =>
+          document.querySelector(selector).dispatchEvent(new Event(name, { bubbles: true })),
+        name,
+        selector,
+      );
+
+    // Browsers differ in which of these they send, so each has to be enough. The browser's own menu
+    // takes the keys as another window does.
+    const signs = ["blur", "visibilitychange", "pagehide", "contextmenu"];
+    for (const way of ["history", ...signs]) {
+      await tab.keyDown("a");
+      await tab.mouseDown(".key.hee");
+      await tab.fingerDown(".key.ho");
+
+      // A finger that's held down asks for a menu too, but these don't open one.
+      for (const control of [".key.ho", ".key.breathe", ".stage"]) await fire("contextmenu", control);
+      await until("all three are down", async () => (await tab.count(".key.down")) === 3);
+      await (way === "history" ? tab.leave(lift) : fire(way, "h1"));
+      await until(`${way} lets go of them`, async () => (await tab.count(".key.down")) === 0);
+      await waitForSilence(tab);
+      await lift();
+      await tab.click("Start over");
+    }
+  },
+
   async "a take is heard as it was rehearsed, though the output stalls"(tab) {
     await tab.click("The Baron");
     await tab.press("a");
