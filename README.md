@@ -30,7 +30,10 @@ It's written in Stet, whose pages are experimental. It has only been tried in Ch
 - **Save laugh** downloads the latest fit, or its last minute, as a WAV file. **Copy caption**
   copies every fit. **Start over** stops the sound, clears the caption and the tears, and restores
   the breath. It has no undo, and a reload clears the caption too.
-- A hidden tab freezes the singer, who then goes on with the same fit and the same air.
+- A hidden tab freezes the singer, who then goes on with the same fit, air, caption, and joke or
+  take. So does going to another page, if the browser's history brings this one back as it was left.
+- Leaving the page in any way lets go of every key, mouse button and finger, as does opening the
+  browser's right-click menu.
 
 ## The rules
 
@@ -48,6 +51,7 @@ These must always hold:
 - A take is kept whole or refused. Until it's deleted, only its name can change.
 - A breath makes no sound, no syllable and no tears, and nothing is heard during one.
 - One press of B gives one breath at most, of 40 air at most.
+- A key that isn't being held never repeats.
 
 ### The sound
 
@@ -270,7 +274,7 @@ These are **only tested**:
 - That the page keeps the fit that has been heard, that every tab has the same takes, and what
   happens when the storage is full or can't be read.
 - That the field and the card keep a joke whole, where its punchline starts, and its timing.
-- That a second click leaves a typed joke alone.
+- That a second click leaves a typed joke alone, and that leaving the page lets go of the keys.
 - Air does return after 0.4 seconds of silence, and three seconds restore the singer.
 - A blast does leave the lips open for three more bursts, unless the lungs fill first.
 - Each gasp wins back less air than the last, down to 18, until the lungs have been full again.

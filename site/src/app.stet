@@ -47,7 +47,13 @@ fn key_down(event: KeyEvent) {
 }
 
 view Page() {
-  <main class="light" on.keydown={key_down(event)} on.keyup={keys.key_up(event)}>
+  <main
+    class="light"
+    on.keydown={key_down(event)}
+    on.keyup={keys.key_up(event)}
+    // The browser's menu takes the keys. A control that opens no menu has to stop this event.
+    on.contextmenu={theater.release_all()}
+  >
     <header><h1>"The Laughing Machine"</h1><Prompter/></header>
     <div class="house">
       <div class="theater">

@@ -237,10 +237,10 @@ task notice_stall {
   @is_sound_stuck = true
 }
 
-// A key that's let go in another window is never reported.
+// A key that's let go in another window or on another page is never reported.
 task let_go_on_leaving {
   loop {
-    await Window.wait_for(["blur"])
+    await Window.wait_for(["blur", "visibilitychange", "pagehide"])
     release_all()
   }
 }

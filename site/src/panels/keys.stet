@@ -56,7 +56,7 @@ view Key(syllable: Syllable) {
     on.pointermove={}
     on.pointerup={theater.release(:pointer(event.id))}
     on.pointercancel={theater.release(:pointer(event.id))}
-    on.contextmenu.prevent={}
+    on.contextmenu.prevent={event.stop_propagation()}
     // A click with no count came from Enter, Space or a screen reader.
     on.click={if event.click_count == 0 { theater.tap(syllable) }}
   >
@@ -73,7 +73,7 @@ view BreathKey() {
     aria-keyshortcuts={breath_shortcut}
     // A second finger makes no click.
     on.pointerdown={if event.button == 0 { theater.breathe() }}
-    on.contextmenu.prevent={}
+    on.contextmenu.prevent={event.stop_propagation()}
     on.click={if event.click_count == 0 { theater.breathe() }}
     // Enter would click again and again while it's held.
     on.keydown={if event.repeat and event.key == "Enter" { event.prevent_default() }}

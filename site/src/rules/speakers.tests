@@ -51,7 +51,11 @@ pub StallingSpeaker is Speaker {
 
   fn is_behind(self) -> Bool { @sounds.any(it => it.start > @time()) }
   fn unheard(self) -> Size { @sounds.count(it => it.start >= @time()) }
-  fn time_left(self) -> F64 { F64(max((@sounds.last()?.end else 0s) - @time(), 0s).ms()) / 1000.0 }
+
+  fn time_left(self) -> F64 {
+    F64(max((@sounds.last()?.end else 0s) - @time(), 0s).ms()) / 1000.0
+  }
+
   fn clock(self) -> F64 { F64(@time().ms()) / 1000.0 }
 
   fn play(edit self, burst: Burst) {

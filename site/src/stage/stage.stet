@@ -46,7 +46,7 @@ pub view Stage(children: view()) {
     on.pointerleave={hands.let_go()}
     on.pointerup={theater.release(:pointer(event.id))}
     on.pointercancel={theater.release(:pointer(event.id))}
-    on.contextmenu.prevent={}
+    on.contextmenu.prevent={event.stop_propagation()}
   >
     <svg
       viewBox="-230 0 460 520"

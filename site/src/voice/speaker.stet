@@ -15,7 +15,8 @@ fn Sound.has_begun(self, now: F64) -> Bool { now > @start + 1.0 / F64(signal.sam
 // A sound that's stopped dead clicks, so it's given this long to die away.
 const fade_seconds = 0.03
 
-// Ticks are made up after a late frame, which can hurry a breath. It's never heard as less than this.
+// Ticks are made up after a late frame, which can hurry a breath. It's never heard as less than
+// this.
 const least_breath_seconds = 0.36
 
 var audio: AudioContext? = none
