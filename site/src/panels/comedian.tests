@@ -317,3 +317,18 @@ test "in every window, a second click in the same place changes nothing" {
     }
   }
 }
+
+// This is the ticket's case 6.
+test "with reduced motion, the snail's card leaves a small stage once it's been read" {
+  set_time_limit(300s)
+  tab = open_tab("/")
+  tab.resize(320, 480)
+  tab.set_reduced_motion(true)
+  tab.set_frame_rate(4)
+  for _ in 0..3 { tab.click("Tell a joke") }
+  expect becomes_true(10s, () => tab.count(css(".joke strong")) == 1)
+  wait(3500ms)
+  expect tab.is_visible(css(".joke"))
+  wait(900ms)
+  expect not tab.is_visible(css(".joke"))
+}
