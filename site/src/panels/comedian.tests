@@ -332,3 +332,26 @@ test "with reduced motion, the snail's card leaves a small stage once it's been 
   wait(900ms)
   expect not tab.is_visible(css(".joke"))
 }
+
+// In these windows, the card covers the singer.
+fn is_stage_small(width: Int, height: Int) -> Bool {
+  width <= 860 or height <= 520 or (width <= 1100 and height <= 600)
+}
+
+test "each joke's card leaves a small stage and stays on a large one, with or without motion" {
+  set_time_limit(300s)
+  tab = open_tab("/")
+  tab.set_reduced_motion(each(false, true))
+  tab.set_frame_rate(4)
+  for letters in ["ha", "ho"] {
+    tab.paste("Your own joke", letters.repeat(25))
+    tab.press("enter")
+    for (time, is_read) in [(3500ms, false), (500ms, true)] {
+      wait(time)
+      for (width, height) in window_sizes() + [(1100, 600), (1100, 601)] {
+        tab.resize(width, height)
+        expect tab.is_visible(css(".joke")) == not (is_read and is_stage_small(width, height))
+      }
+    }
+  }
+}
