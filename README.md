@@ -109,6 +109,10 @@ more text after it. A sentence end is ".", "?", "!" or "…", then any closing q
 space. With none, the whole joke is the punchline. "Dr. Who" can fool this rule. The split doesn't
 change which syllables a joke earns. The closing quotation marks are `" ' ” ’ » ›`.
 
+A joke's card goes when its laugh ends or is stopped. On a small stage it covers the singer, so there
+it leaves early, 3.5 seconds after the punchline appears. It takes 0.4 seconds to fade, and with
+reduced motion it's gone at the same moment, with no fade.
+
 While a joke drives the laugh, the advice to a singer who's out of air is to press Shush! If that
 laugh has to wait for an output that's stalled or off, the singer waits too, and gets no air back.
 
@@ -273,7 +277,8 @@ These are **only tested**:
 - That a take gets no air while the output holds it up, what stops one, and its first name.
 - That the page keeps the fit that has been heard, that every tab has the same takes, and what
   happens when the storage is full or can't be read.
-- That the field and the card keep a joke whole, where its punchline starts, and its timing.
+- That the field and the card keep a joke whole, where its punchline starts, its timing, and when
+  the card goes.
 - That a second click leaves a typed joke alone, and that leaving the page lets go of the keys.
 - Air does return after 0.4 seconds of silence, and three seconds restore the singer.
 - A blast does leave the lips open for three more bursts, unless the lungs fill first.

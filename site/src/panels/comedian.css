@@ -40,7 +40,8 @@ strong { display: block; color: #b3264a; font-size: 1.1em; }
   strong { font-size: 1em; }
 
   /* Here the card covers the tears, so it goes once there's been time to read it. */
-  .joke:has(strong) { animation: leave 400ms 3500ms forwards; }
+  .fading { animation: leave 400ms forwards; }
+  .gone { opacity: 0; visibility: hidden; }
 }
 
 @keyframes leave {

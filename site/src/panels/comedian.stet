@@ -5,8 +5,12 @@ import ../rules/jokes { Joke, book }
 import ../rules/show { Speaker }
 import ../theater
 
+// Only a small stage takes any notice of this, in comedian.css.
+type CardState = staying | fading | gone
+
 var joke = book[0]
 var has_landed = false
+var card_state = CardState.staying
 var next_in_book = 0
 
 // A child needs about this long to read each letter.
@@ -20,12 +24,25 @@ action tell(next: Joke) {
 
   @joke = next
   @has_landed = false
+  take_card_away.stop()
+  @card_state = :staying
   theater.hush()
   await sleep(reading_time * next.setup.char_count())
   @has_landed = true
+  take_card_away(3500ms)
   await sleep(700ms)
   theater.amuse(next)
   await until not theater.cues.is_amused() and recital.show.breath.is_free()
+}
+
+// An animation can't keep this time, since reduced motion turns them all off.
+action take_card_away(delay: Duration) {
+  restart if running
+
+  await sleep(delay)
+  @card_state = :fading
+  await sleep(400ms)
+  @card_state = :gone
 }
 
 // A typed joke empties the field, so a second click would replace it with one of the book's.
@@ -123,7 +140,7 @@ view StandIn(place: Rect) {
 pub view JokeCard() {
   <div role="status">
     if tell.running {
-      <p class="joke" class.wordy={@joke.text().char_count() > 110}>
+      <p class="joke {@card_state.name}" class.wordy={@joke.text().char_count() > 110}>
         "{@joke.setup} " if @has_landed { <strong>{@joke.punchline}</strong> }
       </p>
     }
