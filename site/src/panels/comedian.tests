@@ -355,3 +355,28 @@ test "each joke's card leaves a small stage and stays on a large one, with or wi
     }
   }
 }
+
+const goat_joke = "my uncle once went to the shop to buy a hat for his goat but the goat ate the hat and then the bag and then the bill and then the shop and so now my uncle does his shopping in the goat"
+
+// This is the ticket's case 7.
+test "a long punchline stays on a phone until it's been read, and on a laptop for the whole laugh" {
+  set_time_limit(300s)
+  (width, height, is_reduced) = each((390, 664, false), (390, 664, true), (1280, 800, false))
+  tab = open_tab("/")
+  tab.resize(width, height)
+  tab.set_reduced_motion(is_reduced)
+  tab.set_frame_rate(10)
+  tab.paste("Your own joke", goat_joke)
+  tab.press("enter")
+  wait(1s)
+  expect caption_of(tab).starts_with("HA")
+  wait(9100ms)
+  expect tab.is_visible(css(".joke.staying"))
+  wait(900ms)
+  expect tab.is_visible(css(".joke")) == (width == 1280)
+  if width == 1280 {
+    expect becomes_true(30s, () => tab.is_visible("83 bursts")) and tab.is_visible(css(".joke"))
+    wait(1s)
+    expect tab.is_visible("83 bursts") and tab.count(css(".joke")) == 0
+  }
+}
