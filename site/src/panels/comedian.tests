@@ -380,3 +380,18 @@ test "a long punchline stays on a phone until it's been read, and on a laptop fo
     expect tab.is_visible("83 bursts") and tab.count(css(".joke")) == 0
   }
 }
+
+test "a card stays for 55 ms a character of its punchline or 3.5 seconds, whatever its setup" {
+  set_time_limit(120s)
+  (length, ms) = each((30, 3500), (63, 3500), (70, 3850), (120, 6600), (180, 9900))
+  (setup, letter) = each(("", "a"), ("Guess what, Gran?", "🤡"))
+  tab = open_tab("/")
+  tab.resize(390, 664)
+  tab.set_frame_rate(2)
+  tab.paste("Your own joke", "{setup} {letter.repeat(length)}")
+  tab.press("enter")
+  wait(55ms * setup.size + Duration.from_ms(ms - 10))
+  expect tab.texts(css(".staying strong")) == [letter.repeat(length)]
+  wait(420ms)
+  expect not tab.is_visible(css(".joke")) and tab.is_enabled("Shush!")
+}
