@@ -110,8 +110,9 @@ space. With none, the whole joke is the punchline. "Dr. Who" can fool this rule.
 change which syllables a joke earns. The closing quotation marks are `" ' ” ’ » ›`.
 
 A joke's card goes when its laugh ends or is stopped. On a small stage it covers the singer, so there
-it leaves early, 3.5 seconds after the punchline appears. It takes 0.4 seconds to fade, and with
-reduced motion it's gone at the same moment, with no fade.
+it leaves early. From when the punchline appears, it stays for 55 ms for each character of the
+punchline, or 3.5 seconds if that's longer. The laugh doesn't wait for that. The card takes 0.4
+seconds to fade, and with reduced motion it's gone at the same moment, with no fade.
 
 While a joke drives the laugh, the advice to a singer who's out of air is to press Shush! If that
 laugh has to wait for an output that's stalled or off, the singer waits too, and gets no air back.

@@ -15,6 +15,7 @@ var next_in_book = 0
 
 // A child needs about this long to read each letter.
 const reading_time = 55ms
+const least_punchline_time = 3500ms
 
 // The windows in which style.css puts the form below the stage, the keys and the takes.
 const below_the_stage = "(max-width: 860px)"
@@ -29,7 +30,7 @@ action tell(next: Joke) {
   theater.hush()
   await sleep(reading_time * next.setup.char_count())
   @has_landed = true
-  take_card_away(3500ms)
+  take_card_away(max(reading_time * next.punchline.char_count(), least_punchline_time))
   await sleep(700ms)
   theater.amuse(next)
   await until not theater.cues.is_amused() and recital.show.breath.is_free()
