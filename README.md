@@ -10,13 +10,6 @@ It's written in Stet, whose pages are experimental. It has only been tried in Ch
     stet prove --thorough
     stet test --thorough --scripts    # needs Chromium
 
-## Open questions
-
-- **Should B work all through a long joke?** It could then spare the singer the gasp that every long
-  joke must have. For now the gasp wins, and B does nothing where it might be lost.
-- **Is a breath in a take "free air"?** For now it isn't. A take keeps its breaths, or it couldn't
-  give the very bursts that were kept, and the player's B works during one.
-
 ## How to play
 
 - **A, S, D, F and G** fire *ha, hee, ho, heh* and *hoo*, as do the keys on the screen. A held key
@@ -64,8 +57,8 @@ breath has waited a second for one, the page says "The sound is stuck." until th
 or Start over is pressed. What was waiting is then heard and captioned in order, unless Start over
 cleared it. That message, and the one that the sound is off, are in sight whenever the stage is.
 
-If the sound has fallen more than 40 ms behind the face, as after an interruption, the singer stands
-still while it catches up. That gives no air, and isn't kept in a take or a saved laugh.
+If the sound has fallen behind the face by more than a frame and 40 ms, as after an interruption, the
+singer stands still while it catches up. That gives no air, and isn't in a take or a saved laugh.
 
 ### Snatching a breath
 
@@ -100,7 +93,7 @@ when it's told: the page says by how much it's too long, it stays in the field, 
 under way goes on. A joke that's told empties the field. A character is a Unicode code point, so
 some emoji count as several.
 
-For one second after a typed joke is told, pressing that button with the field empty does nothing.
+For one second after a typed joke is told, pressing the button with the field empty does nothing.
 Nor does a second click where the button was, if the page has scrolled to the stage. Otherwise, Tell
 a joke steps through the book as quickly as it's pressed.
 

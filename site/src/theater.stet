@@ -39,7 +39,7 @@ pub live strings_on_stage = if recital.show.sounding() is some(burst) {
 pub live is_joke_driving =
   @cues.is_amused() or (@cues.was_joke and not recital.show.breath.is_free())
 
-// Only the output can keep such a breath waiting.
+// Whether a breath would start now, but for the output.
 live is_breath_due = recital.show.breath.is_ready()
   and (@cues.wants_breath or @playback?.is_breath_due(recital.show.ticks_of_silence()) == true)
 

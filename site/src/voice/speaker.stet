@@ -15,8 +15,7 @@ fn Sound.has_begun(self, now: F64) -> Bool { now > @start + 1.0 / F64(signal.sam
 // A sound that's stopped dead clicks, so it's given this long to die away.
 const fade_seconds = 0.03
 
-// Ticks are made up after a late frame, which can hurry a breath. It's never heard as less than
-// this.
+// A late frame can hurry the show through a breath, so the speaker keeps this much silence for one.
 const least_breath_seconds = 0.36
 
 var audio: AudioContext? = none
