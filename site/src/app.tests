@@ -1,8 +1,26 @@
 import test_tabs { css, open_tab, role, wait }
-import ./audience { caption_of, hold_key, window_sizes }
+import ./audience { caption_of, hold_key, wait_for_bursts, window_sizes }
 import ./rules/speakers { FakeSpeaker }
 
 with test_tabs, Speaker = FakeSpeaker {}
+
+test "README.md's first laugh goes as it's shown" {
+  set_time_limit(120s)
+  tab = open_tab("/")
+  for letter in ["a", "s", "d"] { tab.press(letter) }
+  wait(1s)
+  expect caption_of(tab) == "HA HEE HO"
+
+  tab.click("Start over")
+  hold_key(tab, "a", 3500ms)
+  expect caption_of(tab) == "HA HA HA HA HA ha ha ha ha ha ha hhhah hhhah hhhah HAAAH"
+
+  tab.click("Start over")
+  for _ in 0..10 { tab.press("right") }
+  tab.key_down("a")
+  wait_for_bursts(tab, 8)
+  expect caption_of(tab) == "HMPH mmf mmf mmf mmf sngk sngk BWAAH"
+}
 
 test "each key fires its syllable" {
   tab = open_tab("/")
