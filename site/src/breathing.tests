@@ -1,5 +1,5 @@
 // How the player snatches a breath.
-import test_tabs { BrowserTab, css, open_tab, role, wait }
+import test_tabs { BrowserTab, becomes_true, css, open_tab, role, wait }
 import ./audience { air_of, caption_of, played, wait_for_bursts, window_sizes }
 import ./rules/show { Speaker }
 import ./rules/speakers { FakeSpeaker, StallingSpeaker }
@@ -144,6 +144,21 @@ test "Start over cancels a breath that's waiting or under way" {
   expect caption_of(tab) == "HA"
   wait(300ms)
   expect caption_of(tab) == "HA HEE"
+}
+
+test "Shush stops a joke, but not the breath that's waiting" {
+  set_time_limit(120s)
+  tab = open_tab("/")
+  tab.paste("Your own joke", "ha".repeat(20))
+  tab.press("enter")
+  wait_for_bursts(tab, 11)
+  tab.press("b")
+  tab.click("Shush!")
+  expect becomes_true(1s, () => tab.count(css(".draft")) > 0)
+  tab.press("s")
+  wait_for_bursts(tab, 12)
+  wait(400ms)
+  expect caption_of(tab) == "HA HA HA HA HA ha ha ha ha ha ha hee" and air_of(tab) == 58
 }
 
 // This is the ticket's case 8.

@@ -1,5 +1,5 @@
 import test_tabs { BrowserTab, css, open_tab, wait }
-import ./audience { caption_of, hold_key }
+import ./audience { caption_of, hold_key, wait_for_bursts }
 import ./rules/burst { Strings }
 import ./rules/show { Speaker }
 import ./rules/speakers { FakeSpeaker }
@@ -70,6 +70,32 @@ test "pressing the stage repeats the last syllable, even if the drag goes off it
   tab.pointer_up()
   wait(1s)
   expect caption_of(tab) == "HO HO HO"
+}
+
+fn click_left_of_stage(tab: BrowserTab) {
+  point_on_stage(tab, 0.02, 0.5)
+  tab.click(css(".stage"))
+}
+
+test "pressing the stage gives ha at first, and repeats a take's syllable as it does a key's" {
+  set_time_limit(120s)
+  tab = open_tab("/")
+  click_left_of_stage(tab)
+  expect caption_of(tab) == "HA"
+  tab.click("Start over")
+  tab.type("Your own joke", "ha hi ho he hu")
+  tab.press("enter")
+  wait(2s)
+  tab.click("Keep laugh")
+  tab.click("Start over")
+  tab.press("d")
+  tab.click("Start over")
+
+  tab.press("1")
+  wait_for_bursts(tab, 5)
+  click_left_of_stage(tab)
+  wait(1s)
+  expect caption_of(tab) == "HA HEE HO HEH HOO hoo"
 }
 
 test "the arrow keys move the strings, and stop at their ends" {

@@ -1,5 +1,5 @@
 import test_tabs { BrowserTab, becomes_true, css, open_tab, role, wait }
-import ../audience { caption_of, hold_key, window_sizes }
+import ../audience { caption_of, hold_key, wait_for_bursts, window_sizes }
 import ../rules/burst { Burst }
 import ../rules/show { Speaker }
 import ../rules/speakers { FakeSpeaker, StallingSpeaker }
@@ -18,6 +18,24 @@ test "the advice follows the laugh" with test_tabs, Speaker = FakeSpeaker {} {
   expect tab.texts(css(".prompter")) == [line]
   wait(4s)
   expect tab.is_visible("Keys make the laugh. The pointer pulls the strings.")
+}
+
+test "the advice follows the pressure as it leaks out" with test_tabs, Speaker = FakeSpeaker {} {
+  set_time_limit(120s)
+  tab = open_tab("/")
+  tab.type(css("#hold"), "100")
+  tab.key_down("a")
+  wait_for_bursts(tab, 3)
+  tab.key_up("a")
+  tab.type(css("#hold"), "0")
+  expect tab.texts(css(".reading span"))[..2] == ["92", "39"]
+  expect tab.texts(css(".prompter")) == ["Phew! The pressure is leaking out."]
+
+  tab.key_down("a")
+  wait_for_bursts(tab, 7)
+  expect caption_of(tab) == "HMPH mmf mmf hya hya hya HA"
+  expect tab.texts(css(".reading span"))[..2] == ["72", "0"]
+  expect tab.texts(css(".prompter")) == ["Now point to the right, and hold it in."]
 }
 
 const key_advice = "Out of air! Press B to breathe."
