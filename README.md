@@ -169,7 +169,7 @@ every page test.
 
 These are **only tested**:
 
-- What's heard. test/real_sound.mjs plays the built page in real time, and records Chromium's audio
+- What's heard. Scripts in test/ play the built page in real time, and record Chromium's audio
   thread. Every kind of burst has to match, sample for sample, the file that's saved from the
   caption. No two sounds may overlap, even if frames come late or the output is interrupted. No
   syllable may be drawn before its sound has begun, or long after, and a stalled output is sent two

@@ -1,4 +1,4 @@
-// Opens the built page in Chromium, for real_sound.mjs.
+// Opens the built page in Chromium, for the scripts in test/.
 import assert from "node:assert/strict";
 import { spawn } from "node:child_process";
 import { once } from "node:events";
