@@ -1,10 +1,11 @@
 #!/usr/bin/env node
 // Leaving the page and coming back to it as it was left, which the page tests can't do.
 import assert from "node:assert/strict";
-import { waitForSilence, waitUntilSent } from "./helpers/audience.mjs";
+import { setTimeout as sleep } from "node:timers/promises";
+import { captionOf, waitForSilence, waitUntilSent } from "./helpers/audience.mjs";
 import { runWithMicrophone } from "./helpers/checks.mjs";
 import { until } from "./helpers/chromium.mjs";
-import { readCaption } from "./helpers/in_page.mjs";
+import { readCaption, watchAir } from "./helpers/in_page.mjs";
 
 await runWithMicrophone({
   async "a key that's let go on another page isn't down on coming back"(tab) {
@@ -19,6 +20,20 @@ await runWithMicrophone({
     await tab.press("s");
     await waitForSilence(tab);
     assert.deepEqual((await tab.run(readCaption)).slice(sent), [{ word: "HEE", kind: "belly" }]);
+  },
+
+  async "a joke goes on in the same fit on coming back, with no air won"(tab) {
+    await tab.run(watchAir);
+    await tab.type(".jokes input", "ha".repeat(14));
+    await tab.click("Tell my joke");
+    await waitUntilSent(tab, 5);
+    await tab.leave(() => sleep(5000));
+    await waitUntilSent(tab, 14);
+    await waitForSilence(tab);
+    assert.equal(await captionOf(tab), "HA HA HA HA HA ha ha ha ha ha ha hhhah hhhah hhhah");
+    assert.equal(await tab.count(".fit"), 1);
+    const falling = [92, 84, 76, 68, 60, 54, 48, 42, 36, 30, 24, 18, 12, 6];
+    assert.deepEqual((await tab.run(() => airs)).slice(0, 14), falling);
   },
 
   async "however the player leaves, every key, mouse button and finger is let go"(tab) {

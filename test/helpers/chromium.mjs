@@ -96,6 +96,12 @@ async function openTab(send, url, downloads) {
       run((text) => {
         [...document.querySelectorAll("button")].find((it) => it.textContent === text).click();
       }, label),
+    // This clicks the field as a person would, which lets the page start its sound.
+    async type(selector, text) {
+      await run((it) => document.querySelector(it).scrollIntoView(), selector);
+      for (const type of ["mousePressed", "mouseReleased"]) await sendMouse(type, selector);
+      await command("Input.insertText", { text });
+    },
     // Goes to another page, does `whileAway`, and comes back to this one as it was left.
     async leave(whileAway) {
       const { currentIndex, entries } = await command("Page.getNavigationHistory");

@@ -86,6 +86,14 @@ export function watchBreaths(rate) {
   }).observe(document.querySelector(".stage"), { childList: true, subtree: true });
 }
 
+// Keeps each amount of air that the stage shows, in `airs`.
+export function watchAir() {
+  window.airs = [];
+  const sign = document.querySelector(".sign.air");
+  const note = () => airs.push(Number(sign.textContent.replace("Air: ", "")));
+  new MutationObserver(note).observe(sign, { characterData: true, childList: true, subtree: true });
+}
+
 // The output says that it's running, but its clock waits for `resume`.
 export function stall() {
   Object.defineProperty(output, "state", { value: "running" });
