@@ -350,7 +350,7 @@ right-click menu.
 
 ## The code
 
-In site/src, rules/ has the breath, the show, the queue of keys, the jokes, the strings and the
+In site/src, rules/ has the lungs, the show, the queue of keys, the jokes, the strings and the
 takes, with no vars or views. voice/ turns a burst into samples, stage/ draws the singer and the
 room, and panels/ has the controls. recital.stet, theater.stet, hands.stet and repertoire.stet hold
 the state. saved/ records the stored takes' type, so run `stet accept` after changing that. The

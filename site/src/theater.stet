@@ -1,7 +1,7 @@
 // The cues that the show is given, and the clock that drives it.
 import ./hands
 import ./recital
-import ./rules/breath { ticks_a_second }
+import ./rules/lungs { ticks_a_second }
 import ./rules/burst { Syllable }
 import ./rules/cues { Cues, Grip }
 import ./rules/jokes { Joke }
@@ -37,10 +37,10 @@ pub live strings_on_stage = if recital.show.sounding() is some(burst) {
 
 // A joke drives the laugh until its last burst has ended.
 pub live is_joke_driving =
-  @cues.is_amused() or (@cues.was_joke and not recital.show.breath.is_free())
+  @cues.is_amused() or (@cues.was_joke and not recital.show.lungs.is_free())
 
 // Whether a breath would start now, but for the output.
-live is_breath_due = recital.show.breath.is_ready()
+live is_breath_due = recital.show.lungs.is_ready()
   and (@cues.wants_breath or @playback?.is_breath_due(recital.show.ticks_of_silence()) == true)
 
 live is_waiting_for_output = recital.show.has_unheard() or @is_breath_due
@@ -76,7 +76,7 @@ pub fn release(grip: Grip) {
 pub fn release_all() { @cues.release_all() }
 
 pub fn breathe() {
-  @cues.ask_for_breath(recital.show.breath)
+  @cues.ask_for_breath(recital.show.lungs)
   laugh_if_cued()
 }
 
@@ -125,7 +125,7 @@ fn laugh_if_cued() {
   // No breath starts until the speaker has said that it has nothing left to play.
   claim before recital.breathe() { last Speaker.time_left returned left and left == 0.0 }
 
-  if not recital.show.breath.is_ready() { return }
+  if not recital.show.lungs.is_ready() { return }
   if @playback is some(current) and current.is_done() { @playback = none }
   can_sound = is_output_ready()
 
@@ -133,7 +133,7 @@ fn laugh_if_cued() {
   is_quiet = not recital.show.has_unheard() and Speaker.time_left() == 0.0
   if @cues.wants_breath {
     if is_held_up() or not is_quiet { return }
-    if @cues.next_breath(recital.show.breath.air) {
+    if @cues.next_breath(recital.show.lungs.air) {
       recital.breathe()
       return
     }
@@ -162,7 +162,7 @@ fn laugh_if_cued() {
 // A singer who rested while waiting for the output could finish a joke without a gasp, or a take
 // with air that its rehearsal never had.
 fn is_held_up() -> Bool {
-  if not recital.show.breath.is_free() { return false }
+  if not recital.show.lungs.is_free() { return false }
   if @playback is none { return @cues.is_amused() and not is_output_ready() }
 
   // A take's pause would go unheard if it ran out while the burst before it was stuck.
@@ -171,7 +171,7 @@ fn is_held_up() -> Bool {
 
 // After an interruption, the sound would stay behind the face, and B would come a burst too late.
 fn is_burst_ahead_of_sound() -> Bool {
-  ms_left = tick_ms * F64(recital.show.breath.busy_ticks)
+  ms_left = tick_ms * F64(recital.show.lungs.busy_ticks)
   ms_left > 0.0 and 1000.0 * Speaker.time_left() > ms_left + longest_lag_ms
 }
 

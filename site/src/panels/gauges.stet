@@ -1,16 +1,16 @@
 // The air and the pressure, and a map of how they choose the next burst.
 import ../recital
-import ../rules/breath { Kind, kind_for }
+import ../rules/lungs { Kind, kind_for }
 import ../rules/regions { air_end, pressure_end, region_of }
 
-live air = recital.show.breath.air
-live pressure = recital.show.breath.pressure
+live air = recital.show.lungs.air
+live pressure = recital.show.lungs.pressure
 live next_kind = kind_for(@air, @pressure)
 
 pub view Gauges() {
   <section class="panel" aria-label="Breath">
-    <Gauge name="Air" units={@air} full={breath.full_air} color="#38aeea"/>
-    <Gauge name="Pressure" units={@pressure} full={breath.full_pressure} color="#ff6259"/>
+    <Gauge name="Air" units={@air} full={lungs.full_air} color="#38aeea"/>
+    <Gauge name="Pressure" units={@pressure} full={lungs.full_pressure} color="#ff6259"/>
     <VoiceMap/>
   </section>
 }

@@ -68,7 +68,7 @@ view Key(syllable: Syllable) {
 view BreathKey() {
   <button
     class="key breathe"
-    class.down={theater.cues.wants_breath or recital.show.breath.is_snatching()}
+    class.down={theater.cues.wants_breath or recital.show.lungs.is_snatching()}
     aria-label="Breathe"
     aria-keyshortcuts={breath_shortcut}
     // A second finger makes no click.

@@ -1,6 +1,6 @@
 // A line of advice about what to try next.
 import ../recital
-import ../rules/breath { Kind, Lips, kind_for, lips_for }
+import ../rules/lungs { Kind, Lips, kind_for, lips_for }
 import ../theater
 
 table advice(next: Kind, lips: Lips, needs_shush: Bool) -> Str {
@@ -13,14 +13,14 @@ table advice(next: Kind, lips: Lips, needs_shush: Bool) -> Str {
 }
 
 pub view Prompter() {
-  live next_kind = kind_for(recital.show.breath.air, recital.show.breath.pressure)
+  live next_kind = kind_for(recital.show.lungs.air, recital.show.lungs.pressure)
   live needs_shush = theater.is_joke_driving or theater.playing_id is not none
 
   if theater.is_sound_off {
     <p class="prompter" role="alert">"The browser has its sound off. Tap a key again."</p>
   } else if theater.is_sound_stuck {
     <p class="prompter" role="alert">"The sound is stuck."</p>
-  } else if recital.show.breath.is_rested() {
+  } else if recital.show.lungs.is_rested() {
     <p class="prompter">"Keys make the laugh. The pointer pulls the strings."</p>
   } else {
     <p class="prompter">

@@ -1,6 +1,6 @@
 // The pitch and the hold, for anyone who'd rather not point.
 import ../hands
-import ../rules/breath { Lips, lips_for }
+import ../rules/lungs { Lips, lips_for }
 
 const arrow_step = 10
 

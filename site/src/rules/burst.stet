@@ -1,6 +1,6 @@
 // One burst of laughter, and how the caption spells it.
 import json { Json }
-import ./breath { Air, Hold, Kind, Lips }
+import ./lungs { Air, Hold, Kind, Lips }
 
 pub table Syllable | shortcut: Str | loud: Str | giggle: Str | snort: Str | blast: Str | wheeze: Str
     | gasp: Str {

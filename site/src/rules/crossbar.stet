@@ -1,5 +1,5 @@
 // Where the puppeteer has put the strings. Each control moves only what it's for.
-import ./breath { Hold }
+import ./lungs { Hold }
 import ./burst { Pitch, Singer, Strings }
 
 // A mouse holds the strings only while it's over the stage. If it left them at the stage's edge,

@@ -1,5 +1,5 @@
 // The syllables and the breath that the puppeteer has asked for, which wait their turn.
-import ./breath { Air, Breath, full_air, ticks_to_snatch, wheeze_air }
+import ./lungs { Air, Lungs, full_air, ticks_to_snatch, wheeze_air }
 import ./burst { Syllable }
 import ./history { must_gasp }
 
@@ -69,7 +69,7 @@ pub fn Cues.release(edit self, grip: Grip) { @held.retain(it => it.grip != grip)
 
 pub fn Cues.release_all(edit self) { @held.clear() }
 
-pub fn Cues.ask_for_breath(edit self, lungs: Breath) {
+pub fn Cues.ask_for_breath(edit self, lungs: Lungs) {
   claim @wants_breath == (old @wants_breath or (lungs.air < 100 and lungs.snatch_ticks == 0))
 
   if lungs.air < full_air and not lungs.is_snatching() { @wants_breath = true }

@@ -54,7 +54,7 @@ test "a breath is dropped just when a long joke that owes a gasp might not use u
     (false, 99, 1, true),
   )
 
-  var lungs = Breath(), cues = Cues()
+  var lungs = Lungs(), cues = Cues()
   _ = lungs.spend(0)
   cues.amuse(List.filled(bursts, Syllable.ha), is_long: is_long)
   cues.ask_for_breath(lungs)

@@ -1,5 +1,5 @@
 // The map of the voice, on which each kind of burst has a rectangle of air and pressure.
-import ./breath {
+import ./lungs {
   Air, Kind, Pressure, belly_air, blast_pressure, chuckle_air, giggle_pressure, kind_for,
   snort_pressure, wheeze_air,
 }
@@ -7,8 +7,8 @@ import ./breath {
 // Each span includes its first number, and stops short of its second.
 pub data Region { air: (Int, Int), pressure: (Int, Int) }
 
-pub const air_end = breath.full_air + 1
-pub const pressure_end = breath.full_pressure + 1
+pub const air_end = lungs.full_air + 1
+pub const pressure_end = lungs.full_pressure + 1
 
 pub table region_of(kind: Kind) -> Region {
   :belly   => Region { air: (belly_air, air_end), pressure: (0, giggle_pressure) }

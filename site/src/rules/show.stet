@@ -1,5 +1,5 @@
-// The whole performance: the breath, the tears on the floor, and the caption.
-import ./breath { Breath, Kind, full_air }
+// The whole performance: the lungs, the tears on the floor, and the caption.
+import ./lungs { Kind, Lungs, full_air }
 import ./burst { Burst, Pause, Strings, Syllable }
 import ./history { follows_on, silence_after, was_blast }
 
@@ -46,7 +46,7 @@ table tears_from(kind: Kind) -> Size {
 }
 
 pub type Show {
-  pub readonly breath: Breath = Breath(),
+  pub readonly lungs: Lungs = Lungs(),
   pub readonly tears: Depth = 0,
   // Every burst that has been sent to the speaker, in order.
   pub readonly sent: List<Burst> = [],
@@ -60,10 +60,10 @@ pub type Show {
   claim @heard <= @sent.size
 
   // Whenever the singer can be heard, the fit is going on.
-  claim @breath.is_free() or @ticks_to_calm > 0
+  claim @lungs.is_free() or @ticks_to_calm > 0
 
   // No burst is left to begin sounding, or to join the caption, during a snatched breath.
-  claim if @breath.snatch_ticks > 0 { @heard == @sent.size }
+  claim if @lungs.snatch_ticks > 0 { @heard == @sent.size }
 
   // There's one voice, so no burst starts until the one before it has ended. No pause in a fit is
   // too long for a take to hold.
@@ -82,30 +82,30 @@ pub type Show {
   claim @ticks_to_calm == 0 or not @sent.is_empty()
   claim if @ticks_to_calm > 0 and @sent.last() is some(last) {
     silence = silence_after(last, @fit_ticks)
-    @breath.busy_ticks == max(-silence, 0)
+    @lungs.busy_ticks == max(-silence, 0)
       and @ticks_to_calm == 250 - max(silence, 0)
       and if silence < 40 {
-        @breath.ticks_to_recovery == 40 - max(silence, 0)
-          and if @breath.snatch_ticks > 0 {
-            @breath.snatch_ticks + silence >= 40
+        @lungs.ticks_to_recovery == 40 - max(silence, 0)
+          and if @lungs.snatch_ticks > 0 {
+            @lungs.snatch_ticks + silence >= 40
           } else {
-            last.kind == :gasp or @breath.air + @breath.gulp <= last.air - 2
+            last.kind == :gasp or @lungs.air + @lungs.gulp <= last.air - 2
           }
       }
   }
 
   // The silence that ends a fit is long enough to restore the singer, so every fit starts rested.
-  claim if @ticks_to_calm == 0 { @breath.air == 100 and @breath.pressure == 0 }
+  claim if @ticks_to_calm == 0 { @lungs.air == 100 and @lungs.pressure == 0 }
   claim if 0 < @ticks_to_calm <= 210 {
-    units = (210 - @ticks_to_calm + @breath.ticks_to_recovery) / 2
-    @breath.ticks_to_recovery == 2 - @ticks_to_calm % 2
-      and @breath.air >= min(units, 100)
-      and @breath.pressure <= max(100 - units, 0)
+    units = (210 - @ticks_to_calm + @lungs.ticks_to_recovery) / 2
+    @lungs.ticks_to_recovery == 2 - @ticks_to_calm % 2
+      and @lungs.air >= min(units, 100)
+      and @lungs.pressure <= max(100 - units, 0)
   }
 
   // Only a blast loosens the lips, and only for three bursts.
-  claim if @breath.loose_bursts > 0 {
-    @breath.loose_bursts <= 3 and was_blast(@sent, 4 - @breath.loose_bursts)
+  claim if @lungs.loose_bursts > 0 {
+    @lungs.loose_bursts <= 3 and was_blast(@sent, 4 - @lungs.loose_bursts)
   }
 
   // No method drops a burst, records one that it didn't send, or sends one without a record.
@@ -119,16 +119,16 @@ pub type Show {
   // Only listening changes the caption.
   claim every method except [listen] { @heard == old @heard }
 
-  // Between bursts, nothing can do more for the breath than a tick does.
+  // Between bursts, nothing can do more for the lungs than a tick does.
   claim every method {
     if @sent.size == old @sent.size {
-      old @breath.air <= @breath.air <= old @breath.air + 1
-        and old @breath.pressure - 1 <= @breath.pressure <= old @breath.pressure
+      old @lungs.air <= @lungs.air <= old @lungs.air + 1
+        and old @lungs.pressure - 1 <= @lungs.pressure <= old @lungs.pressure
     }
   }
 
 pub fn Show.new() -> Show {
-  claim result.sent.is_empty() and result.tears == 0 and result.breath == Breath()
+  claim result.sent.is_empty() and result.tears == 0 and result.lungs == Lungs()
 
   Show {}
 }
@@ -149,7 +149,7 @@ pub fn Show.ticks_of_silence(self) -> Size {
 pub fn Show.is_underwater(self) -> Bool { @tears >= mouth_height }
 
 // Whether time has nothing left to change.
-pub fn Show.is_at_rest(self) -> Bool { @breath.is_rested() and not @is_in_fit() and @tears == 0 }
+pub fn Show.is_at_rest(self) -> Bool { @lungs.is_rested() and not @is_in_fit() and @tears == 0 }
 
 // Sends the speaker a burst. During a burst or a snatched breath, or if the sound is off, this does
 // nothing, and returns false. A burst that's being played again brings its `seed`, so that it
@@ -161,16 +161,16 @@ pub fn Show.laugh(edit self, syllable: Syllable, strings: Strings, seed: Size? =
 
   // Only a busy voice, a snatched breath or a speaker that's off refuses a burst. Without the first
   // claim, the second would allow any refusal that came before the speaker was asked.
-  spec was_ready = old @breath.busy_ticks == 0 and old @breath.snatch_ticks == 0
+  spec was_ready = old @lungs.busy_ticks == 0 and old @lungs.snatch_ticks == 0
   claim if was_ready { Speaker.is_on called }
   claim result == (was_ready and Speaker.is_on returned true)
   claim Speaker.play.calls.size == if result { 1 } else { 0 }
   claim before Speaker.play(played) {
-    played.kind == breath.kind_for(old @breath.air, old @breath.pressure)
+    played.kind == lungs.kind_for(old @lungs.air, old @lungs.pressure)
       and played.syllable == syllable
       and played.strings == strings
       and played.seed == (seed else played.starts_at)
-      and played.air == old @breath.air
+      and played.air == old @lungs.air
       and played.is_underwater == (old @tears >= 1300)
       and (played.starts_at > 0) == old @is_in_fit()
       and if played.starts_at > 0 {
@@ -182,11 +182,11 @@ pub fn Show.laugh(edit self, syllable: Syllable, strings: Strings, seed: Size? =
 
   claim if result { @breaths.is_empty() }
 
-  // The breath changes by just one `spend`, so all that's proved of that is true of the show.
-  claim Breath.spend.calls.size == if result { 1 } else { 0 }
-  claim before Breath.spend(lungs, hold) { lungs == old @breath and hold == strings.hold }
-  claim every Breath.spend(spent, _) returned _ { @breath == spent }
-  claim before Speaker.play(played) { last Breath.spend returned made and made.lips == played.lips }
+  // The lungs change by just one `spend`, so all that's proved of that is true of the show.
+  claim Lungs.spend.calls.size == if result { 1 } else { 0 }
+  claim before Lungs.spend(current, hold) { current == old @lungs and hold == strings.hold }
+  claim every Lungs.spend(spent, _) returned _ { @lungs == spent }
+  claim before Speaker.play(played) { last Lungs.spend returned made and made.lips == played.lips }
 
   // The singer can always hold a laugh in, unless a gasp or a blast has forced the lips open.
   claim before Speaker.play(played) {
@@ -199,9 +199,9 @@ pub fn Show.laugh(edit self, syllable: Syllable, strings: Strings, seed: Size? =
     }
   }
 
-  claim if result { @breath.air < old @breath.air and not @breath.is_free() }
+  claim if result { @lungs.air < old @lungs.air and not @lungs.is_free() }
   claim every Speaker.play(played) returned _ {
-    played.lips == :open or @breath.pressure > old @breath.pressure or @breath.pressure == 100
+    played.lips == :open or @lungs.pressure > old @lungs.pressure or @lungs.pressure == 100
   }
 
   claim if result {
@@ -210,15 +210,15 @@ pub fn Show.laugh(edit self, syllable: Syllable, strings: Strings, seed: Size? =
 
   claim if not result { identical(self, old self) }
 
-  if not @breath.is_ready() or not Speaker.is_on() { return false }
+  if not @lungs.is_ready() or not Speaker.is_on() { return false }
   if not @is_in_fit() {
     @fit_ticks = 0
     @breaths.clear()
   }
 
-  air = @breath.air
+  air = @lungs.air
   is_underwater = @is_underwater()
-  puff = @breath.spend(strings.hold)
+  puff = @lungs.spend(strings.hold)
   next = Burst {
     syllable,
     kind: puff.kind,
@@ -241,24 +241,24 @@ pub fn Show.laugh(edit self, syllable: Syllable, strings: Strings, seed: Size? =
 // Starts a snatched breath. If the lungs are full, the singer is busy or a burst has yet to sound,
 // this does nothing, and returns false.
 pub fn Show.breathe(edit self) -> Bool {
-  spec was_ready = old @breath.busy_ticks == 0 and old @breath.snatch_ticks == 0
-  claim result == (was_ready and old @breath.air < 100 and old @heard == old @sent.size)
-  claim if result { @breath.snatch_ticks == 40 } else { identical(self, old self) }
+  spec was_ready = old @lungs.busy_ticks == 0 and old @lungs.snatch_ticks == 0
+  claim result == (was_ready and old @lungs.air < 100 and old @heard == old @sent.size)
+  claim if result { @lungs.snatch_ticks == 40 } else { identical(self, old self) }
 
   claim if result { @breaths == old @breaths + [old @ticks_of_silence()] }
 
   // It makes no sound, no syllable and no tears, and doesn't put off the end of the fit.
   claim never uses Speaker
-  claim identical(self, Show { ..old self, breath: @breath, breaths: @breaths })
+  claim identical(self, Show { ..old self, lungs: @lungs, breaths: @breaths })
 
-  // The breath changes by just one `snatch`, which draws no air until time passes.
-  claim Breath.snatch.calls.size == if result { 1 } else { 0 }
-  claim before Breath.snatch(lungs) { lungs == old @breath }
-  claim every Breath.snatch(snatched) returned _ { @breath == snatched }
+  // The lungs change by just one `snatch`, which draws no air until time passes.
+  claim Lungs.snatch.calls.size == if result { 1 } else { 0 }
+  claim before Lungs.snatch(current) { current == old @lungs }
+  claim every Lungs.snatch(snatched) returned _ { @lungs == snatched }
 
-  if not @breath.is_ready() or @breath.air == full_air or @has_unheard() { return false }
+  if not @lungs.is_ready() or @lungs.air == full_air or @has_unheard() { return false }
   @breaths.push(@ticks_of_silence())
-  @breath.snatch()
+  @lungs.snatch()
   true
 }
 
@@ -280,24 +280,24 @@ pub fn Show.tick(edit self) {
     @is_in_fit() == (old @is_in_fit() and silence_after(last, old @fit_ticks + 1) < 250)
   }
 
-  // The breath changes by just one `tick` of its own.
-  claim Breath.tick.calls.size == 1
-  claim before Breath.tick(lungs) { lungs == old @breath }
-  claim every Breath.tick(ticked) returned _ { @breath == ticked }
+  // The lungs change by just one `tick` of their own.
+  claim Lungs.tick.calls.size == 1
+  claim before Lungs.tick(current) { current == old @lungs }
+  claim every Lungs.tick(ticked) returned _ { @lungs == ticked }
 
   if @is_in_fit() {
     @fit_ticks += 1
-    if @breath.is_free() { @ticks_to_calm -= 1 }
+    if @lungs.is_free() { @ticks_to_calm -= 1 }
   } else {
     @tears = max(@tears - drained_each_tick, 0)
   }
 
-  @breath.tick()
+  @lungs.tick()
 }
 
 // The burst that the singer is making now.
 pub fn Show.sounding(self) -> Burst? {
-  if @breath.is_free() { none } else { @sent.last() }
+  if @lungs.is_free() { none } else { @sent.last() }
 }
 
 pub fn Show.has_unheard(self) -> Bool { @heard < @sent.size }

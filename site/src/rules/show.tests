@@ -101,7 +101,7 @@ test "however it's held, a laugh with only short pauses gasps within 50 bursts" 
   for i in 0..50 {
     (strings, pause) = steps.get(i) else last
     expect show.laugh(:ha, strings)
-    pass(edit show, show.breath.busy_ticks + pause)
+    pass(edit show, show.lungs.busy_ticks + pause)
   }
 
   expect show.sent.any(it => it.kind == :gasp)
@@ -110,8 +110,8 @@ test "however it's held, a laugh with only short pauses gasps within 50 bursts" 
 test "a singer who stops for a second after each burst never runs out of air" (strings: Strings) {
   var show = Show()
   for _ in 0..50 {
-    expect show.breath.air == 100 and show.laugh(:ha, strings)
-    pass(edit show, show.breath.busy_ticks + 100)
+    expect show.lungs.air == 100 and show.laugh(:ha, strings)
+    pass(edit show, show.lungs.busy_ticks + 100)
   }
 }
 
@@ -150,19 +150,18 @@ test "the pressure, the tears and the end of the fit go on through a breath as i
   var show = Show()
   for strings in laugh {
     expect show.laugh(:ha, strings)
-    pass(edit show, show.breath.busy_ticks)
+    pass(edit show, show.lungs.busy_ticks)
   }
 
   show.listen(0)
   pass(edit show, silence)
   var silent = copy show
-  expect show.breathe() == (silent.breath.air < 100)
-  expect show.breaths.map(it => Int(it))
-    == if silent.breath.air < 100 { [Int(silence)] } else { [] }
+  expect show.breathe() == (silent.lungs.air < 100)
+  expect show.breaths.map(it => Int(it)) == if silent.lungs.air < 100 { [Int(silence)] } else { [] }
   for _ in 0..300 {
     show.tick()
     silent.tick()
-    expect Show { ..show, breath: silent.breath, breaths: [] } == silent
-    expect show.breath.pressure == silent.breath.pressure
+    expect Show { ..show, lungs: silent.lungs, breaths: [] } == silent
+    expect show.lungs.pressure == silent.lungs.pressure
   }
 }

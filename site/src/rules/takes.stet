@@ -6,7 +6,7 @@ import ./burst { Burst, Pause, Strings, Syllable }
 pub const most_beats = 200
 pub const longest_name = 24
 
-// What the puppeteer did to make one burst. The kind isn't kept, since the breath chooses that.
+// What the puppeteer did to make one burst. The kind isn't kept, since the lungs choose that.
 pub data Beat {
   syllable: Syllable,
   strings: Strings,

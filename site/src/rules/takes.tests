@@ -50,7 +50,7 @@ fn rehearse(edit show: Show, steps: [Step]) {
   for (syllable, strings, silence, breath) in steps {
     expect show.laugh(syllable, strings)
     show.listen(0)
-    for _ in 0..show.breath.busy_ticks + if silence % 4 == 1 { silence } else { 0 } { show.tick() }
+    for _ in 0..show.lungs.busy_ticks + if silence % 4 == 1 { silence } else { 0 } { show.tick() }
     for _ in 0..if breath % 8 == 7 { 1 + breath % 3 } else { 0 } {
       if show.breathe() {
         for _ in 0..40 + breath / 32 { show.tick() }
@@ -68,15 +68,15 @@ test "whatever came before, a rested singer gives a take's very bursts and timin
   fit: List<Burst> = latest_fit(show.sent)
   var playback = Playback(Take.of_fit(fit, "id") else panic("the fit is short"))
   rehearse(edit show, since)
-  while show.breath.air < 100 or show.breath.pressure > 0 { show.tick() }
+  while show.lungs.air < 100 or show.lungs.pressure > 0 { show.tick() }
 
   first = copy show.sent.size
   while not playback.is_done() {
-    if show.breath.is_ready() and playback.next_breath(show.ticks_of_silence()) {
+    if show.lungs.is_ready() and playback.next_breath(show.ticks_of_silence()) {
       expect show.breathe()
     }
 
-    if show.breath.is_ready() and playback.next(show.ticks_of_silence()) is some(beat) {
+    if show.lungs.is_ready() and playback.next(show.ticks_of_silence()) is some(beat) {
       expect show.laugh(beat.syllable, beat.strings, seed: beat.seed)
       show.listen(0)
     }

@@ -1,6 +1,6 @@
 // How the puppet stands and what its face is doing, as numbers that can be blended.
 import math { pi }
-import ../rules/breath { Breath, ticks_to_snatch }
+import ../rules/lungs { Lungs, ticks_to_snatch }
 import ../rules/burst { Burst, Strings, Syllable }
 
 // `tilt` is in degrees, `hop` is in the picture's units, and the rest run from 0 to 1.
@@ -31,20 +31,20 @@ table mouth_for(syllable: Syllable) -> (F64, F64) {
   :hoo => (0.55, 0.0)
 }
 
-pub fn pose_for(breath: Breath, strings: Strings, sounding: Burst?) -> Pose {
-  still = between_bursts(breath, strings)
-  if breath.is_snatching() { return breathing_in(still, breath) }
+pub fn pose_for(lungs: Lungs, strings: Strings, sounding: Burst?) -> Pose {
+  still = between_bursts(lungs, strings)
+  if lungs.is_snatching() { return breathing_in(still, lungs) }
   burst = sounding else return still
 
   // This swells from 0 to 1 and back in the course of the burst.
-  effort = (pi * F64(breath.busy_ticks) / F64(burst.kind.ticks)).sin()
+  effort = (pi * F64(lungs.busy_ticks) / F64(burst.kind.ticks)).sin()
   mid_burst(still, burst, effort)
 }
 
-fn between_bursts(breath: Breath, strings: Strings) -> Pose {
+fn between_bursts(lungs: Lungs, strings: Strings) -> Pose {
   hold = F64(strings.hold) / 100.0
-  air = F64(breath.air) / 100.0
-  pressure = F64(breath.pressure) / 100.0
+  air = F64(lungs.air) / 100.0
+  pressure = F64(lungs.pressure) / 100.0
   breathless = max(1.0 - 2.2 * air, 0.0)
   Pose {
     jaw: max(0.42 - 0.6 * hold, 0.0),
@@ -61,8 +61,8 @@ fn between_bursts(breath: Breath, strings: Strings) -> Pose {
 }
 
 // A gasp gapes and stares. This purses the lips and shuts the eyes, as the singer swells and rises.
-fn breathing_in(still: Pose, breath: Breath) -> Pose {
-  drawn = 1.0 - F64(breath.snatch_ticks) / F64(ticks_to_snatch)
+fn breathing_in(still: Pose, lungs: Lungs) -> Pose {
+  drawn = 1.0 - F64(lungs.snatch_ticks) / F64(ticks_to_snatch)
   Pose {
     ..still,
     jaw: 0.4,

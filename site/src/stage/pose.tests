@@ -1,12 +1,12 @@
-import ../rules/breath { Hold }
+import ../rules/lungs { Hold }
 
 // The pose in the middle of a first burst.
 fn first_burst(syllable: Syllable, hold: Hold) -> Pose {
-  var breath = Breath()
-  puff = breath.spend(hold)
-  for _ in 0..puff.kind.ticks / 2 { breath.tick() }
+  var lungs = Lungs()
+  puff = lungs.spend(hold)
+  for _ in 0..puff.kind.ticks / 2 { lungs.tick() }
   strings = Strings { hold }
-  pose_for(breath, strings, Burst { syllable, kind: puff.kind, lips: puff.lips, strings })
+  pose_for(lungs, strings, Burst { syllable, kind: puff.kind, lips: puff.lips, strings })
 }
 
 test "the mouth takes the shape of its vowel" {
@@ -25,12 +25,12 @@ test "the puppet moves as far in one long frame as in two short ones" {
 }
 
 test "a breath parts the lips however they're held, and doesn't look like a gasp" (hold: Hold) {
-  var breath = Breath()
-  _ = breath.spend(hold)
-  gasping = pose_for(breath, Strings { hold }, Burst { syllable: :ha, kind: :gasp })
-  while not breath.is_free() { breath.tick() }
-  breath.snatch()
-  breathing = pose_for(breath, Strings { hold }, none)
+  var lungs = Lungs()
+  _ = lungs.spend(hold)
+  gasping = pose_for(lungs, Strings { hold }, Burst { syllable: :ha, kind: :gasp })
+  while not lungs.is_free() { lungs.tick() }
+  lungs.snatch()
+  breathing = pose_for(lungs, Strings { hold }, none)
   expect 0.0 < breathing.jaw < gasping.jaw / 2.0 and breathing.hands_up == 0.0
   expect (breathing.squint, breathing.stare) == (1.0, 0.0)
   expect (gasping.squint, gasping.stare) == (0.0, 1.0)

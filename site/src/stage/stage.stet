@@ -8,7 +8,7 @@ import ./pose { pose_for }
 import ./puppet { Puppet }
 import ./room { Curtains, Room }
 
-live target = pose_for(recital.show.breath, theater.strings_on_stage, recital.show.sounding())
+live target = pose_for(recital.show.lungs, theater.strings_on_stage, recital.show.sounding())
 var drawn = @target
 
 task follow_target {
@@ -32,7 +32,7 @@ task settle {
 
 pub view Stage(children: view()) {
   live tears = recital.show.tears
-  live is_laughing = not recital.show.breath.is_free()
+  live is_laughing = not recital.show.lungs.is_free()
 
   <div
     id="stage"
@@ -61,14 +61,14 @@ pub view Stage(children: view()) {
         singer={theater.strings_on_stage.singer}
         pose={@drawn}
         is_weeping={@is_laughing}
-        is_breathing={recital.show.breath.is_snatching()}
+        is_breathing={recital.show.lungs.is_snatching()}
       />
       <Flood depth={@tears}/>
       if @is_laughing and recital.show.is_underwater() { <Bubbles/> }
     </svg>
     <Curtains/>
     <Directions/>
-    <span class="sign air">"Air: {recital.show.breath.air}"</span>
+    <span class="sign air">"Air: {recital.show.lungs.air}"</span>
     <span class="sign depth">"Tears: {@tears / 10} cm"</span>
     children()
   </div>

@@ -1,5 +1,5 @@
 // What the throat does in the course of each kind of burst.
-import ../rules/breath { Kind }
+import ../rules/lungs { Kind }
 
 // `pitch` multiplies the burst's own, and the rest are the levels of the voice's four sounds.
 pub data Throat {
@@ -65,7 +65,7 @@ fn marks(kind: Kind) -> List<(F64, Throat)> {
       (0.78, Throat { pitch: 2.1, hiss: 0.16, whistle: 0.1, rattle: 0.06 }),
       (1.0, Throat { pitch: 1.9 }),
     ]
-    // A breath in runs backward: it swells and rises, and then it stops short.
+    // A gasp runs backward: it swells and rises, and then it stops short.
     :gasp => [
       (0.0, Throat {}),
       (0.08, Throat { pitch: 1.1, hiss: 0.1 }),

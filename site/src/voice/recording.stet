@@ -1,5 +1,5 @@
 // Makes a sound file of a fit, by playing its part of the caption again.
-import ../rules/breath { ticks_a_second }
+import ../rules/lungs { ticks_a_second }
 import ../rules/burst { Burst, latest_fit }
 import ./signal { sample_rate }
 import ./synth { render, samples_a_tick }

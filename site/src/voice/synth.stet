@@ -1,6 +1,6 @@
 // Makes the sound of a burst, as a person does: a buzz and a hiss, which the mouth shapes into a
 // vowel.
-import ../rules/breath { ticks_a_second }
+import ../rules/lungs { ticks_a_second }
 import ../rules/burst { Burst, Singer, Syllable }
 import ./gesture { trace_throat }
 import ./signal { Resonance, leveled, noise, oscillate, resonate, sample_rate, sine, soften }
@@ -44,13 +44,13 @@ fn in_open_air(burst: Burst) -> List<F64> {
   size = burst.kind.ticks * samples_a_tick
   throat = trace_throat(burst.kind, size)
   bends = throat.map(it => it.pitch)
-  breath = noise(size, burst.seed)
-  pitches = unsteady(bends, base_hertz(burst), breath)
+  turbulence = noise(size, burst.seed)
+  pitches = unsteady(bends, base_hertz(burst), turbulence)
 
   tone = through_mouth(oscillate(pitches, vocal_folds), burst)
-  hiss = through_mouth(breath, burst)
+  hiss = through_mouth(turbulence, burst)
   whistle = sine(pitches.map(hertz => 900.0 + hertz))
-  rattle = through_nose(bends.map(bend => bend * (35.0 + base_hertz(burst) / 12.0)), breath)
+  rattle = through_nose(bends.map(bend => bend * (35.0 + base_hertz(burst) / 12.0)), turbulence)
 
   List.filled_by(size, i => {
     now = throat[i]
@@ -119,10 +119,10 @@ fn through_mouth(take samples: List<F64>, burst: Burst) -> List<F64> {
   leveled(samples)
 }
 
-// Soft flesh flaps in the breath, and chops it into rough puffs.
-fn through_nose(flaps: [F64], breath: [F64]) -> List<F64> {
+// Soft flesh flaps in the rush of air, and chops it into rough puffs.
+fn through_nose(flaps: [F64], turbulence: [F64]) -> List<F64> {
   var samples = oscillate(flaps, (phase, _) => (-5.0 * phase).exp())
-  for i in 0..samples.size { samples[i] = samples[i] * (breath[i] + 0.25) - 0.05 }
+  for i in 0..samples.size { samples[i] = samples[i] * (turbulence[i] + 0.25) - 0.05 }
   for hertz in [520.0, 1250.0, 2400.0, 3600.0, 5500.0, 8000.0] {
     resonate(edit samples, Resonance { hertz, width: hertz / 5.0 })
   }

@@ -1,5 +1,5 @@
 import math { tau }
-import ../rules/breath { Kind }
+import ../rules/lungs { Kind }
 import ../rules/burst { Strings }
 import ./signal { level, rate }
 

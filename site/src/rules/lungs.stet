@@ -1,4 +1,4 @@
-// The singer's breath: how much air is left, how much pressure is held, and what comes out next.
+// The singer's lungs: how much air is left, how much pressure is held, and what comes out next.
 
 // This has the ranges of Air and Pressure proved, where they might otherwise be checked as it runs.
 must not panic
@@ -64,7 +64,7 @@ pub table lips_for(hold: Hold) -> Lips {
   else    => :sealed
 }
 
-// What the breath made of one urge to laugh.
+// What the lungs made of one urge to laugh.
 pub data Puff { kind: Kind, lips: Lips }
 
 // After a blast, the lips won't close for this many bursts.
@@ -82,7 +82,7 @@ const ticks_between_units = 2
 // A breath that's snatched lasts this long, and draws a unit of air in each tick.
 pub const ticks_to_snatch = 40
 
-pub type Breath {
+pub type Lungs {
   pub readonly air: Air = full_air,
   pub readonly pressure: Pressure = 0,
   // How many more ticks the latest burst will sound for.
@@ -109,30 +109,30 @@ pub type Breath {
   claim @busy_ticks == 0 or @air + @gulp < full_air
   claim if @air == full_air { @next_gulp == first_gulp and @loose_bursts == 0 }
 
-pub fn Breath.new() -> Breath {
+pub fn Lungs.new() -> Lungs {
   claim result.air == 100 and result.pressure == 0 and result.is_ready()
 
-  Breath {}
+  Lungs {}
 }
 
 // There's one voice, so a burst has to end before the next can start.
-pub fn Breath.is_free(self) -> Bool { @busy_ticks == 0 }
+pub fn Lungs.is_free(self) -> Bool { @busy_ticks == 0 }
 
-pub fn Breath.is_snatching(self) -> Bool { @snatch_ticks > 0 }
+pub fn Lungs.is_snatching(self) -> Bool { @snatch_ticks > 0 }
 
 // Whether a burst or a snatched breath can start.
-pub fn Breath.is_ready(self) -> Bool { @is_free() and not @is_snatching() }
+pub fn Lungs.is_ready(self) -> Bool { @is_free() and not @is_snatching() }
 
-pub fn Breath.is_rested(self) -> Bool { @is_ready() and @air == full_air and @pressure == 0 }
+pub fn Lungs.is_rested(self) -> Bool { @is_ready() and @air == full_air and @pressure == 0 }
 
-pub fn Breath.snatch(edit self) {
+pub fn Lungs.snatch(edit self) {
   require @is_ready()
-  claim identical(self, Breath { ..old self, snatch_ticks: 40 })
+  claim identical(self, Lungs { ..old self, snatch_ticks: 40 })
 
   @snatch_ticks = ticks_to_snatch
 }
 
-pub fn Breath.spend(edit self, hold: Hold) -> Puff {
+pub fn Lungs.spend(edit self, hold: Hold) -> Puff {
   require @is_ready()
   claim result.kind == kind_for(old @air, old @pressure)
   claim @busy_ticks == result.kind.ticks
@@ -177,14 +177,14 @@ pub fn Breath.spend(edit self, hold: Hold) -> Puff {
   puff
 }
 
-// With full air and no pressure, the next burst and the breath that it leaves are a new singer's,
-// once any snatched breath is over. So a take starts from just the breath that its rehearsal did.
-pub proof fn rested_singers_are_alike(rested: Breath, hold: Hold) {
+// With full air and no pressure, the next burst and the lungs that it leaves are a new singer's,
+// once any snatched breath is over. So a take starts from just the lungs that its rehearsal did.
+pub proof fn rested_singers_are_alike(rested: Lungs, hold: Hold) {
   require rested.air == 100 and rested.pressure == 0 and rested.snatch_ticks == 0
-  claim rested.is_free() and spent(rested, hold) == spent(Breath(), hold)
+  claim rested.is_free() and spent(rested, hold) == spent(Lungs(), hold)
 }
 
-spec fn spent(before: Breath, hold: Hold) -> (Puff, Breath) {
+spec fn spent(before: Lungs, hold: Hold) -> (Puff, Lungs) {
   require before.is_ready()
 
   var after = before
@@ -206,7 +206,7 @@ fn pressure_after(puff: Puff, pressure: Pressure, hold: Hold) -> Pressure {
   }
 }
 
-pub fn Breath.tick(edit self) {
+pub fn Lungs.tick(edit self) {
   claim @busy_ticks == max(old @busy_ticks - 1, 0)
 
   // Time alone never costs air or builds pressure.
@@ -244,7 +244,7 @@ pub fn Breath.tick(edit self) {
 
 // A snatched breath gives 40 air, up to full, and no more. The pressure is what silence would
 // leave.
-pub proof fn a_breath_gives_forty(lungs: Breath) {
+pub proof fn a_breath_gives_forty(lungs: Lungs) {
   require lungs.is_ready()
 
   spec after = ticked(snatched(lungs), 40)
@@ -255,7 +255,7 @@ pub proof fn a_breath_gives_forty(lungs: Breath) {
   partway_through_breath(lungs, 40)
 }
 
-proof fn partway_through_breath(lungs: Breath, ticks: Size) {
+proof fn partway_through_breath(lungs: Lungs, ticks: Size) {
   require lungs.is_ready() and ticks <= 40
 
   spec now = ticked(snatched(lungs), ticks)
@@ -267,7 +267,7 @@ proof fn partway_through_breath(lungs: Breath, ticks: Size) {
   if ticks > 0 { partway_through_breath(lungs, ticks - 1) }
 }
 
-spec fn snatched(before: Breath) -> Breath {
+spec fn snatched(before: Lungs) -> Lungs {
   require before.is_ready()
 
   var after = before
@@ -275,14 +275,14 @@ spec fn snatched(before: Breath) -> Breath {
   after
 }
 
-spec fn ticked(before: Breath, ticks: Size) -> Breath {
+spec fn ticked(before: Lungs, ticks: Size) -> Lungs {
   if ticks == 0 { return before }
   var after = ticked(before, ticks - 1)
   after.tick()
   after
 }
 
-fn Breath.draw_unit(edit self) {
+fn Lungs.draw_unit(edit self) {
   require @is_free()
 
   @air = min(@air + 1, full_air)
