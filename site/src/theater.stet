@@ -29,7 +29,7 @@ tested claim @playback is none or not @cues.is_amused()
 var was_take = false
 
 // A take has the strings through its bursts and its pauses, but not while a key has the voice.
-pub live strings_on_stage = if recital.show.sounding() is some(burst) {
+pub live strings_on_stage = if recital.show.burst_on_stage() is some(burst) {
   if @was_take { burst.strings } else { hands.strings }
 } else {
   @playback?.strings() else hands.strings
@@ -37,10 +37,10 @@ pub live strings_on_stage = if recital.show.sounding() is some(burst) {
 
 // A joke drives the laugh until its last burst has ended.
 pub live is_joke_driving =
-  @cues.is_amused() or (@cues.was_joke and not recital.show.lungs.is_free())
+  @cues.is_amused() or (@cues.was_joke and recital.show.lungs.is_bursting())
 
 // Whether a breath would start now, but for the output.
-live is_breath_due = recital.show.lungs.is_ready()
+live is_breath_due = recital.show.lungs.is_idle()
   and (@cues.wants_breath or @playback?.is_breath_due(recital.show.ticks_of_silence()) == true)
 
 live is_waiting_for_output = recital.show.has_unheard() or @is_breath_due
@@ -125,7 +125,7 @@ fn laugh_if_cued() {
   // No breath starts until the speaker has said that it has nothing left to play.
   claim before recital.breathe() { last Speaker.time_left returned left and left == 0.0 }
 
-  if not recital.show.lungs.is_ready() { return }
+  if not recital.show.lungs.is_idle() { return }
   if @playback is some(current) and current.is_done() { @playback = none }
   can_sound = is_output_ready()
 
@@ -144,7 +144,7 @@ fn laugh_if_cued() {
     @last_syllable = syllable
     @was_take = false
     recital.laugh(syllable, hands.strings)
-    if recital.show.sounding()?.kind == :gasp { @cues.note_gasp() }
+    if recital.show.burst_on_stage()?.kind == :gasp { @cues.note_gasp() }
   } else if edit @playback is some(current) {
     silence = recital.show.ticks_of_silence()
     if is_quiet and current.next_breath(silence) {
@@ -162,7 +162,7 @@ fn laugh_if_cued() {
 // A singer who rested while waiting for the output could finish a joke without a gasp, or a take
 // with air that its rehearsal never had.
 fn is_held_up() -> Bool {
-  if not recital.show.lungs.is_free() { return false }
+  if recital.show.lungs.is_bursting() { return false }
   if @playback is none { return @cues.is_amused() and not is_output_ready() }
 
   // A take's pause would go unheard if it ran out while the burst before it was stuck.

@@ -33,7 +33,7 @@ action tell(next: Joke) {
   take_card_away(max(reading_time * next.punchline.char_count(), least_punchline_time))
   await sleep(700ms)
   theater.amuse(next)
-  await until not theater.cues.is_amused() and recital.show.lungs.is_free()
+  await until not theater.cues.is_amused() and not recital.show.lungs.is_bursting()
 }
 
 // An animation can't keep this time, since reduced motion turns them all off.

@@ -110,30 +110,29 @@ pub type Lungs {
   claim if @air == full_air { @next_gulp == first_gulp and @loose_bursts == 0 }
 
 pub fn Lungs.new() -> Lungs {
-  claim result.air == 100 and result.pressure == 0 and result.is_ready()
+  claim result.air == 100 and result.pressure == 0 and result.is_idle()
 
   Lungs {}
 }
 
-// There's one voice, so a burst has to end before the next can start.
-pub fn Lungs.is_free(self) -> Bool { @busy_ticks == 0 }
+pub fn Lungs.is_bursting(self) -> Bool { @busy_ticks > 0 }
 
 pub fn Lungs.is_snatching(self) -> Bool { @snatch_ticks > 0 }
 
-// Whether a burst or a snatched breath can start.
-pub fn Lungs.is_ready(self) -> Bool { @is_free() and not @is_snatching() }
+// There's one voice, so a burst or a breath can start only while the singer is making neither.
+pub fn Lungs.is_idle(self) -> Bool { not @is_bursting() and not @is_snatching() }
 
-pub fn Lungs.is_rested(self) -> Bool { @is_ready() and @air == full_air and @pressure == 0 }
+pub fn Lungs.is_rested(self) -> Bool { @is_idle() and @air == full_air and @pressure == 0 }
 
 pub fn Lungs.snatch(edit self) {
-  require @is_ready()
+  require @is_idle()
   claim identical(self, Lungs { ..old self, snatch_ticks: 40 })
 
   @snatch_ticks = ticks_to_snatch
 }
 
 pub fn Lungs.spend(edit self, hold: Hold) -> Puff {
-  require @is_ready()
+  require @is_idle()
   claim result.kind == kind_for(old @air, old @pressure)
   claim @busy_ticks == result.kind.ticks
 
@@ -181,11 +180,11 @@ pub fn Lungs.spend(edit self, hold: Hold) -> Puff {
 // once any snatched breath is over. So a take starts from just the lungs that its rehearsal did.
 pub proof fn rested_singers_are_alike(rested: Lungs, hold: Hold) {
   require rested.air == 100 and rested.pressure == 0 and rested.snatch_ticks == 0
-  claim rested.is_free() and spent(rested, hold) == spent(Lungs(), hold)
+  claim not rested.is_bursting() and spent(rested, hold) == spent(Lungs(), hold)
 }
 
 spec fn spent(before: Lungs, hold: Hold) -> (Puff, Lungs) {
-  require before.is_ready()
+  require before.is_idle()
 
   var after = before
   puff = after.spend(hold)
@@ -245,10 +244,10 @@ pub fn Lungs.tick(edit self) {
 // A snatched breath gives 40 air, up to full, and no more. The pressure is what silence would
 // leave.
 pub proof fn a_breath_gives_forty(lungs: Lungs) {
-  require lungs.is_ready()
+  require lungs.is_idle()
 
   spec after = ticked(snatched(lungs), 40)
-  claim after.is_ready() and after.air == min(lungs.air + 40, 100)
+  claim after.is_idle() and after.air == min(lungs.air + 40, 100)
   claim after.pressure == ticked(lungs, 40).pressure
   claim after.ticks_to_recovery == ticked(lungs, 40).ticks_to_recovery
 
@@ -256,19 +255,19 @@ pub proof fn a_breath_gives_forty(lungs: Lungs) {
 }
 
 proof fn partway_through_breath(lungs: Lungs, ticks: Size) {
-  require lungs.is_ready() and ticks <= 40
+  require lungs.is_idle() and ticks <= 40
 
   spec now = ticked(snatched(lungs), ticks)
   spec silent = ticked(lungs, ticks)
   claim now.snatch_ticks == 40 - ticks and now.air == min(lungs.air + ticks, 100)
-  claim now.is_free() and silent.is_free()
+  claim not now.is_bursting() and not silent.is_bursting()
   claim now.pressure == silent.pressure and now.ticks_to_recovery == silent.ticks_to_recovery
 
   if ticks > 0 { partway_through_breath(lungs, ticks - 1) }
 }
 
 spec fn snatched(before: Lungs) -> Lungs {
-  require before.is_ready()
+  require before.is_idle()
 
   var after = before
   after.snatch()
@@ -283,7 +282,7 @@ spec fn ticked(before: Lungs, ticks: Size) -> Lungs {
 }
 
 fn Lungs.draw_unit(edit self) {
-  require @is_free()
+  require not @is_bursting()
 
   @air = min(@air + 1, full_air)
   if @air == full_air {

@@ -105,11 +105,11 @@ test "a snatched breath draws a unit a tick for 40 ticks, whenever it comes in a
   rest(edit lungs, silence)
   lungs.snatch()
   for drawn in 0..40 {
-    expect lungs.air == air + drawn and not lungs.is_ready()
+    expect lungs.air == air + drawn and not lungs.is_idle()
     lungs.tick()
   }
 
-  expect lungs.air == air + 40 and lungs.is_ready()
+  expect lungs.air == air + 40 and lungs.is_idle()
 }
 
 test "a snatched breath that fills the lungs makes the next gasp a deep one again" {

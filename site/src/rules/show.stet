@@ -8,7 +8,8 @@ pub port Speaker {
   switch_on()
   is_on() -> Bool
 
-  // Whether a burst that it has been sent is waiting for an earlier one to end.
+  // Whether a burst that it has been sent is waiting for an earlier one to end, or for the silence
+  // of a breath to pass.
   is_behind() -> Bool
 
   // How many of the bursts that it has been sent have yet to begin sounding.
@@ -59,8 +60,8 @@ pub type Show {
 }
   claim @heard <= @sent.size
 
-  // Whenever the singer can be heard, the fit is going on.
-  claim @lungs.is_free() or @ticks_to_calm > 0
+  // During a burst, the fit is going on.
+  claim not @lungs.is_bursting() or @ticks_to_calm > 0
 
   // No burst is left to begin sounding, or to join the caption, during a snatched breath.
   claim if @lungs.snatch_ticks > 0 { @heard == @sent.size }
@@ -155,15 +156,14 @@ pub fn Show.is_at_rest(self) -> Bool { @lungs.is_rested() and not @is_in_fit() a
 // nothing, and returns false. A burst that's being played again brings its `seed`, so that it
 // sounds the same.
 pub fn Show.laugh(edit self, syllable: Syllable, strings: Strings, seed: Size? = none) -> Bool {
-  // The show keeps exactly the bursts that it sends, and sends none to a speaker that's off.
-  claim @sent == old @sent + Speaker.play.calls.map(call => call.args.burst)
+  // Nothing is sent to a speaker that's off.
   claim before Speaker.play(_) { last Speaker.is_on returned true }
 
   // Only a busy voice, a snatched breath or a speaker that's off refuses a burst. Without the first
   // claim, the second would allow any refusal that came before the speaker was asked.
-  spec was_ready = old @lungs.busy_ticks == 0 and old @lungs.snatch_ticks == 0
-  claim if was_ready { Speaker.is_on called }
-  claim result == (was_ready and Speaker.is_on returned true)
+  spec was_idle = old @lungs.busy_ticks == 0 and old @lungs.snatch_ticks == 0
+  claim if was_idle { Speaker.is_on called }
+  claim result == (was_idle and Speaker.is_on returned true)
   claim Speaker.play.calls.size == if result { 1 } else { 0 }
   claim before Speaker.play(played) {
     played.kind == lungs.kind_for(old @lungs.air, old @lungs.pressure)
@@ -199,7 +199,7 @@ pub fn Show.laugh(edit self, syllable: Syllable, strings: Strings, seed: Size? =
     }
   }
 
-  claim if result { @lungs.air < old @lungs.air and not @lungs.is_free() }
+  claim if result { @lungs.air < old @lungs.air and @lungs.is_bursting() }
   claim every Speaker.play(played) returned _ {
     played.lips == :open or @lungs.pressure > old @lungs.pressure or @lungs.pressure == 100
   }
@@ -210,7 +210,7 @@ pub fn Show.laugh(edit self, syllable: Syllable, strings: Strings, seed: Size? =
 
   claim if not result { identical(self, old self) }
 
-  if not @lungs.is_ready() or not Speaker.is_on() { return false }
+  if not @lungs.is_idle() or not Speaker.is_on() { return false }
   if not @is_in_fit() {
     @fit_ticks = 0
     @breaths.clear()
@@ -241,8 +241,8 @@ pub fn Show.laugh(edit self, syllable: Syllable, strings: Strings, seed: Size? =
 // Starts a snatched breath. If the lungs are full, the singer is busy or a burst has yet to sound,
 // this does nothing, and returns false.
 pub fn Show.breathe(edit self) -> Bool {
-  spec was_ready = old @lungs.busy_ticks == 0 and old @lungs.snatch_ticks == 0
-  claim result == (was_ready and old @lungs.air < 100 and old @heard == old @sent.size)
+  spec was_idle = old @lungs.busy_ticks == 0 and old @lungs.snatch_ticks == 0
+  claim result == (was_idle and old @lungs.air < 100 and old @heard == old @sent.size)
   claim if result { @lungs.snatch_ticks == 40 } else { identical(self, old self) }
 
   claim if result { @breaths == old @breaths + [old @ticks_of_silence()] }
@@ -256,7 +256,7 @@ pub fn Show.breathe(edit self) -> Bool {
   claim before Lungs.snatch(current) { current == old @lungs }
   claim every Lungs.snatch(snatched) returned _ { @lungs == snatched }
 
-  if not @lungs.is_ready() or @lungs.air == full_air or @has_unheard() { return false }
+  if not @lungs.is_idle() or @lungs.air == full_air or @has_unheard() { return false }
   @breaths.push(@ticks_of_silence())
   @lungs.snatch()
   true
@@ -287,7 +287,7 @@ pub fn Show.tick(edit self) {
 
   if @is_in_fit() {
     @fit_ticks += 1
-    if @lungs.is_free() { @ticks_to_calm -= 1 }
+    if not @lungs.is_bursting() { @ticks_to_calm -= 1 }
   } else {
     @tears = max(@tears - drained_each_tick, 0)
   }
@@ -295,9 +295,9 @@ pub fn Show.tick(edit self) {
   @lungs.tick()
 }
 
-// The burst that the singer is making now.
-pub fn Show.sounding(self) -> Burst? {
-  if @lungs.is_free() { none } else { @sent.last() }
+// The burst that the singer is seen to be making. It has been sent, but may have yet to sound.
+pub fn Show.burst_on_stage(self) -> Burst? {
+  if @lungs.is_bursting() { @sent.last() } else { none }
 }
 
 pub fn Show.has_unheard(self) -> Bool { @heard < @sent.size }

@@ -10,10 +10,10 @@ test "a burst is refused until the one before it has ended" {
   var show = Show()
   expect show.laugh(:ha, Strings {})
   pass(edit show, 23)
-  expect show.sounding()?.syllable == :ha
+  expect show.burst_on_stage()?.syllable == :ha
   expect not show.laugh(:hee, Strings {})
   pass(edit show, 1)
-  expect show.sounding() is none
+  expect show.burst_on_stage() is none
   expect show.laugh(:ho, Strings {})
   expect show.sent.map(it => it.syllable) == [:ha, :ho]
   expect Speaker.play.calls.size == 2
@@ -51,7 +51,10 @@ test "the voice is underwater just when the tears are 130 cm deep" {
   var show = Show()
   while show.tears < 1500 {
     depth = copy show.tears
-    if show.laugh(:ha, Strings {}) { expect show.sounding()?.is_underwater == (depth >= 1300) }
+    if show.laugh(:ha, Strings {}) {
+      expect show.burst_on_stage()?.is_underwater == (depth >= 1300)
+    }
+
     show.tick()
   }
 }
@@ -136,7 +139,7 @@ test "neither a burst nor another breath starts during a breath, even once the l
   pass(edit show, 24)
   expect show.breathe()
   for _ in 0..40 {
-    expect not show.laugh(:hee, Strings {}) and not show.breathe() and show.sounding() is none
+    expect not show.laugh(:hee, Strings {}) and not show.breathe() and show.burst_on_stage() is none
     show.tick()
   }
 

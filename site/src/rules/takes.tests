@@ -72,11 +72,11 @@ test "whatever came before, a rested singer gives a take's very bursts and timin
 
   first = copy show.sent.size
   while not playback.is_done() {
-    if show.lungs.is_ready() and playback.next_breath(show.ticks_of_silence()) {
+    if show.lungs.is_idle() and playback.next_breath(show.ticks_of_silence()) {
       expect show.breathe()
     }
 
-    if show.lungs.is_ready() and playback.next(show.ticks_of_silence()) is some(beat) {
+    if show.lungs.is_idle() and playback.next(show.ticks_of_silence()) is some(beat) {
       expect show.laugh(beat.syllable, beat.strings, seed: beat.seed)
       show.listen(0)
     }

@@ -31,10 +31,10 @@ table mouth_for(syllable: Syllable) -> (F64, F64) {
   :hoo => (0.55, 0.0)
 }
 
-pub fn pose_for(lungs: Lungs, strings: Strings, sounding: Burst?) -> Pose {
+pub fn pose_for(lungs: Lungs, strings: Strings, on_stage: Burst?) -> Pose {
   still = between_bursts(lungs, strings)
   if lungs.is_snatching() { return breathing_in(still, lungs) }
-  burst = sounding else return still
+  burst = on_stage else return still
 
   // This swells from 0 to 1 and back in the course of the burst.
   effort = (pi * F64(lungs.busy_ticks) / F64(burst.kind.ticks)).sin()

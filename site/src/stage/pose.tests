@@ -28,7 +28,7 @@ test "a breath parts the lips however they're held, and doesn't look like a gasp
   var lungs = Lungs()
   _ = lungs.spend(hold)
   gasping = pose_for(lungs, Strings { hold }, Burst { syllable: :ha, kind: :gasp })
-  while not lungs.is_free() { lungs.tick() }
+  while lungs.is_bursting() { lungs.tick() }
   lungs.snatch()
   breathing = pose_for(lungs, Strings { hold }, none)
   expect 0.0 < breathing.jaw < gasping.jaw / 2.0 and breathing.hands_up == 0.0

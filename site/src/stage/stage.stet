@@ -8,7 +8,7 @@ import ./pose { pose_for }
 import ./puppet { Puppet }
 import ./room { Curtains, Room }
 
-live target = pose_for(recital.show.lungs, theater.strings_on_stage, recital.show.sounding())
+live target = pose_for(recital.show.lungs, theater.strings_on_stage, recital.show.burst_on_stage())
 var drawn = @target
 
 task follow_target {
@@ -32,7 +32,7 @@ task settle {
 
 pub view Stage(children: view()) {
   live tears = recital.show.tears
-  live is_laughing = not recital.show.lungs.is_free()
+  live is_laughing = recital.show.lungs.is_bursting()
 
   <div
     id="stage"
