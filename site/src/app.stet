@@ -1,5 +1,6 @@
 import widgets/dialog
 import widgets/toasts
+import ./monitor
 import ./panels/caption { Caption }
 import ./panels/cast { Cast }
 import ./panels/comedian { JokeCard, JokeForm }
@@ -26,7 +27,7 @@ claim never uses Show.laugh except [theater.laugh_if_cued]
 claim never uses Show.breathe except [theater.laugh_if_cued]
 
 // Nothing adds to the caption but the one function that asks the speaker what has been heard.
-claim never uses Show.listen except [theater.listen]
+claim never uses Show.listen except [monitor.listen]
 
 // Only the Start over button swaps the show for a new one, or cuts a sound short.
 claim never uses Show.new except [recital.opening_show, theater.start_over]

@@ -1,7 +1,9 @@
 // The cues that the show is given, and the clock that drives it.
 import ./hands
+import ./monitor
+import ./output { Watch }
 import ./recital
-import ./rules/lungs { ticks_a_second }
+import ./rules/lungs { tick_ms }
 import ./rules/burst { Syllable }
 import ./rules/cues { Cues, Grip }
 import ./rules/jokes { Joke }
@@ -9,13 +11,8 @@ import ./rules/playback { Playback }
 import ./rules/show { Show, Speaker }
 import ./rules/takes { Take }
 
-const tick_ms = 1000.0 / F64(ticks_a_second)
-
 // A hidden tab gets no frames, so a long gap between two counts as a short one.
 const longest_frame_ms = 100.0
-
-// A sound that's no further than this behind the face is in step with it.
-const longest_lag_ms = 40.0
 
 pub var cues = Cues()
 var last_syllable = Syllable.ha
@@ -40,17 +37,8 @@ pub live is_joke_driving =
   @cues.is_amused() or (@cues.was_joke and recital.show.lungs.is_bursting())
 
 // Whether a breath would start now, but for the output.
-live is_breath_due = recital.show.lungs.is_idle()
+pub live is_breath_due = recital.show.lungs.is_idle()
   and (@cues.wants_breath or @playback?.is_breath_due(recital.show.ticks_of_silence()) == true)
-
-live is_waiting_for_output = recital.show.has_unheard() or @is_breath_due
-
-// A browser takes a moment to start its sound, so a short wait isn't worth mentioning.
-var ticks_without_sound = 0
-pub live is_sound_off = @ticks_without_sound > ticks_a_second / 2
-
-var output_clock = 0.0
-pub var is_sound_stuck = false
 
 pub fn tap(syllable: Syllable) {
   Speaker.switch_on()
@@ -98,11 +86,7 @@ pub fn start_over() {
   recital.start_over()
   @cues = Cues()
   @playback = none
-  @is_sound_stuck = false
 }
-
-// If a stalled output were sent more, the sound would fall further and further behind the face.
-fn is_output_ready() -> Bool { Speaker.is_on() and not Speaker.is_behind() }
 
 fn laugh_if_cued() {
   // A take only gets the voice when no key wants it.
@@ -127,19 +111,16 @@ fn laugh_if_cued() {
 
   if not recital.show.lungs.is_idle() { return }
   if @playback is some(current) and current.is_done() { @playback = none }
-  can_sound = is_output_ready()
-
-  // The sound can run behind the show, so a burst that's over on the stage may still be heard.
-  is_quiet = not recital.show.has_unheard() and Speaker.time_left() == 0.0
+  is_output_done = output.has_played_everything()
   if @cues.wants_breath {
-    if is_held_up() or not is_quiet { return }
+    if is_held_up() or not is_output_done { return }
     if @cues.next_breath(recital.show.lungs.air) {
       recital.breathe()
       return
     }
   }
 
-  if not can_sound { return }
+  if not output.can_take_burst() { return }
   if @cues.next() is some(syllable) {
     @last_syllable = syllable
     @was_take = false
@@ -147,7 +128,7 @@ fn laugh_if_cued() {
     if recital.show.burst_on_stage()?.kind == :gasp { @cues.note_gasp() }
   } else if edit @playback is some(current) {
     silence = recital.show.ticks_of_silence()
-    if is_quiet and current.next_breath(silence) {
+    if is_output_done and current.next_breath(silence) {
       recital.breathe()
       return
     }
@@ -163,16 +144,10 @@ fn laugh_if_cued() {
 // with air that its rehearsal never had.
 fn is_held_up() -> Bool {
   if recital.show.lungs.is_bursting() { return false }
-  if @playback is none { return @cues.is_amused() and not is_output_ready() }
+  if @playback is none { return @cues.is_amused() and not output.can_take_burst() }
 
   // A take's pause would go unheard if it ran out while the burst before it was stuck.
-  not is_output_ready() or recital.show.has_unheard()
-}
-
-// After an interruption, the sound would stay behind the face, and B would come a burst too late.
-fn is_burst_ahead_of_sound() -> Bool {
-  ms_left = tick_ms * F64(recital.show.lungs.busy_ticks)
-  ms_left > 0.0 and 1000.0 * Speaker.time_left() > ms_left + longest_lag_ms
+  not output.can_take_burst() or recital.show.has_unheard()
 }
 
 fn tick(is_sound_catching_up: Bool) {
@@ -182,7 +157,7 @@ fn tick(is_sound_catching_up: Bool) {
   // Time stands still until a breath that's due has started, so waiting for it gives no air.
   if not @is_breath_due and not is_held_up() and not is_sound_catching_up { recital.tick() }
   @cues.tick()
-  @ticks_without_sound = if Speaker.is_on() { 0 } else { @ticks_without_sound + 1 }
+  monitor.tick()
   laugh_if_cued()
 }
 
@@ -190,57 +165,16 @@ task keep_time {
   run while not recital.show.is_at_rest() or not @cues.is_empty() or @playback is not none
 
   var ticked_to = await Window.next_frame()
-  var clock = Speaker.clock()
+  var watch = Watch { clock: Speaker.clock() }
   loop {
     now = await Window.next_frame()
     ticked_to = max(ticked_to, now - longest_frame_ms)
 
     // An output that's standing still would never catch up.
-    last_clock = replace(edit clock, Speaker.clock())
-    is_sound_catching_up = clock > last_clock and is_burst_ahead_of_sound()
+    is_sound_catching_up = watch.has_moved(Speaker.clock()) and output.is_lagging()
     while ticked_to + tick_ms <= now {
       ticked_to += tick_ms
       tick(is_sound_catching_up)
     }
-  }
-}
-
-fn listen() {
-  claim Show.listen.calls.size == 1
-  claim before Show.listen(_, count) { last Speaker.unheard returned count }
-
-  recital.listen(Speaker.unheard())
-}
-
-// This doesn't wait for frames, which can come too late for the caption to keep up with the sound.
-task follow_output {
-  restart on recital.show.sent.size
-
-  loop {
-    await until @is_waiting_for_output or @is_sound_stuck
-    listen()
-    clock = Speaker.clock()
-    if clock != @output_clock {
-      @output_clock = clock
-      @is_sound_stuck = false
-    }
-
-    await sleep(10ms)
-  }
-}
-
-task notice_stall {
-  run while @is_waiting_for_output and not @is_sound_off
-  restart on @output_clock
-
-  await sleep(1s)
-  @is_sound_stuck = true
-}
-
-// A key that's let go in another window or on another page is never reported.
-task let_go_on_leaving {
-  loop {
-    await Window.wait_for(["blur", "visibilitychange", "pagehide"])
-    release_all()
   }
 }

@@ -22,6 +22,14 @@ pub fn key_down(event: KeyEvent) {
 
 pub fn key_up(event: KeyEvent) { theater.release(:keyboard(event.code)) }
 
+// A key that's let go in another window or on another page is never reported.
+task let_go_on_leaving {
+  loop {
+    await Window.wait_for(["blur", "visibilitychange", "pagehide"])
+    theater.release_all()
+  }
+}
+
 // A keyboard that has no Latin letters goes by where its keys are.
 fn letter_for(event: KeyEvent) -> Text? {
   if event.key.size == 1 { event.key.upper_ascii() } else { try event.code.strip_prefix("Key") }

@@ -1,4 +1,5 @@
 // A line of advice about what to try next.
+import ../monitor
 import ../recital
 import ../rules/lungs { Kind, Lips, kind_for, lips_for }
 import ../theater
@@ -16,9 +17,9 @@ pub view Prompter() {
   live next_kind = kind_for(recital.show.lungs.air, recital.show.lungs.pressure)
   live needs_shush = theater.is_joke_driving or theater.playing_id is not none
 
-  if theater.is_sound_off {
+  if monitor.is_sound_off {
     <p class="prompter" role="alert">"The browser has its sound off. Tap a key again."</p>
-  } else if theater.is_sound_stuck {
+  } else if monitor.is_sound_stuck {
     <p class="prompter" role="alert">"The sound is stuck."</p>
   } else if recital.show.lungs.is_rested() {
     <p class="prompter">"Keys make the laugh. The pointer pulls the strings."</p>

@@ -2,6 +2,7 @@
 import icons { Icon }
 import worker
 import widgets/toasts
+import ../monitor
 import ../recital
 import ../rules/burst { Burst }
 import ../theater
@@ -32,6 +33,7 @@ action copy_caption() {
 fn start_over() {
   comedian.stop()
   theater.start_over()
+  monitor.start_over()
 }
 
 pub view Souvenirs() {

@@ -5,6 +5,7 @@ must not panic
 
 // The rules count time in whole ticks.
 pub const ticks_a_second = 100
+pub const tick_ms = 1000.0 / F64(ticks_a_second)
 
 pub const full_air = 100
 pub const full_pressure = 100
