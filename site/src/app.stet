@@ -1,5 +1,9 @@
 import widgets/dialog
 import widgets/toasts
+
+// Tasks wake in the order of these imports, and the stage has to draw a frame after its ticks.
+import ./timekeeper
+
 import ./monitor
 import ./panels/caption { Caption }
 import ./panels/cast { Cast }
@@ -35,7 +39,7 @@ claim never uses Speaker.silence except [theater.start_over]
 claim never uses theater.start_over except [souvenirs.StartOver]
 
 // Only the clock moves the show's time on.
-claim never uses Show.tick except [theater.keep_time]
+claim never uses Show.tick except [timekeeper.keep_time]
 
 // What's stored changes only as a shelf of takes can, and no take is deleted without asking.
 claim never uses Storage.set except [repertoire.keep, repertoire.rename, repertoire.delete]

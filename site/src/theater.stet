@@ -1,18 +1,13 @@
-// The cues that the show is given, and the clock that drives it.
+// Takes the cues, and has the singer perform them.
 import ./hands
-import ./monitor
-import ./output { Watch }
+import ./output
 import ./recital
-import ./rules/lungs { tick_ms }
 import ./rules/burst { Syllable }
 import ./rules/cues { Cues, Grip }
 import ./rules/jokes { Joke }
 import ./rules/playback { Playback }
 import ./rules/show { Show, Speaker }
 import ./rules/takes { Take }
-
-// A hidden tab gets no frames, so a long gap between two counts as a short one.
-const longest_frame_ms = 100.0
 
 pub var cues = Cues()
 var last_syllable = Syllable.ha
@@ -35,6 +30,8 @@ pub live strings_on_stage = if recital.show.burst_on_stage() is some(burst) {
 // A joke drives the laugh until its last burst has ended.
 pub live is_joke_driving =
   @cues.is_amused() or (@cues.was_joke and recital.show.lungs.is_bursting())
+
+pub live has_cues = not @cues.is_empty() or @playback is not none
 
 // Whether a breath would start now, but for the output.
 pub live is_breath_due = recital.show.lungs.is_idle()
@@ -88,6 +85,17 @@ pub fn start_over() {
   @playback = none
 }
 
+// A take is timed to the tick. So if the output has stopped holding it up, its next burst or breath
+// has to start before any more time passes.
+pub fn resume_take() {
+  if @playback is not none { laugh_if_cued() }
+}
+
+pub fn tick() {
+  @cues.tick()
+  laugh_if_cued()
+}
+
 fn laugh_if_cued() {
   // A take only gets the voice when no key wants it.
   claim before Playback.next(_, _) { last Cues.next returned none }
@@ -113,7 +121,9 @@ fn laugh_if_cued() {
   if @playback is some(current) and current.is_done() { @playback = none }
   is_output_done = output.has_played_everything()
   if @cues.wants_breath {
-    if is_held_up() or not is_output_done { return }
+    // A joke or a take would have the singer stand still as soon as the breath had started.
+    is_held_up = (@playback is not none or @cues.is_amused()) and not output.can_take_burst()
+    if is_held_up or not is_output_done { return }
     if @cues.next_breath(recital.show.lungs.air) {
       recital.breathe()
       return
@@ -137,44 +147,5 @@ fn laugh_if_cued() {
     @last_syllable = beat.syllable
     @was_take = true
     recital.laugh(beat.syllable, beat.strings, seed: beat.seed)
-  }
-}
-
-// A singer who rested while waiting for the output could finish a joke without a gasp, or a take
-// with air that its rehearsal never had.
-fn is_held_up() -> Bool {
-  if recital.show.lungs.is_bursting() { return false }
-  if @playback is none { return @cues.is_amused() and not output.can_take_burst() }
-
-  // A take's pause would go unheard if it ran out while the burst before it was stuck.
-  not output.can_take_burst() or recital.show.has_unheard()
-}
-
-fn tick(is_sound_catching_up: Bool) {
-  // What the output has held up in a take mustn't start a tick late.
-  if @playback is not none { laugh_if_cued() }
-
-  // Time stands still until a breath that's due has started, so waiting for it gives no air.
-  if not @is_breath_due and not is_held_up() and not is_sound_catching_up { recital.tick() }
-  @cues.tick()
-  monitor.tick()
-  laugh_if_cued()
-}
-
-task keep_time {
-  run while not recital.show.is_at_rest() or not @cues.is_empty() or @playback is not none
-
-  var ticked_to = await Window.next_frame()
-  var watch = Watch { clock: Speaker.clock() }
-  loop {
-    now = await Window.next_frame()
-    ticked_to = max(ticked_to, now - longest_frame_ms)
-
-    // An output that's standing still would never catch up.
-    is_sound_catching_up = watch.has_moved(Speaker.clock()) and output.is_lagging()
-    while ticked_to + tick_ms <= now {
-      ticked_to += tick_ms
-      tick(is_sound_catching_up)
-    }
   }
 }
