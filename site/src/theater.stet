@@ -2,40 +2,37 @@
 import ./hands
 import ./output
 import ./recital
-import ./rules/burst { Syllable }
+import ./rules/burst { Strings, Syllable }
 import ./rules/cues { Cues, Grip }
+import ./rules/driver { Driver, Source }
+import ./rules/joke_laugh { JokeLaugh }
 import ./rules/jokes { Joke }
 import ./rules/playback { Playback }
 import ./rules/show { Show, Speaker }
 import ./rules/takes { Take }
 
 pub var cues = Cues()
+pub var driver = Driver.player
+
+// These are of the latest burst, whose joke or take may since have been stopped.
 var last_syllable = Syllable.ha
+var last_source = Source.key
 
-// A take is under way until its last burst has ended.
-var playback: Playback? = none
-pub live playing_id: Text? = @playback?.of.id
-tested claim @playback is none or not @cues.is_amused()
-
-// Whether the latest burst came from a take, which may since have been stopped.
-var was_take = false
+live voice: Source? = if recital.show.lungs.is_bursting() { @last_source } else { none }
+pub live is_driver_in_charge = @driver.is_in_charge(@voice)
 
 // A take has the strings through its bursts and its pauses, but not while a key has the voice.
 pub live strings_on_stage = if recital.show.burst_on_stage() is some(burst) {
-  if @was_take { burst.strings } else { hands.strings }
+  if @voice == :kept_take { burst.strings } else { hands.strings }
 } else {
-  @playback?.strings() else hands.strings
+  if @driver is :kept_take(playback) { playback.strings() } else { hands.strings }
 }
-
-// A joke drives the laugh until its last burst has ended.
-pub live is_joke_driving =
-  @cues.is_amused() or (@cues.was_joke and recital.show.lungs.is_bursting())
-
-pub live has_cues = not @cues.is_empty() or @playback is not none
 
 // Whether a breath would start now, but for the output.
 pub live is_breath_due = recital.show.lungs.is_idle()
-  and (@cues.wants_breath or @playback?.is_breath_due(recital.show.ticks_of_silence()) == true)
+  and (@cues.wants_breath
+    or (@driver is :kept_take(playback)
+      and playback.is_breath_due(recital.show.ticks_of_silence())))
 
 pub fn tap(syllable: Syllable) {
   Speaker.switch_on()
@@ -65,30 +62,37 @@ pub fn breathe() {
   laugh_if_cued()
 }
 
-pub fn amuse(joke: Joke) { @cues.amuse(joke.laugh(), is_long: joke.is_long()) }
+// Each of these four replaces any joke or take that's under way.
+pub fn begin_joke() { @driver = :joke_to_come }
 
-pub fn hush() {
-  @cues.amuse([])
-  @playback = none
-}
+pub fn laugh_at(joke: Joke) { @driver = :joke(JokeLaugh(joke.laugh(), joke.is_long())) }
 
 pub fn play(kept: Take) {
   Speaker.switch_on()
-  hush()
-  @playback = Playback(kept)
+  @driver = :kept_take(Playback(kept))
   laugh_if_cued()
 }
+
+pub fn shush() { @driver = :player }
 
 pub fn start_over() {
   recital.start_over()
   @cues = Cues()
-  @playback = none
+  shush()
+}
+
+// A joke is over once the singer is seen to stop, after its last burst and any keys' that follow
+// on.
+task end_joke {
+  run while @driver is :joke(joke_laugh) and joke_laugh.is_done() and @voice is none
+
+  @driver = :player
 }
 
 // A take is timed to the tick. So if the output has stopped holding it up, its next burst or breath
 // has to start before any more time passes.
 pub fn resume_take() {
-  if @playback is not none { laugh_if_cued() }
+  if @driver is :kept_take(_) { laugh_if_cued() }
 }
 
 pub fn tick() {
@@ -97,7 +101,8 @@ pub fn tick() {
 }
 
 fn laugh_if_cued() {
-  // A take only gets the voice when no key wants it.
+  // A joke or a take only gets the voice when no key wants it.
+  claim before JokeLaugh.next(_) { last Cues.next returned none }
   claim before Playback.next(_, _) { last Cues.next returned none }
   claim before Playback.next_breath(_, _) { last Cues.next returned none }
 
@@ -118,13 +123,13 @@ fn laugh_if_cued() {
   claim before recital.breathe() { last Speaker.time_left returned left and left == 0.0 }
 
   if not recital.show.lungs.is_idle() { return }
-  if @playback is some(current) and current.is_done() { @playback = none }
+  if @driver is :kept_take(playback) and playback.is_done() { @driver = :player }
   is_output_done = output.has_played_everything()
   if @cues.wants_breath {
     // A joke or a take would have the singer stand still as soon as the breath had started.
-    is_held_up = (@playback is not none or @cues.is_amused()) and not output.can_take_burst()
+    is_held_up = @is_driver_in_charge and not output.can_take_burst()
     if is_held_up or not is_output_done { return }
-    if @cues.next_breath(recital.show.lungs.air) {
+    if @cues.next_breath(recital.show.lungs.air, @driver) {
       recital.breathe()
       return
     }
@@ -132,20 +137,27 @@ fn laugh_if_cued() {
 
   if not output.can_take_burst() { return }
   if @cues.next() is some(syllable) {
-    @last_syllable = syllable
-    @was_take = false
-    recital.laugh(syllable, hands.strings)
-    if recital.show.burst_on_stage()?.kind == :gasp { @cues.note_gasp() }
-  } else if edit @playback is some(current) {
+    laugh(:key, syllable, hands.strings)
+  } else if edit @driver is :joke(joke_laugh) {
+    syllable = joke_laugh.next() else return
+    laugh(:joke, syllable, hands.strings)
+  } else if edit @driver is :kept_take(playback) {
     silence = recital.show.ticks_of_silence()
-    if is_output_done and current.next_breath(silence) {
+    if is_output_done and playback.next_breath(silence) {
       recital.breathe()
       return
     }
 
-    beat = current.next(silence) else return
-    @last_syllable = beat.syllable
-    @was_take = true
-    recital.laugh(beat.syllable, beat.strings, seed: beat.seed)
+    beat = playback.next(silence) else return
+    laugh(:kept_take, beat.syllable, beat.strings, seed: beat.seed)
+  }
+}
+
+fn laugh(source: Source, syllable: Syllable, strings: Strings, seed: Size? = none) {
+  @last_source = source
+  @last_syllable = syllable
+  recital.laugh(syllable, strings, seed: seed)
+  if recital.show.burst_on_stage()?.kind == :gasp and edit @driver is :joke(joke_laugh) {
+    joke_laugh.note_gasp()
   }
 }

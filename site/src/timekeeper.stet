@@ -18,12 +18,12 @@ fn is_singer_waiting(is_sound_catching_up: Bool) -> Bool {
   // A breath that's due starts as soon as the output lets it.
   if theater.is_breath_due { return true }
 
-  // A take's pause would go unheard if it ran out while the burst before it was stuck.
-  if theater.playing_id is not none {
-    return not output.can_take_burst() or recital.show.has_unheard()
+  match theater.driver {
+    :player | :joke_to_come => false
+    :joke(laugh) => not laugh.is_done() and not output.can_take_burst()
+    // A take's pause would go unheard if it ran out while the burst before it was stuck.
+    :kept_take(_) => not output.can_take_burst() or recital.show.has_unheard()
   }
-
-  theater.cues.is_amused() and not output.can_take_burst()
 }
 
 fn tick(is_sound_catching_up: Bool) {
@@ -34,7 +34,9 @@ fn tick(is_sound_catching_up: Bool) {
 }
 
 task keep_time {
-  run while not recital.show.is_at_rest() or theater.has_cues
+  run while not recital.show.is_at_rest()
+    or not theater.cues.is_empty()
+    or theater.is_driver_in_charge
 
   var ticked_to = await Window.next_frame()
   var watch = Watch { clock: Speaker.clock() }

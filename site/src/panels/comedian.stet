@@ -1,8 +1,8 @@
 // Tells a joke, and has the singer laugh at it.
 import page { Rect }
-import ../recital
 import ../rules/jokes { Joke, book }
 import ../rules/show { Speaker }
+import ../stage/stage
 import ../theater
 
 // Only a small stage takes any notice of this, in comedian.css.
@@ -27,13 +27,19 @@ action tell(next: Joke) {
   @has_landed = false
   take_card_away.stop()
   @card_state = :staying
-  theater.hush()
+  theater.begin_joke()
   await sleep(reading_time * next.setup.char_count())
   @has_landed = true
   take_card_away(max(reading_time * next.punchline.char_count(), least_punchline_time))
   await sleep(700ms)
-  theater.amuse(next)
-  await until not theater.cues.is_amused() and not recital.show.lungs.is_bursting()
+  theater.laugh_at(next)
+}
+
+// Shush!, a take or Start over can stop a joke at any point.
+task stop_telling {
+  run while not theater.driver.is_joke()
+
+  tell.stop()
 }
 
 // An animation can't keep this time, since reduced motion turns them all off.
@@ -53,13 +59,9 @@ action allow_for_second_click() {
   await sleep(1s)
 }
 
-// Stops any joke or take that's under way.
-pub fn stop() {
-  tell.stop()
-  theater.hush()
-
-  // The button that was pressed is about to be disabled, and some browsers then swallow its keys.
-  Window.focus("stage")
+fn shush() {
+  theater.shush()
+  stage.take_focus()
 }
 
 pub view JokeForm() {
@@ -90,10 +92,7 @@ pub view JokeForm() {
 
     @own_joke = ""
     @excess = 0
-
-    // The field would go on taking the letters that fire syllables.
-    Window.focus("stage")
-    Window.scroll_into_view("stage")
+    stage.bring_into_sight()
   }
 
   <form id="jokes" class="panel jokes" aria-label="Jokes" on.submit={submit()}>
@@ -115,11 +114,7 @@ pub view JokeForm() {
         if @own_joke.is_blank() { "Tell a joke" } else { "Tell my joke" }
         if allow_for_second_click.running and @told_from is some(place) { <StandIn place={place}/> }
       </button>
-      <button
-        type="button"
-        disabled={not tell.running and theater.playing_id is none}
-        on.click={stop()}
-      >
+      <button type="button" disabled={theater.driver is :player} on.click={shush()}>
         "Shush!"
       </button>
     </div>
@@ -140,7 +135,7 @@ view StandIn(place: Rect) {
 
 pub view JokeCard() {
   <div role="status">
-    if tell.running {
+    if theater.driver.is_joke() {
       <p class="joke {@card_state.name}" class.wordy={@joke.text().char_count() > 110}>
         "{@joke.setup} " if @has_landed { <strong>{@joke.punchline}</strong> }
       </p>

@@ -15,7 +15,6 @@ table advice(next: Kind, lips: Lips, needs_shush: Bool) -> Str {
 
 pub view Prompter() {
   live next_kind = kind_for(recital.show.lungs.air, recital.show.lungs.pressure)
-  live needs_shush = theater.is_joke_driving or theater.playing_id is not none
 
   if monitor.is_sound_off {
     <p class="prompter" role="alert">"The browser has its sound off. Tap a key again."</p>
@@ -25,7 +24,7 @@ pub view Prompter() {
     <p class="prompter">"Keys make the laugh. The pointer pulls the strings."</p>
   } else {
     <p class="prompter">
-      {advice(@next_kind, lips_for(theater.strings_on_stage.hold), @needs_shush)}
+      {advice(@next_kind, lips_for(theater.strings_on_stage.hold), theater.is_driver_in_charge)}
     </p>
   }
 }

@@ -5,9 +5,9 @@ import widgets/toasts
 import ../monitor
 import ../recital
 import ../rules/burst { Burst }
+import ../stage/stage
 import ../theater
 import ../voice/recording { record_latest_fit }
-import ./comedian
 
 action save_sound() {
   skip if running
@@ -31,9 +31,9 @@ action copy_caption() {
 }
 
 fn start_over() {
-  comedian.stop()
   theater.start_over()
   monitor.start_over()
+  stage.take_focus()
 }
 
 pub view Souvenirs() {
@@ -47,7 +47,7 @@ pub view Souvenirs() {
       <Icon name={icons.copy_icon}/>"Copy caption"
     </button>
     // A burst or a take that's stuck can be cleared, even if the caption is empty.
-    <StartOver is_disabled={recital.show.sent.is_empty() and theater.playing_id is none}/>
+    <StartOver is_disabled={recital.show.sent.is_empty() and theater.driver is not :kept_take(_)}/>
   </div>
 }
 

@@ -8,14 +8,16 @@ import ../repertoire
 import ../rules/burst { latest_fit }
 import ../rules/shelf { Place, place_count }
 import ../rules/takes { Take, longest_name, most_beats, name_from_typed }
+import ../stage/stage
 import ../theater
-import ./comedian
 
 live commands = List.filled_by(place_count, place => shortcuts.Command {
   id: place,
   label: "Play take {place + 1}",
   keys: "{place + 1}",
 })
+
+live playing_id: Text? = if theater.driver is :kept_take(playback) { playback.of.id } else { none }
 
 var listener = shortcuts.Listener()
 
@@ -33,9 +35,8 @@ expect as_digit(KeyEvent { key: "2", code: "Numpad2" }).key == "2"
 
 fn play(place: Place) {
   kept = repertoire.shelf.places[place] else return
-  comedian.stop()
   theater.play(kept)
-  Window.scroll_into_view("stage")
+  stage.bring_into_sight()
 }
 
 fn keep() {
@@ -64,9 +65,9 @@ action ask_to_delete(place: Place, kept: Take) {
 
 // It may be another tab that deletes it.
 task stop_deleted_take {
-  run while theater.playing_id is some(id) and not repertoire.shelf.places.any(it => it?.id == id)
+  run while @playing_id is some(id) and not repertoire.shelf.places.any(it => it?.id == id)
 
-  theater.hush()
+  theater.shush()
 }
 
 pub view Takes() {
@@ -96,7 +97,7 @@ view TakeButtons(place: Place, kept: Take) {
   <div class="take">
     <button class="cue" aria-keyshortcuts="{place + 1}" on.click={play(place)}>
       <kbd>"{place + 1}"</kbd>" "<span class="name" title={kept.name}>{kept.name}</span>
-      if theater.playing_id == kept.id { " "<span class="playing">"playing"</span> }
+      if @playing_id == kept.id { " "<span class="playing">"playing"</span> }
     </button>
     <div class="tools">
       <button aria-label="Rename take {place + 1}" title="Rename" on.click={@is_renaming = true}>

@@ -1,3 +1,5 @@
+import ./joke_laugh { JokeLaugh }
+
 // Takes up to `count` cues, a quarter of a second apart.
 fn drain(edit cues: Cues, count: Int) -> List<Syllable> {
   var taken = List<Syllable>()
@@ -56,11 +58,11 @@ test "a breath is dropped just when a long joke that owes a gasp might not use u
 
   var lungs = Lungs(), cues = Cues()
   _ = lungs.spend(0)
-  cues.amuse(List.filled(bursts, Syllable.ha), is_long: is_long)
+  var laugh = JokeLaugh(List.filled(bursts, Syllable.ha), is_long)
   cues.ask_for_breath(lungs)
-  expect cues.next_breath(air) == is_given and not cues.wants_breath
+  expect cues.next_breath(air, :joke(laugh)) == is_given and not cues.wants_breath
 
-  cues.note_gasp()
+  laugh.note_gasp()
   cues.ask_for_breath(lungs)
-  expect cues.next_breath(air) and not cues.next_breath(air)
+  expect cues.next_breath(air, :joke(laugh)) and not cues.next_breath(air, :joke(laugh))
 }

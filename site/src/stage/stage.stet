@@ -30,6 +30,15 @@ task settle {
   @drawn = @target
 }
 
+// A field would keep the letters that fire syllables, and in some browsers so would a button that's
+// disabled as it's pressed.
+pub fn take_focus() { Window.focus("stage") }
+
+pub fn bring_into_sight() {
+  take_focus()
+  Window.scroll_into_view("stage")
+}
+
 pub view Stage(children: view()) {
   live tears = recital.show.tears
   live is_laughing = recital.show.lungs.is_bursting()
