@@ -25,10 +25,10 @@ with Speaker = WebSpeaker {}
 
 // Nothing on the page plays a burst but the one function that also keeps it for the caption.
 claim never uses Speaker.play except [Show.laugh]
-claim never uses Show.laugh except [theater.laugh_if_cued]
+claim never uses Show.laugh except [theater.perform]
 
 // A breath is only ever snatched on cue, too.
-claim never uses Show.breathe except [theater.laugh_if_cued]
+claim never uses Show.breathe except [theater.perform]
 
 // Nothing adds to the caption but the one function that asks the speaker what has been heard.
 claim never uses Show.listen except [monitor.listen]

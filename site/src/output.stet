@@ -2,6 +2,7 @@
 import ./recital
 import ./rules/lungs { tick_ms }
 import ./rules/show { Speaker }
+import ./rules/turns { Readiness }
 
 // A sound that's no further than this behind the face is in step with it.
 const longest_lag_ms = 40.0
@@ -9,9 +10,10 @@ const longest_lag_ms = 40.0
 // If a stalled output were sent more, the sound would fall further and further behind the face.
 pub fn can_take_burst() -> Bool { Speaker.is_on() and not Speaker.is_behind() }
 
-// A burst that's over on the stage may still be heard.
-pub fn has_played_everything() -> Bool {
-  not recital.show.has_unheard() and Speaker.time_left() == 0.0
+pub fn readiness() -> Readiness {
+  // A burst that's over on the stage may still be heard.
+  has_played_everything = not recital.show.has_unheard() and Speaker.time_left() == 0.0
+  Readiness { can_take_burst: can_take_burst(), has_played_everything }
 }
 
 // Whether the burst on the stage will end well before its sound does.

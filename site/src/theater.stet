@@ -10,22 +10,22 @@ import ./rules/jokes { Joke }
 import ./rules/playback { Playback }
 import ./rules/show { Show, Speaker }
 import ./rules/takes { Take }
+import ./rules/turns { BurstCue, next_cue }
 
 pub var cues = Cues()
 pub var driver = Driver.player
 
-// These are of the latest burst, whose joke or take may since have been stopped.
-var last_syllable = Syllable.ha
-var last_source = Source.key
+// The joke or take that gave this may since have been stopped.
+var last_burst = BurstCue { source: :key, syllable: :ha, strings: Strings {} }
 
-live voice: Source? = if recital.show.lungs.is_bursting() { @last_source } else { none }
+live voice: Source? = if recital.show.lungs.is_bursting() { @last_burst.source } else { none }
 pub live is_driver_in_charge = @driver.is_in_charge(@voice)
 
 // A take has the strings through its bursts and its pauses, but not while a key has the voice.
-pub live strings_on_stage = if recital.show.burst_on_stage() is some(burst) {
-  if @voice == :kept_take { burst.strings } else { hands.strings }
-} else {
-  if @driver is :kept_take(playback) { playback.strings() } else { hands.strings }
+pub live strings_on_stage = match (@voice, @driver) {
+  (some(:kept_take), _) => @last_burst.strings
+  (none, :kept_take(playback)) => playback.strings()
+  else => hands.strings
 }
 
 // Whether a breath would start now, but for the output.
@@ -37,17 +37,17 @@ pub live is_breath_due = recital.show.lungs.is_idle()
 pub fn tap(syllable: Syllable) {
   Speaker.switch_on()
   @cues.tap(syllable)
-  laugh_if_cued()
+  perform()
 }
 
 pub fn press(grip: Grip, syllable: Syllable) {
   Speaker.switch_on()
   @cues.press(grip, syllable)
-  laugh_if_cued()
+  perform()
 }
 
 // Pressing the stage is like pressing the latest key again, so one hand can play.
-pub fn tickle(grip: Grip) { press(grip, copy @last_syllable) }
+pub fn tickle(grip: Grip) { press(grip, copy @last_burst.syllable) }
 
 pub fn release(grip: Grip) {
   // A touch screen only allows sound once a finger has lifted.
@@ -59,7 +59,7 @@ pub fn release_all() { @cues.release_all() }
 
 pub fn breathe() {
   @cues.ask_for_breath(recital.show.lungs)
-  laugh_if_cued()
+  perform()
 }
 
 // Each of these four replaces any joke or take that's under way.
@@ -70,7 +70,7 @@ pub fn laugh_at(joke: Joke) { @driver = :joke(JokeLaugh(joke.laugh(), joke.is_lo
 pub fn play(kept: Take) {
   Speaker.switch_on()
   @driver = :kept_take(Playback(kept))
-  laugh_if_cued()
+  perform()
 }
 
 pub fn shush() { @driver = :player }
@@ -81,8 +81,7 @@ pub fn start_over() {
   shush()
 }
 
-// A joke is over once the singer is seen to stop, after its last burst and any keys' that follow
-// on.
+// A joke is over once the singer is seen to stop, so a key that follows straight on prolongs it.
 task end_joke {
   run while @driver is :joke(joke_laugh) and joke_laugh.is_done() and @voice is none
 
@@ -92,23 +91,23 @@ task end_joke {
 // A take is timed to the tick. So if the output has stopped holding it up, its next burst or breath
 // has to start before any more time passes.
 pub fn resume_take() {
-  if @driver is :kept_take(_) { laugh_if_cued() }
+  if @driver is :kept_take(_) { perform() }
 }
 
 pub fn tick() {
   @cues.tick()
-  laugh_if_cued()
+
+  // A take is over once its last burst has ended.
+  if @driver is :kept_take(playback) and playback.is_done() and recital.show.lungs.is_idle() {
+    @driver = :player
+  }
+
+  perform()
 }
 
-fn laugh_if_cued() {
-  // A joke or a take only gets the voice when no key wants it.
-  claim before JokeLaugh.next(_) { last Cues.next returned none }
-  claim before Playback.next(_, _) { last Cues.next returned none }
-  claim before Playback.next_breath(_, _) { last Cues.next returned none }
-
-  // Its pauses go by the show's own silence, and each beat that it gives up is performed as it is.
-  claim before Playback.next(_, silence) { last Show.ticks_of_silence returned silence }
-  claim before Playback.next_breath(_, silence) { last Show.ticks_of_silence returned silence }
+// Starts the next burst or breath, if one can start now.
+fn perform() {
+  // Each beat that a take gives up is performed as it is.
   claim after Playback.next(_, _) returned given {
     if given is some(beat) { recital.laugh(beat.syllable, beat.strings, beat.seed) called }
   }
@@ -123,40 +122,17 @@ fn laugh_if_cued() {
   claim before recital.breathe() { last Speaker.time_left returned left and left == 0.0 }
 
   if not recital.show.lungs.is_idle() { return }
-  if @driver is :kept_take(playback) and playback.is_done() { @driver = :player }
-  is_output_done = output.has_played_everything()
-  if @cues.wants_breath {
-    // A joke or a take would have the singer stand still as soon as the breath had started.
-    is_held_up = @is_driver_in_charge and not output.can_take_burst()
-    if is_held_up or not is_output_done { return }
-    if @cues.next_breath(recital.show.lungs.air, @driver) {
-      recital.breathe()
-      return
-    }
-  }
-
-  if not output.can_take_burst() { return }
-  if @cues.next() is some(syllable) {
-    laugh(:key, syllable, hands.strings)
-  } else if edit @driver is :joke(joke_laugh) {
-    syllable = joke_laugh.next() else return
-    laugh(:joke, syllable, hands.strings)
-  } else if edit @driver is :kept_take(playback) {
-    silence = recital.show.ticks_of_silence()
-    if is_output_done and playback.next_breath(silence) {
-      recital.breathe()
-      return
-    }
-
-    beat = playback.next(silence) else return
-    laugh(:kept_take, beat.syllable, beat.strings, seed: beat.seed)
+  readiness = output.readiness()
+  cue = next_cue(edit @cues, edit @driver, recital.show, hands.strings, readiness) else return
+  match cue {
+    :breath => recital.breathe()
+    :burst(burst) => laugh(burst)
   }
 }
 
-fn laugh(source: Source, syllable: Syllable, strings: Strings, seed: Size? = none) {
-  @last_source = source
-  @last_syllable = syllable
-  recital.laugh(syllable, strings, seed: seed)
+fn laugh(burst: BurstCue) {
+  @last_burst = burst
+  recital.laugh(burst.syllable, burst.strings, seed: burst.seed)
   if recital.show.burst_on_stage()?.kind == :gasp and edit @driver is :joke(joke_laugh) {
     joke_laugh.note_gasp()
   }
