@@ -6,8 +6,9 @@ import ./timekeeper
 
 import ./monitor
 import ./panels/caption { Caption }
+import ./panels/card { JokeCard }
 import ./panels/cast { Cast }
-import ./panels/comedian { JokeCard, JokeForm }
+import ./panels/comedian { JokeForm }
 import ./panels/gauges { Gauges }
 import ./panels/keys { Keys }
 import ./panels/prompter { Prompter }
