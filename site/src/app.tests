@@ -1,6 +1,6 @@
 import test_tabs { css, open_tab, role, wait }
-import ./audience { caption_of, hold_key, wait_for_bursts, window_sizes }
-import ./rules/speakers { FakeSpeaker }
+import ./audience { caption_of, hold_key, is_in_window, wait_for_bursts, window_sizes }
+import ./rules/speakers { FakeSpeaker, played, played_words }
 
 with test_tabs, Speaker = FakeSpeaker {}
 
@@ -48,14 +48,14 @@ test "a held key laughs its way to a gasp, and the caption is what was played" {
   hold_key(tab, "d", 3500ms)
   wait(2s)
   expect caption_of(tab) == "HO HO HO HO HO ho ho ho ho ho ho hhhoh hhhoh hhhoh HOOOH"
-  expect Speaker.play.calls.map(call => "{call.args.burst.spelling()}").join(" ") == caption_of(tab)
+  expect played_words().join(" ") == caption_of(tab)
 }
 
 test "mashed keys that aren't played aren't captioned" {
   tab = open_tab("/")
   for letter in ["a", "s", "d", "f", "g", "a", "s"] { tab.press(letter) }
   wait(3s)
-  expect caption_of(tab) == "HA HEE HO HEH" and Speaker.play.calls.size == 4
+  expect caption_of(tab) == "HA HEE HO HEH" and played().size == 4
 }
 
 test "the keyboard's own repeats don't pile up" {
@@ -125,41 +125,24 @@ test "a caption of several passages loses no syllable, and can be cleared" {
   tab.set_frame_rate(12)
   tab.key_down("s")
   hold_key(tab, "a", 70s)
-  played = Speaker.play.calls.map(call => "{call.args.burst.spelling()}")
-  expect played.size > 150 and caption_of(tab) == played.join(" ")
+  expect played().size > 150 and caption_of(tab) == played_words().join(" ")
   tab.click("Start over")
   expect caption_of(tab) == "" and tab.is_visible("0 bursts")
 }
 
-test "the stage and the keys fit a phone, a tablet and a laptop without scrolling" {
+test "every window shows the stage, the caption and the keys together, without scrolling" {
   set_time_limit(120s)
   tab = open_tab("/")
-  for (width, height) in [(320, 568), (390, 760), (820, 1100), (1024, 620), (1920, 1080)] {
-    tab.resize(width, height)
-    row = tab.bounding_box(css(".keys"))
-    expect row.y + row.height <= F64(height) and tab.bounding_box(css(".stage")).height > 240.0
-    expect not tab.overflows_horizontally(css("html"))
-  }
-}
-
-test "the keys are in sight on a phone that's on its side" {
-  set_time_limit(120s)
-  tab = open_tab("/")
-  tab.resize(915, 412)
-  row = tab.bounding_box(css(".keys"))
-  expect row.y + row.height <= 412.0
-}
-
-test "every window shows the stage, the caption and the keys together" {
-  set_time_limit(120s)
-  tab = open_tab("/")
-  for (width, height) in window_sizes() {
+  roomy = [(320, 568), (390, 760), (820, 1100), (1024, 620), (1920, 1080)]
+  for (width, height) in window_sizes() + [(820, 1100), (915, 412), (1024, 620)] {
     tab.resize(width, height)
     boxes = tab.bounding_boxes(css(".stage, .caption, .keys"))
-    expect boxes.all(box => box.y >= 0.0 and box.y + box.height <= F64(height))
+    expect boxes.all(box => is_in_window(box, width, height))
+    expect not tab.overflows_horizontally(css("html"))
 
     // The stage gets a third of the window, and the others stay big enough for a child's finger.
     expect boxes[0].height >= F64(height) / 3.0 and boxes.all(box => box.height >= 44.0)
+    if roomy.has((width, height)) { expect boxes[0].height > 240.0 }
   }
 }
 

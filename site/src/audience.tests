@@ -1,7 +1,5 @@
 // What the page tests do and look at.
-import test_tabs { BrowserTab, css, wait }
-import ./rules/burst { Burst }
-import ./rules/show { Speaker }
+import test_tabs { BoundingBox, BrowserTab, css, wait }
 
 pub fn caption_of(tab: BrowserTab) -> Text { tab.texts(css(".syllable")).join(" ") }
 
@@ -15,9 +13,13 @@ pub fn hold_key(tab: BrowserTab, letter: Str, time: Duration) {
   tab.key_up(letter)
 }
 
-pub fn played() -> List<Burst> { Speaker.play.calls.map(call => call.args.burst) }
+// The clock that a fake speaker reads can fall behind the page's timers during one long wait. A
+// longer `step` is quicker to run, and will do where nothing depends on a shorter time.
+pub fn wait_in_steps(time: Duration, step: Duration = 10ms) {
+  for _ in 0..time.ms() / step.ms() { wait(step) }
+}
 
-// This takes short steps, since the clock that a fake reads can fall behind during a long wait.
+// This takes short steps too, for the same reason.
 pub fn wait_for_bursts(tab: BrowserTab, count: Int) {
   for _ in 0..200 {
     if tab.is_visible(count.with_noun("burst", "bursts")) { return }
@@ -30,9 +32,31 @@ pub fn wait_for_bursts(tab: BrowserTab, count: Int) {
 // What each take's button shows.
 pub fn takes_of(tab: BrowserTab) -> List<Text> { tab.texts(css(".cue")) }
 
+// The stored text is written out, so that these notice if the page stops reading it. A beat that's
+// given no `breaths` has no such field.
+pub fn stored_beat(syllable: Str, pause: Int = 0, seed: Int = 0, breaths: Str? = none) -> Text {
+  var fields = `"strings":{"singer":"diva","pitch":50,"hold":0}`
+  fields += ",\"syllable\":\"{syllable}\",\"pause\":{pause},\"seed\":{seed}"
+  if breaths is some(starts) { fields += ",\"breaths\":{starts}" }
+  `{` + fields + "}"
+}
+
+// Stores these beats as take 1.
+pub fn store_take(tab: BrowserTab, beats: [Text]) {
+  kept = `{"id":"kept","name":"Kept","beats":[` + beats.join(",") + "]}"
+  tab.store(:local, "takes", `{"places":[` + kept + ",null".repeat(8) + "]}")
+}
+
 // An attribute of a shape, as a number.
 pub fn measure(tab: BrowserTab, shape: Str, name: Str) -> F64 {
   tab.attribute(shape, name)?.to_float() else panic("the shape has no such number")
+}
+
+pub fn is_in_window(box: BoundingBox, width: Int, height: Int) -> Bool {
+  box.x >= 0.0
+    and box.x + box.width <= F64(width)
+    and box.y >= 0.0
+    and box.y + box.height <= F64(height)
 }
 
 // Windows from a small phone's, either way up, to a monitor's. They include the tightest size for

@@ -1,8 +1,10 @@
 // How the player snatches a breath.
 import test_tabs { BrowserTab, becomes_true, css, open_tab, role, wait }
-import ./audience { air_of, caption_of, played, wait_for_bursts, window_sizes }
+import ./audience {
+  air_of, caption_of, store_take, stored_beat, wait_for_bursts, wait_in_steps, window_sizes,
+}
 import ./rules/show { Speaker }
-import ./rules/speakers { FakeSpeaker, StallingSpeaker }
+import ./rules/speakers { FakeSpeaker, StallingSpeaker, played }
 
 with test_tabs, Speaker = FakeSpeaker {}
 
@@ -20,7 +22,6 @@ fn open_laughing(bursts: Int) -> BrowserTab {
   tab
 }
 
-// This is the ticket's case 1.
 test "B during a held key's burst gives 40 air after it, and the key goes on" {
   set_time_limit(120s)
   (key, word, pause, air) = each(("b", "ha", 40, 58), ("ctrl+b", "hhhah", 0, 18))
@@ -32,7 +33,6 @@ test "B during a held key's burst gives 40 air after it, and the key goes on" {
   expect pauses()[10] == pause and tab.is_visible("Air: {air}")
 }
 
-// This is the ticket's case 2.
 test "a breath adds to what a gasp wins back" {
   set_time_limit(120s)
   tab = open_laughing(15)
@@ -42,7 +42,6 @@ test "a breath adds to what a gasp wins back" {
   expect pauses()[14] == 40
 }
 
-// This is the ticket's case 3.
 test "a breath lasts though the lungs fill early, and the pressure leaks as in any silence" {
   set_time_limit(120s)
   tab = open_tab("/")
@@ -57,7 +56,6 @@ test "a breath lasts though the lungs fill early, and the pressure leaks as in a
   expect caption_of(tab) == "HMPH mmf mmf mmf mmf sngk sngk PFEEE"
 }
 
-// This is the ticket's case 4.
 test "a breath comes before the presses that are waiting, and is saved as silence" {
   set_time_limit(120s)
   tab = open_tab("/")
@@ -74,7 +72,6 @@ test "a breath comes before the presses that are waiting, and is saved as silenc
   expect sound[480 * 64..480 * 66].any(it => it != 0)
 }
 
-// This is the ticket's case 5.
 test "pressing B again, or holding it, gives no second breath" {
   set_time_limit(120s)
   tab = open_laughing(14)
@@ -90,7 +87,6 @@ test "pressing B again, or holding it, gives no second breath" {
   expect caption_of(tab).ends_with(" hhhah ha ha ha hhhah hhhah")
 }
 
-// This is the ticket's case 6.
 test "Breathe in a silence gives exactly 40 air, and no sound, syllable or tears" {
   set_time_limit(120s)
   tab = open_laughing(14)
@@ -107,7 +103,6 @@ test "Breathe in a silence gives exactly 40 air, and no sound, syllable or tears
   expect played().size == 14 and tab.is_visible("14 bursts") and tab.is_visible("Tears: 14 cm")
 }
 
-// This and the next two are the ticket's case 7.
 test "B does nothing if the lungs are full" {
   tab = open_tab("/")
   for letter in ["b", "a"] { tab.press(letter) }
@@ -161,7 +156,6 @@ test "Shush stops a joke, but not the breath that's waiting" {
   expect caption_of(tab) == "HA HA HA HA HA ha ha ha ha ha ha hee" and air_of(tab) == 58
 }
 
-// This is the ticket's case 8.
 test "on a small phone, a second finger on Breathe works while the first holds a syllable" {
   set_time_limit(240s)
   tab = open_tab("/")
@@ -239,9 +233,9 @@ test "a breath waits for a burst that's stuck, so that none begins during it"
     with Speaker = StallingSpeaker([(0s, 500ms)]) {
   tab = open_tab("/")
   for letter in ["a", "b", "s"] { tab.press(letter) }
-  for _ in 0..49 { wait(10ms) }
+  wait_in_steps(490ms)
   expect caption_of(tab) == "" and tab.is_visible("Air: 92")
-  for _ in 0..39 { wait(10ms) }
+  wait_in_steps(390ms)
   expect caption_of(tab) == "HA" and tab.is_visible("Air: 100")
   wait_for_bursts(tab, 2)
 }
@@ -327,11 +321,7 @@ test "after a reload, a take snatches its breaths just where the rehearsal did" 
 
 test "a take that was stored before there were breaths plays as it did" {
   tab = open_tab("/")
-  strings = `"strings":{"singer":"diva","pitch":50,"hold":0}`
-  first = `{"syllable":"ha",` + strings + `,"pause":0,"seed":0}`
-  second = `{"syllable":"hee",` + strings + `,"pause":41,"seed":65}`
-  kept = `{"id":"old","name":"HA HEE","beats":[` + first + "," + second + "]}"
-  tab.store(:local, "takes", `{"places":[` + kept + ",null".repeat(8) + "]}")
+  store_take(tab, [stored_beat("ha"), stored_beat("hee", pause: 41, seed: 65)])
   tab.press("1")
   wait_for_bursts(tab, 2)
   expect caption_of(tab) == "HA HEE" and pauses() == [41] and played()[1].air == 93

@@ -2,7 +2,7 @@ import test_tabs { BrowserTab, css, open_tab, wait }
 import ./audience { caption_of, hold_key, wait_for_bursts }
 import ./rules/burst { Strings }
 import ./rules/show { Speaker }
-import ./rules/speakers { FakeSpeaker }
+import ./rules/speakers { FakeSpeaker, played }
 
 with test_tabs, Speaker = FakeSpeaker {}
 
@@ -18,7 +18,7 @@ test "the pointer sets the pitch and the hold of what's played" {
   tab = open_tab("/")
   point_on_stage(tab, 0.9, 0.25)
   tab.press("a")
-  expect Speaker.play.calls[0].args.burst.strings == Strings { pitch: 75, hold: 90 }
+  expect played()[0].strings == Strings { pitch: 75, hold: 90 }
   expect sliders_of(tab) == "75 90" and tab.is_visible("lips sealed")
   expect caption_of(tab) == "HMPH"
 }
@@ -47,7 +47,7 @@ test "choosing a singer from the keyboard leaves the strings with the mouse" {
   point_on_stage(tab, 0.9, 0.25)
   tab.press_in("The Baron", "enter")
   tab.press("a")
-  expect Speaker.play.calls[0].args.burst.strings == Strings { singer: :baron, pitch: 75, hold: 90 }
+  expect played()[0].strings == Strings { singer: :baron, pitch: 75, hold: 90 }
 }
 
 test "a finger leaves the strings where it lifts" {
@@ -118,7 +118,7 @@ test "a singer who takes over in the middle of a laugh is seen and heard" {
   tab.key_down("a")
   tab.click("The Baron")
   wait(400ms)
-  expect Speaker.play.calls.map(call => call.args.burst.strings.singer) == [:diva, :baron]
+  expect played().map(it => it.strings.singer) == [:diva, :baron]
   expect tab.count(css(".puppet.baron")) == 1
   expect tab.texts(css("[aria-pressed=true]")) == ["The Baron"]
 }

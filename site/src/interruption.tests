@@ -1,8 +1,8 @@
 // How a breath is heard when the output has been interrupted.
 import test_tabs { BrowserTab, css, open_tab, wait }
-import ./audience { air_of, caption_of, played }
+import ./audience { air_of, caption_of, store_take, stored_beat }
 import ./rules/show { Speaker }
-import ./rules/speakers { StallingSpeaker }
+import ./rules/speakers { StallingSpeaker, played }
 
 with test_tabs
 
@@ -49,7 +49,7 @@ fn Ear.hear(edit self, bursts: Int) {
   panic("there were never {bursts} bursts")
 }
 
-// This is the ticket's case 3. The gasp starts at about 3.3 seconds.
+// The gasp starts at about 3.3 seconds.
 test "a breath waits for the end of a gasp that was interrupted"
     with Speaker = StallingSpeaker([(3400ms, 3900ms)], admits_it: each(false, true)) {
   set_time_limit(120s)
@@ -68,20 +68,12 @@ test "a breath waits for the end of a gasp that was interrupted"
 type Driver = held_key | joke | kept_take
 
 // Take 1 has a breath straight after its third burst, and one a little way into the next pause.
-fn store_take(tab: BrowserTab) {
-  strings = `{"singer":"diva","pitch":50,"hold":0}`
-  beats = [(0, "[]"), (0, "[]"), (0, "[]"), (40, "[0]"), (50, "[10]"), (0, "[]")].map(
-    ((pause, breaths)) => `{"syllable":"ha","strings":`
-      + strings
-      + `,"seed":0,"pause":`
-      + "{pause}"
-      + `,"breaths":`
-      + breaths
-      + "}"
+fn store_take_with_breaths(tab: BrowserTab) {
+  beats = [(0, "[]"), (0, "[]"), (0, "[]"), (40, "[0]"), (50, "[10]"), (0, "[]")]
+  store_take(
+    tab,
+    beats.map(((pause, breaths)) => stored_beat("ha", pause: pause, breaths: breaths)),
   )
-
-  kept = `{"id":"kept","name":"HA","beats":[` + beats.join(",") + "]}"
-  tab.store(:local, "takes", `{"places":[` + kept + ",null".repeat(8) + "]}")
 }
 
 // The laugh starts at 0.7 seconds. Its third burst is due from 1.18 to 1.42, and B comes at 1.3.
@@ -104,7 +96,7 @@ test "whatever the output does, a breath is heard as silence, and waiting for it
   tab = open_tab("/")
   var ear = Ear { tab }
   tab.set_frame_rate(25)
-  store_take(tab)
+  store_take_with_breaths(tab)
   if driver == :joke {
     tab.paste("Your own joke", "ha".repeat(9))
     tab.press("enter")
@@ -145,7 +137,7 @@ test "a breath that has waited a second says that the sound is stuck, and the si
   expect played()[1].starts_at == 24 + 40
 }
 
-// This is the ticket's case 4. The take starts at 4 seconds, and a third burst 0.48 seconds in.
+// The take starts at 4 seconds, and a third burst 0.48 seconds in.
 test "after an interruption, a breath follows the burst that was heard, and so does a take's"
     with Speaker =
       StallingSpeaker([(500ms, 700ms), (4500ms, 4700ms)], admits_it: each(false, true)) {

@@ -1,9 +1,11 @@
 // How a take is played. Keeping one is tested in panels/takes.tests.
 import test_tabs { BrowserTab, css, open_tab, wait }
-import ./audience { caption_of, hold_key, measure, played, takes_of, wait_for_bursts, window_sizes }
+import ./audience {
+  caption_of, hold_key, measure, takes_of, wait_for_bursts, wait_in_steps, window_sizes,
+}
 import ./rules/burst { Strings }
 import ./rules/show { Speaker }
-import ./rules/speakers { FakeSpeaker, StallingSpeaker }
+import ./rules/speakers { FakeSpeaker, StallingSpeaker, played }
 import ./voice/synth { render }
 
 with test_tabs, Speaker = FakeSpeaker {}
@@ -33,7 +35,6 @@ fn open_with_a_pause() -> BrowserTab {
   tab
 }
 
-// This is the ticket's case 1.
 test "after a reload, a take saves as the very same file" {
   set_time_limit(120s)
   tab = open_tab("/")
@@ -61,7 +62,6 @@ test "after a reload, a take saves as the very same file" {
   expect tab.downloads() is [before, after] and before.body == after.body
 }
 
-// This is the ticket's case 3.
 test "a tired singer wheezes through a take, and a rested one doesn't" {
   set_time_limit(120s)
   tab = open_with_five_vowels()
@@ -78,7 +78,6 @@ test "a tired singer wheezes through a take, and a rested one doesn't" {
   expect caption_of(tab).ends_with(" HEHHH hoo HA HEE HO HEH HOO")
 }
 
-// This is the ticket's case 4.
 test "a key cuts into a take, Shush stops one, and one stops a joke" {
   set_time_limit(120s)
   tab = open_with_five_vowels()
@@ -167,7 +166,7 @@ test "a held key has the voice with the player's strings, and the take's pause t
   expect played()[6].starts_at - played()[5].starts_at == played()[1].starts_at
 }
 
-// This is the ticket's case 7. To save time, the fit of 201 bursts goes on from the one of 200.
+// To save time, the fit of 201 bursts goes on from the one of 200.
 test "a take of 200 bursts plays them all, and a fit of 201 isn't kept" {
   set_time_limit(600s)
   tab = open_tab("/")
@@ -190,7 +189,6 @@ test "a take of 200 bursts plays them all, and a fit of 201 isn't kept" {
 
 fn is_on_stage(tab: BrowserTab, singer: Str) -> Bool { tab.count(css(".puppet.{singer}")) == 1 }
 
-// This is the ticket's case 2.
 test "a take has its own singer, pitch and hold, and leaves the player's alone" {
   set_time_limit(120s)
   twelve = "HMPH mmf mmf mmf mmf sngk sngk PFEEE HEE hee hee hm"
@@ -266,7 +264,7 @@ test "playing a take brings the stage into sight in every window" {
   }
 }
 
-// This is the ticket's case 5. The take starts at 45 seconds, and its 10th burst 1.6 seconds later.
+// The take starts at 45 seconds, and its 10th burst 1.6 seconds later.
 test "a long joke's take comes out the same though the output stalls, and advises Shush"
     with Speaker = StallingSpeaker([(46680ms, 49680ms)]) {
   set_time_limit(300s)
@@ -285,7 +283,7 @@ test "a long joke's take comes out the same though the output stalls, and advise
   wait_for_bursts(tab, 35)
   expect tab.count(css(".syllable.wheeze")) > 0
   expect tab.is_visible("Out of air! Press Shush! to breathe.") and tab.count(css(".joke")) == 0
-  for _ in 0..25 { wait(1s) }
+  wait_in_steps(25s, step: 1s)
   expect tab.is_visible("83 bursts") and caption_of(tab) == rehearsal
   expect played()[83..].find_where(it => it.kind == :gasp) == 35
 }
@@ -312,7 +310,7 @@ test "however the output holds up a take, the singer gets just the air that its 
   tab.click("Start over")
   wait(1500ms)
   tab.press("1")
-  for _ in 0..8 { wait(1s) }
+  wait_in_steps(8s, step: 1s)
   expect tab.is_visible("5 bursts") and played()[5..] == played()[..5]
 }
 
@@ -357,7 +355,7 @@ test "a pause isn't used up while the burst before it is stuck"
   wait(1s)
   tab.press("1")
   wait(3660ms)
-  for _ in 0..9 { wait(100ms) }
+  wait_in_steps(900ms, step: 100ms)
   expect caption_of(tab) == "HA"
   wait_for_bursts(tab, 2)
 }

@@ -1,6 +1,6 @@
 import test_tabs { BrowserTab, becomes_true, css, open_tab, wait }
-import ./audience { caption_of }
-import ./rules/speakers { FakeSpeaker, StallingSpeaker }
+import ./audience { caption_of, wait_in_steps }
+import ./rules/speakers { FakeSpeaker, StallingSpeaker, played, played_words }
 
 with test_tabs, Speaker = FakeSpeaker {}
 
@@ -67,10 +67,9 @@ test "whatever's done, the caption is all that's been played since Start over" {
   tab.press("d")
   var cleared = 0
   for step in steps {
-    if step == :start_over { cleared = Speaker.play.calls.size }
+    if step == :start_over { cleared = played().size }
     take_step(tab, step)
-    played = Speaker.play.calls.map(call => "{call.args.burst.spelling()}")
-    expect caption_of(tab) == played[cleared..].join(" ")
+    expect caption_of(tab) == played_words()[cleared..].join(" ")
   }
 }
 
@@ -85,11 +84,6 @@ test "a long joke ends in gasping, however it's held" {
 }
 
 const stuck = "The sound is stuck."
-
-// In the middle of a long wait, the clock that a fake reads can fall behind the page's timers.
-fn wait_in_steps(time: Duration) {
-  for _ in 0..time.ms() / 10 { wait(10ms) }
-}
 
 test "what's pressed during a stall is captioned, counted and copied once it's heard"
     with Speaker = StallingSpeaker([(4s, 7500ms)]) {
@@ -117,7 +111,7 @@ test "what's pressed during a stall is captioned, counted and copied once it's h
   expect caption_of(tab) == "HA HEE"
   wait_in_steps(60ms)
   expect caption_of(tab) == "HA HEE HO" and tab.is_visible("3 bursts")
-  expect Speaker.play.calls.size == 3
+  expect played().size == 3
 }
 
 test "the message goes when the output plays again, though the next burst is still waiting"
@@ -194,7 +188,7 @@ test "however the output holds up a long joke, the singer gets no air back but b
   set_time_limit(120s)
   tab = hear_out_long_joke(each("40", "100"))
   expect tab.count(css(".syllable.gasp")) > 0
-  bursts = Speaker.play.calls.map(call => call.args.burst)
+  bursts = played()
   for i in 1..bursts.size {
     expect bursts[i].air < bursts[i - 1].air or bursts[i - 1].kind == :gasp
   }

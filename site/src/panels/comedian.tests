@@ -1,7 +1,7 @@
 import test_tabs { BrowserTab, becomes_true, css, open_tab, role, wait }
 import ../audience { caption_of, window_sizes }
 import ../rules/show { Speaker }
-import ../rules/speakers { FakeSpeaker }
+import ../rules/speakers { FakeSpeaker, played }
 
 with test_tabs, Speaker = FakeSpeaker {}
 
@@ -220,14 +220,13 @@ test "the book's penguin joke reaches a gasp under the hold that saves the most 
   for _ in 0..10 { tab.click("Tell a joke") }
   wait(45s)
   expect tab.is_visible("83 bursts") and tab.is_disabled("Shush!")
-  expect Speaker.play.calls.find_where(call => call.args.burst.kind == :gasp) == 35
+  expect played().find_where(it => it.kind == :gasp) == 35
 }
 
 const cow_punchline = "To get to the moovies!"
 const ladder_question = "Why did the singer climb a ladder?"
 const tell_button = css(".jokes .primary")
 
-// This is the ticket's case 1.
 test "a double click or a double tap tells the typed joke, and leaves the book at its start" {
   set_time_limit(240s)
   (is_finger, gap) = each((false, 80ms), (false, 150ms), (false, 300ms), (true, 150ms))
@@ -248,7 +247,6 @@ test "a double click or a double tap tells the typed joke, and leaves the book a
   expect tab.texts(css(".joke")) == [ladder_question]
 }
 
-// This is the ticket's case 2.
 test "soon after a typed joke, Tell a joke steps through the book as quickly as it's pressed" {
   tab = open_tab("/")
   tab.type("Your own joke", "{cow_question} {cow_punchline}")
@@ -318,7 +316,6 @@ test "in every window, a second click in the same place changes nothing" {
   }
 }
 
-// This is the ticket's case 6.
 test "with reduced motion, the snail's card leaves a small stage once it's been read" {
   set_time_limit(300s)
   tab = open_tab("/")
@@ -358,7 +355,6 @@ test "each joke's card leaves a small stage and stays on a large one, with or wi
 
 const goat_joke = "my uncle once went to the shop to buy a hat for his goat but the goat ate the hat and then the bag and then the bill and then the shop and so now my uncle does his shopping in the goat"
 
-// This is the ticket's case 7.
 test "a long punchline stays on a phone until it's been read, and on a laptop for the whole laugh" {
   set_time_limit(300s)
   (width, height, is_reduced) = each((390, 664, false), (390, 664, true), (1280, 800, false))

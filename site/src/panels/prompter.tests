@@ -1,8 +1,7 @@
-import test_tabs { BrowserTab, becomes_true, css, open_tab, role, wait }
-import ../audience { caption_of, hold_key, wait_for_bursts, window_sizes }
-import ../rules/burst { Burst }
+import test_tabs { becomes_true, css, open_tab, role, wait }
+import ../audience { caption_of, hold_key, is_in_window, wait_for_bursts, window_sizes }
 import ../rules/show { Speaker }
-import ../rules/speakers { FakeSpeaker, StallingSpeaker }
+import ../rules/speakers { FakeSpeaker, ReluctantSpeaker, StallingSpeaker }
 
 test "the advice follows the laugh" with test_tabs, Speaker = FakeSpeaker {} {
   (hold, time, line) = each(
@@ -93,20 +92,6 @@ test "a key that's held after a joke's laugh, or before it, gets the advice to p
   expect tab.texts(css(".prompter")) == [key_advice]
 }
 
-// Like a phone's, this refuses the first attempt to switch it on.
-type ReluctantSpeaker { attempts: Int = 0 }
-
-ReluctantSpeaker is Speaker {
-  fn switch_on(edit self) { @attempts += 1 }
-  fn is_on(self) -> Bool { @attempts > 1 }
-  fn is_behind(self) -> Bool { false }
-  fn unheard(self) -> Size { 0 }
-  fn time_left(self) -> F64 { 0.0 }
-  fn clock(self) -> F64 { 0.0 }
-  fn play(self, _burst: Burst) {}
-  fn silence(self) {}
-}
-
 test "while the sound is off the page says so, and captions nothing"
     with test_tabs, Speaker = ReluctantSpeaker {} {
   tab = open_tab("/")
@@ -133,13 +118,7 @@ test "a joke switches the sound on" with test_tabs, Speaker = ReluctantSpeaker {
   expect caption_of(tab) == "HO"
 }
 
-fn is_alert_in_window(tab: BrowserTab, width: Int, height: Int) -> Bool {
-  box = tab.bounding_box(css(".prompter[role=alert]"))
-  box.x >= 0.0
-    and box.x + box.width <= F64(width)
-    and box.y >= 0.0
-    and box.y + box.height <= F64(height)
-}
+const alert = css(".prompter[role=alert]")
 
 test "a joke that's told in a short window doesn't scroll the stuck sound's message away"
     with test_tabs, Speaker = StallingSpeaker([(4s, 10s)]) {
@@ -152,7 +131,7 @@ test "a joke that's told in a short window doesn't scroll the stuck sound's mess
   tab.click("Tell a joke")
   wait(5s)
   expect caption_of(tab) == "HA" and tab.is_visible("The sound is stuck.")
-  expect is_alert_in_window(tab, 760, 360)
+  expect is_in_window(tab.bounding_box(alert), 760, 360)
 
   tab.click("Start over")
   wait(3s)
@@ -169,10 +148,10 @@ fn expect_alert_in_sight_wherever_the_stage_is() {
 
     // This goes to the top of the page, and then until only the stage's lower half shows.
     tab.scroll_by(css(".stage"), 0.0, -2000.0)
-    expect is_alert_in_window(tab, width, height)
+    expect is_in_window(tab.bounding_box(alert), width, height)
     stage = tab.bounding_box(css(".stage"))
     tab.scroll_by(css(".stage"), 0.0, stage.y + stage.height / 2.0)
-    expect is_alert_in_window(tab, width, height)
+    expect is_in_window(tab.bounding_box(alert), width, height)
   }
 }
 

@@ -1,7 +1,7 @@
-import test_tabs { BoundingBox, BrowserTab, css, open_tab, role, wait }
-import ../audience { caption_of, hold_key, takes_of }
+import test_tabs { BrowserTab, css, open_tab, role, wait }
+import ../audience { caption_of, hold_key, is_in_window, takes_of }
 import ../rules/show { Speaker }
-import ../rules/speakers { FakeSpeaker, StallingSpeaker }
+import ../rules/speakers { FakeSpeaker, StallingSpeaker, played }
 
 with test_tabs, Speaker = FakeSpeaker {}
 
@@ -40,7 +40,7 @@ test "only what has been heard is kept" with Speaker = StallingSpeaker([(100ms, 
   tab.press("s")
   wait(1s)
   tab.click("Keep laugh")
-  expect Speaker.play.calls.size == 2 and takes_of(tab) == ["1 HA"]
+  expect played().size == 2 and takes_of(tab) == ["1 HA"]
 }
 
 test "a tenth take is refused" {
@@ -53,7 +53,6 @@ test "a tenth take is refused" {
   expect takes_of(tab) == List.filled_by(9, i => "{i + 1} HA")
 }
 
-// This is the ticket's case 8.
 test "every tab has the same takes, and one that the browser won't store isn't kept" {
   (first, second) = (open_tab("/"), open_tab("/"))
   first.press("a")
@@ -131,13 +130,6 @@ test "a tab that comes back has the takes that were kept while it was frozen" {
   expect takes_of(tab) == ["1 HA"]
 }
 
-fn is_in_window(box: BoundingBox, width: Int, height: Int) -> Bool {
-  box.x >= 0.0
-    and box.x + box.width <= F64(width)
-    and box.y >= 0.0
-    and box.y + box.height <= F64(height)
-}
-
 test "at 1280 by 800, the stage, Keep laugh and nine takes are in sight with the other controls" {
   set_time_limit(120s)
   tab = open_tab("/")
@@ -160,7 +152,6 @@ fn rename(tab: BrowserTab, number: Int, name: Str) {
   tab.press("enter")
 }
 
-// This is the ticket's case 6.
 test "a deleted take's place is used again, and a take can be renamed" {
   set_time_limit(120s)
   tab = open_tab("/")

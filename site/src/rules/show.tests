@@ -1,4 +1,4 @@
-import ./speakers { FakeSpeaker }
+import ./speakers { FakeSpeaker, played }
 
 with Speaker = FakeSpeaker {}
 
@@ -16,14 +16,14 @@ test "a burst is refused until the one before it has ended" {
   expect show.burst_on_stage() is none
   expect show.laugh(:ho, Strings {})
   expect show.sent.map(it => it.syllable) == [:ha, :ho]
-  expect Speaker.play.calls.size == 2
+  expect played().size == 2
 }
 
 test "with the sound off, nothing is spent or captioned"
     with Speaker = FakeSpeaker { is_working: false } {
   var show = Show()
   expect not show.laugh(:ha, Strings {})
-  expect show == Show() and Speaker.play.calls.is_empty()
+  expect show == Show() and played().is_empty()
 }
 
 test "the tears stay until the fit is over, and then they drain" {
@@ -77,7 +77,7 @@ test "the caption is what the speaker played" (steps: List<(Syllable, Strings, u
     show.listen(0)
   }
 
-  expect show.caption() == Speaker.play.calls.map(call => call.args.burst)
+  expect show.caption() == played()
 }
 
 test "a burst joins the caption when it's heard, and not when it's sent" {

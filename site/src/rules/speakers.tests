@@ -1,12 +1,32 @@
+// The fake speakers.
 import ./burst { Burst }
 import ./show { Speaker }
 
-// A test reads what this was asked to play from `Speaker.play.calls`.
+// The bursts that the test's speaker has been sent, whichever of these it is.
+pub fn played() -> List<Burst> { Speaker.play.calls.map(call => call.args.burst) }
+
+pub fn played_words() -> List<Text> { played().map(it => "{it.spelling()}") }
+
+// This plays each burst in no time.
 pub data FakeSpeaker { is_working: Bool = true }
 
 pub FakeSpeaker is Speaker {
   fn switch_on(self) {}
   fn is_on(self) -> Bool { @is_working }
+  fn is_behind(self) -> Bool { false }
+  fn unheard(self) -> Size { 0 }
+  fn time_left(self) -> F64 { 0.0 }
+  fn clock(self) -> F64 { 0.0 }
+  fn play(self, _burst: Burst) {}
+  fn silence(self) {}
+}
+
+// Like a phone's, this refuses the first attempt to switch it on.
+pub data ReluctantSpeaker { attempts: Int = 0 }
+
+pub ReluctantSpeaker is Speaker {
+  fn switch_on(edit self) { @attempts += 1 }
+  fn is_on(self) -> Bool { @attempts > 1 }
   fn is_behind(self) -> Bool { false }
   fn unheard(self) -> Size { 0 }
   fn time_left(self) -> F64 { 0.0 }
