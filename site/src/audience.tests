@@ -1,5 +1,6 @@
 // What the page tests do and look at.
-import test_tabs { BoundingBox, BrowserTab, css, wait }
+import test_tabs { BoundingBox, BrowserTab, css, open_tab, wait }
+import ./rules/speakers { played }
 
 pub fn caption_of(tab: BrowserTab) -> Text { tab.texts(css(".syllable")).join(" ") }
 
@@ -29,11 +30,48 @@ pub fn wait_for_bursts(tab: BrowserTab, count: Int) {
   panic("there were never {count} bursts")
 }
 
+// Holds A until that many bursts have begun.
+pub fn open_laughing(bursts: Int) -> BrowserTab {
+  tab = open_tab("/")
+  tab.key_down("a")
+  wait_for_bursts(tab, bursts)
+  tab
+}
+
+// Tells a joke that earns 50 bursts, and presses B ten times a second until they've all been sent,
+// or one has followed a gasp.
+pub fn breathe_through_joke(joke: Str, hold: Str) {
+  tab = open_tab("/")
+  tab.set_frame_rate(10)
+  tab.type(css("#hold"), hold)
+  tab.paste("Your own joke", joke)
+  tab.press("enter")
+  for _ in 0..500 {
+    wait(100ms)
+    sent = played()
+    if sent.size == 50 or (sent.size > 1 and sent[sent.size - 2].kind == :gasp) { return }
+    tab.press("b")
+  }
+
+  panic("the laugh didn't end")
+}
+
+// Take 1 is six bursts that leave 54 air, a breath straight after them, and "HEE".
+pub fn open_with_a_kept_breath() -> BrowserTab {
+  tab = open_laughing(6)
+  tab.key_up("a")
+  for letter in ["b", "s"] { tab.press(letter) }
+  wait_for_bursts(tab, 7)
+  tab.click("Keep laugh")
+  tab.click("Start over")
+  tab
+}
+
 // What each take's button shows.
 pub fn takes_of(tab: BrowserTab) -> List<Text> { tab.texts(css(".cue")) }
 
-// The stored text is written out, so that these notice if the page stops reading it. A beat that's
-// given no `breaths` has no such field.
+// The stored text is written out, so that the tests notice if the page stops reading it. A beat
+// that's given no `breaths` has no such field.
 pub fn stored_beat(syllable: Str, pause: Int = 0, seed: Int = 0, breaths: Str? = none) -> Text {
   var fields = `"strings":{"singer":"diva","pitch":50,"hold":0}`
   fields += ",\"syllable\":\"{syllable}\",\"pause\":{pause},\"seed\":{seed}"

@@ -1,26 +1,13 @@
-// How the player snatches a breath.
-import test_tabs { BrowserTab, becomes_true, css, open_tab, role, wait }
+// How the player snatches a breath. One that waits for the output is tested in stalled_output/.
+import test_tabs { becomes_true, css, open_tab, role, wait }
 import ./audience {
-  air_of, caption_of, store_take, stored_beat, wait_for_bursts, wait_in_steps, window_sizes,
+  air_of, breathe_through_joke, caption_of, open_laughing, open_with_a_kept_breath, store_take,
+  stored_beat, wait_for_bursts, window_sizes,
 }
 import ./rules/show { Speaker }
-import ./rules/speakers { FakeSpeaker, StallingSpeaker, played }
+import ./rules/speakers { FakeSpeaker, pauses, played }
 
 with test_tabs, Speaker = FakeSpeaker {}
-
-// The ticks of silence before each burst but the first.
-fn pauses() -> List<Int> {
-  all = played()
-  List.filled_by(all.size - 1, i => all[i + 1].starts_at - all[i].starts_at - all[i].kind.ticks)
-}
-
-// Holds A until that many bursts have begun.
-fn open_laughing(bursts: Int) -> BrowserTab {
-  tab = open_tab("/")
-  tab.key_down("a")
-  wait_for_bursts(tab, bursts)
-  tab
-}
 
 test "B during a held key's burst gives 40 air after it, and the key goes on" {
   set_time_limit(120s)
@@ -229,35 +216,6 @@ test "during a breath, B does nothing and three presses wait" {
   expect caption_of(tab).ends_with(" hhhah hee ho heh") and pauses()[13..] == [40, 0, 0]
 }
 
-test "a breath waits for a burst that's stuck, so that none begins during it"
-    with Speaker = StallingSpeaker([(0s, 500ms)]) {
-  tab = open_tab("/")
-  for letter in ["a", "b", "s"] { tab.press(letter) }
-  wait_in_steps(490ms)
-  expect caption_of(tab) == "" and tab.is_visible("Air: 92")
-  wait_in_steps(390ms)
-  expect caption_of(tab) == "HA" and tab.is_visible("Air: 100")
-  wait_for_bursts(tab, 2)
-}
-
-// Tells a joke that earns 50 bursts, and presses B ten times a second until they've all been sent,
-// or one has followed a gasp.
-fn breathe_through_joke(joke: Str, hold: Str) {
-  tab = open_tab("/")
-  tab.set_frame_rate(10)
-  tab.type(css("#hold"), hold)
-  tab.paste("Your own joke", joke)
-  tab.press("enter")
-  for _ in 0..500 {
-    wait(100ms)
-    sent = played()
-    if sent.size == 50 or (sent.size > 1 and sent[sent.size - 2].kind == :gasp) { return }
-    tab.press("b")
-  }
-
-  panic("the laugh didn't end")
-}
-
 test "a long joke makes the singer gasp however often B is pressed, and then B works" {
   set_time_limit(120s)
   breathe_through_joke("ha".repeat(50), each("0", "40", "100"))
@@ -283,25 +241,6 @@ test "B can get the singer through a joke that's one character short of long" {
   set_time_limit(120s)
   breathe_through_joke("ha".repeat(49) + "a", "0")
   expect played().all(it => it.kind == :belly)
-}
-
-test "a joke's singer doesn't rest while a breath waits for the output"
-    with Speaker = StallingSpeaker([(each(0s, 3s), 7s)], admits_it: each(false, true)) {
-  set_time_limit(240s)
-  breathe_through_joke("ha".repeat(50), "40")
-  gasp = played().find_where(it => it.kind == :gasp) else panic("there was no gasp")
-  expect every i in 2..gasp { played()[i + 1].air < played()[i].air }
-}
-
-// Take 1 is six bursts that leave 54 air, a breath straight after them, and "HEE".
-fn open_with_a_kept_breath() -> BrowserTab {
-  tab = open_laughing(6)
-  tab.key_up("a")
-  for letter in ["b", "s"] { tab.press(letter) }
-  wait_for_bursts(tab, 7)
-  tab.click("Keep laugh")
-  tab.click("Start over")
-  tab
 }
 
 test "after a reload, a take snatches its breaths just where the rehearsal did" {
@@ -347,17 +286,4 @@ test "a key that makes a take's pause start again doesn't win its breath twice" 
   tab.press("g")
   wait_for_bursts(tab, 8)
   expect pauses()[12..] == [40, 40] and played()[13..].map(it => Int(it.air)) == [94, 87]
-}
-
-// The take starts at 3 seconds. Its sixth burst sounds from 4.2 seconds, and its breath from 4.38.
-test "however the output holds up a take's breath, the take comes out the same"
-    with Speaker =
-      StallingSpeaker([(each(4100ms, 4300ms, 4600ms), 7s)], admits_it: each(false, true)) {
-  set_time_limit(120s)
-  opened = Clock.now()
-  tab = open_with_a_kept_breath()
-  wait(3s - (Clock.now() - opened))
-  tab.press("1")
-  wait_for_bursts(tab, 7)
-  expect played()[7..] == played()[..7]
 }

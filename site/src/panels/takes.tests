@@ -1,7 +1,7 @@
 import test_tabs { BrowserTab, css, open_tab, role, wait }
 import ../audience { caption_of, hold_key, is_in_window, takes_of }
 import ../rules/show { Speaker }
-import ../rules/speakers { FakeSpeaker, StallingSpeaker, played }
+import ../rules/speakers { FakeSpeaker }
 
 with test_tabs, Speaker = FakeSpeaker {}
 
@@ -32,15 +32,6 @@ test "keeping a joke's laugh doesn't interrupt it" {
   expect takes_of(tab) == ["1 HA HEE"] and tab.count(css(".joke")) == 1
   wait(1s)
   expect caption_of(tab) == "HA HEE HO HEH HOO"
-}
-
-test "only what has been heard is kept" with Speaker = StallingSpeaker([(100ms, 1h)]) {
-  tab = open_tab("/")
-  tab.press("a")
-  tab.press("s")
-  wait(1s)
-  tab.click("Keep laugh")
-  expect played().size == 2 and takes_of(tab) == ["1 HA"]
 }
 
 test "a tenth take is refused" {

@@ -7,6 +7,12 @@ pub fn played() -> List<Burst> { Speaker.play.calls.map(call => call.args.burst)
 
 pub fn played_words() -> List<Text> { played().map(it => "{it.spelling()}") }
 
+// The ticks of silence before each burst but the first.
+pub fn pauses() -> List<Int> {
+  all = played()
+  List.filled_by(all.size - 1, i => all[i + 1].starts_at - all[i].starts_at - all[i].kind.ticks)
+}
+
 // This plays each burst in no time.
 pub data FakeSpeaker { is_working: Bool = true }
 

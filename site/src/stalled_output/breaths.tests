@@ -1,8 +1,8 @@
-// How a breath is heard when the output has been interrupted.
+// How a breath waits for an output that stalls, and how the stage gets back in step afterwards.
 import test_tabs { BrowserTab, css, open_tab, wait }
-import ./audience { air_of, caption_of, store_take, stored_beat }
-import ./rules/show { Speaker }
-import ./rules/speakers { StallingSpeaker, played }
+import ../audience { air_of, caption_of, store_take, stored_beat, wait_for_bursts, wait_in_steps }
+import ../rules/show { Speaker }
+import ../rules/speakers { StallingSpeaker, played }
 
 with test_tabs
 
@@ -49,6 +49,17 @@ fn Ear.hear(edit self, bursts: Int) {
   panic("there were never {bursts} bursts")
 }
 
+test "a breath waits for a burst that's stuck, so that none begins during it"
+    with Speaker = StallingSpeaker([(0s, 500ms)]) {
+  tab = open_tab("/")
+  for letter in ["a", "b", "s"] { tab.press(letter) }
+  wait_in_steps(490ms)
+  expect caption_of(tab) == "" and tab.is_visible("Air: 92")
+  wait_in_steps(390ms)
+  expect caption_of(tab) == "HA" and tab.is_visible("Air: 100")
+  wait_for_bursts(tab, 2)
+}
+
 // The gasp starts at about 3.3 seconds.
 test "a breath waits for the end of a gasp that was interrupted"
     with Speaker = StallingSpeaker([(3400ms, 3900ms)], admits_it: each(false, true)) {
@@ -65,7 +76,7 @@ test "a breath waits for the end of a gasp that was interrupted"
   expect caption_of(tab).ends_with(" HAAAH HA") and tab.is_visible("Air: 92")
 }
 
-type Driver = held_key | joke | kept_take
+type Origin = held_key | joke | kept_take
 
 // Take 1 has a breath straight after its third burst, and one a little way into the next pause.
 fn store_take_with_breaths(tab: BrowserTab) {
@@ -92,19 +103,19 @@ fn speaker_with(stall: Stall) -> StallingSpeaker {
 test "whatever the output does, a breath is heard as silence, and waiting for it gives no air"
     with Speaker = speaker_with(Stall.all[each(0..Stall.all.size)]) {
   set_time_limit(120s)
-  driver = each(Driver.held_key, Driver.joke, Driver.kept_take)
+  origin = each(Origin.held_key, Origin.joke, Origin.kept_take)
   tab = open_tab("/")
   var ear = Ear { tab }
   tab.set_frame_rate(25)
   store_take_with_breaths(tab)
-  if driver == :joke {
+  if origin == :joke {
     tab.paste("Your own joke", "ha".repeat(9))
     tab.press("enter")
   }
 
   wait(700ms)
-  if driver != :joke {
-    tab.key_down(if driver == :held_key { "a" } else { "1" })
+  if origin != :joke {
+    tab.key_down(if origin == :held_key { "a" } else { "1" })
   }
 
   ear.listen_for(600ms)
@@ -116,7 +127,7 @@ test "whatever the output does, a breath is heard as silence, and waiting for it
   }
 
   next = played().size
-  ear.hear(if driver == :kept_take { 5 } else { next + 1 })
+  ear.hear(if origin == :kept_take { 5 } else { next + 1 })
   expect played()[next].air <= air + 40 * played()[next].breaths.size
   for i in 1..ear.silences.size { expect ear.silences[i - 1] >= 350 * played()[i].breaths.size }
 }
