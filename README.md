@@ -1,14 +1,14 @@
 # The Laughing Machine
 
 The Laughing Machine is a web page for children and amateur puppeteers. It shows a cartoon singer
-with a working voice and not much air. You play giggles, snorts and belly laughs until they turn into
-helpless gasping, while the room fills with tears and a caption spells out the laugh. The page
+with a working voice and not much air. You play giggles, snorts and belly laughs until they turn
+into helpless gasping, while the room fills with tears and a caption spells out the laugh. The page
 synthesizes every sound, and has no recordings.
 
 ## Start it
 
-The page is written in Stet. With Stet and Node 22.15 or later, run this in the project's folder, and
-then open the address that it prints.
+The page is written in Stet. With Stet and Node 22.15 or later, run this in the project's folder,
+and then open the address that it prints.
 
     stet run --watch
 
@@ -32,12 +32,12 @@ Turn your sound on, and keep the mouse off the stage, which is the picture of th
 
 ## How a laugh works
 
-A **burst** is one sound of a laugh, such as "HA", and is one word in the caption. A **fit** is a run
-of bursts, which is over after 2.5 seconds of silence. The **hold** is how hard the singer tries to
-keep the laugh in, from 0 to 100. A hold of 40 or more suppresses a burst, and 70 seals the lips.
+A **burst** is one sound of a laugh, such as "HA", and is one word in the caption. A **fit** is a
+run of bursts, which is over after 2.5 seconds of silence. The **hold** is how hard the singer tries
+to keep the laugh in, from 0 to 100. A hold of 40 or more suppresses a burst, and 70 seals the lips.
 
-Each burst spends **air**, and a suppressed one builds **pressure**. Both are whole numbers from 0 to
-100, and together they choose the kind of the next burst.
+Each burst spends **air**, and a suppressed one builds **pressure**. Both are whole numbers from 0
+to 100, and together they choose the kind of the next burst.
 
 | Air | Pressure | Burst |
 |-|-|-|
@@ -55,8 +55,8 @@ air that you have the singer snatch. A **take** is a fit that you've kept, to be
 
 ## The controls
 
-- **A, S, D, F and G** fire the syllables *ha, hee, ho, heh* and *hoo*, as do the keys on the screen.
-  A held key repeats, and several take turns. Pressing the stage repeats the last syllable.
+- **A, S, D, F and G** fire the syllables *ha, hee, ho, heh* and *hoo*, as do the keys on the
+  screen. A held key repeats, and several take turns. Pressing the stage repeats the last syllable.
 - **Pointing at the stage** pulls the singer's strings. Up is a higher pitch, and right is a harder
   hold. A mouse lets go when it leaves the stage. A finger, the arrow keys and the sliders leave the
   strings where they put them.
@@ -65,8 +65,8 @@ air that you have the singer snatch. A **take** is a fit that you've kept, to be
   longer the laugh.
 - **Keep laugh** keeps the latest fit as a take, and **1 to 9** play the takes.
 - **Shush!** stops a joke or a take.
-- **Save laugh** downloads the latest fit, or its last minute, as a WAV file. **Copy caption** copies
-  every fit.
+- **Save laugh** downloads the latest fit, or its last minute, as a WAV file. **Copy caption**
+  copies every fit.
 - **Start over** stops the sound, clears the caption and the tears, and leaves the singer with full
   air and no pressure.
 
@@ -136,8 +136,8 @@ package.stet:
 - A request for a breath is kept, unless the lungs are full or a breath is already waiting or under
   way. No key, joke or take gets a burst while it waits. Each breath uses up one request, or one of
   a take's own breaths.
-- No breath starts unless the speaker has just said that it has nothing left to play. That its answer
-  is right is only tested.
+- No breath starts unless the speaker has just said that it has nothing left to play. That its
+  answer is right is only tested.
 - Until a long joke has had its gasp, a breath is allowed just when the bursts that are left would
   still reach one, at 2 air each. Keeping track of whether the joke is long, the air and the gasp
   for this rule is only tested.
@@ -181,7 +181,8 @@ These are **only tested**:
 - That the singer performs what a key, a joke or a take gives: each burst with the right syllable,
   singer, pitch, hold and seed, and each breath that's due.
 - That the show gets 100 ticks a second unless it's waiting for the output, and that a joke's laugh
-  has no pause but a breath, even if the output stalls or goes off. A long joke's gasp rests on that.
+  has no pause but a breath, even if the output stalls or goes off. A long joke's gasp rests on
+  that.
 - That a press of B or Breathe asks for one breath, however long it's held, that Start over cancels
   it, and that a stored take with no record of breaths still plays.
 - That a rested singer gives a whole take's very bursts and timing. This is tried on generated fits,
@@ -191,7 +192,8 @@ These are **only tested**:
   happens when the storage is full or can't be read.
 - That the field and the card keep a joke whole, where its punchline starts, its timing, and when
   the card goes.
-- That a second click leaves a typed joke alone, and that leaving the page lets go of the keys.
+- That a second click leaves a typed joke alone.
+- That leaving the page lets go of the keys, and that a joke goes on afterwards with no air won.
 - Air does return after 0.4 seconds of silence, and three seconds restore the singer.
 - A blast does leave the lips open for three more bursts, unless the lungs fill first.
 - Each gasp wins back less air than the last, down to 18, until the lungs have been full again.
@@ -206,9 +208,9 @@ These are **only tested**:
 
 ### Snatching a breath
 
-A breath lasts 0.4 seconds, even if the lungs fill sooner, and draws a unit of air every hundredth of
-a second, up to full. That's instead of the air that silence gives. The pressure and the end of the
-fit go on as in any silence, and a saved laugh has that silence.
+A breath lasts 0.4 seconds, even if the lungs fill sooner, and draws a unit of air every hundredth
+of a second, up to full. That's instead of the air that silence gives. The pressure and the end of
+the fit go on as in any silence, and a saved laugh has that silence.
 
 If a burst is sounding, the breath comes when it ends, ahead of any waiting presses, held keys, joke
 or take. Those go on afterwards. Presses made during a breath wait as they do during a burst.
@@ -335,8 +337,8 @@ right-click menu.
 - In a dark high-contrast mode, the bars look empty and the map is hard to read.
 - Start over has no undo, and a reload clears the caption too.
 - The page doesn't say why a long joke refuses B, or that Save laugh kept only the last minute.
-- "Dr. Who" can fool the rule that finds a punchline, and a joke of 200 of the widest letters may not
-  fit the stage.
+- "Dr. Who" can fool the rule that finds a punchline, and a joke of 200 of the widest letters may
+  not fit the stage.
 - A double click on Keep laugh can keep the fit twice.
 - One damaged take hides all nine, and a second mishap overwrites the text that was set aside.
 - A tab that's still running the page from before breaths strips them from the stored takes.
@@ -350,11 +352,27 @@ right-click menu.
 
 ## The code
 
-In site/src, rules/ has the lungs, the show, the queue of keys, the jokes, the strings and the
-takes, with no vars or views. voice/ turns a burst into samples, stage/ draws the singer and the
-room, and panels/ has the controls. recital.stet, theater.stet, hands.stet and repertoire.stet hold
-the state. saved/ records the stored takes' type, so run `stet accept` after changing that. The
-voice's levels are tuned in voice/gesture.stet.
+The page is in site/src. There, rules/ has the rules and their claims, with no vars or views. voice/
+turns a burst into samples, stage/ draws the singer and the room, and panels/ has the controls.
+These files join them up:
+
+| File | Its job |
+|-|-|
+| theater.stet | It takes the cues, knows who drives the laugh, and has the singer perform. |
+| timekeeper.stet | It moves time on, and has every case in which the singer waits. |
+| output.stet | It answers questions about the output. |
+| monitor.stet | It captions what has begun to sound, and notices when the sound is off or stuck. |
+| recital.stet | It holds the show. |
+| hands.stet | It holds the player's singer, pitch and hold. |
+| repertoire.stet | It stores the takes. |
+
+The voice's levels are tuned in voice/gesture.stet. saved/ records the stored takes' type, so run
+`stet accept` after changing that.
+
+Most tests are beside the code that they check. breathing.tests and playing.tests follow a breath
+and a take through the whole page, and stalled_output/ has the page tests of an output that stalls
+or is off. Their helpers are in audience.tests, and their fake speakers in rules/speakers.tests. The
+scripts in test/ cover what needs a real browser, with the helpers in test/helpers.
 
 The page uses Stet's look, icons, toasts and dialogs, and widgets/shortcuts for the takes' keys.
 That reports presses, so the syllables' keys, which are held and let go, do without it. B shares
