@@ -316,6 +316,20 @@ test "in every window, a second click in the same place changes nothing" {
   }
 }
 
+test "the button has a stand-in just where the style sheet puts it below the stage" {
+  set_time_limit(120s)
+  tab = open_tab("/")
+  tab.set_frame_rate(4)
+  for width in [568, 860, 861, 1280] {
+    tab.resize(width, 800)
+    stage_box = tab.bounding_box(css(".stage"))
+    is_below = tab.bounding_box(tell_button).y > stage_box.y + stage_box.height
+    tab.paste("Your own joke", cow_question)
+    tab.press("enter")
+    expect tab.count(css(".stand-in")) == if is_below { 1 } else { 0 }
+  }
+}
+
 test "with reduced motion, the snail's card leaves a small stage once it's been read" {
   set_time_limit(300s)
   tab = open_tab("/")

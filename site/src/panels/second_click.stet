@@ -4,6 +4,10 @@ import page { Rect }
 
 const longest_gap = 1s
 
+// The windows in which style.css puts the form below the stage. A test checks that the two agree.
+// Measuring the layout instead would send every test of a typed joke to Chromium, which is slow.
+const below_the_stage = "(max-width: 860px)"
+
 // `place` is where the button was, if it's about to scroll away.
 data FirstClick { place: Rect? }
 
@@ -14,15 +18,10 @@ pub live is_expected = @first_click is not none
 pub action expect_on(button: Text) {
   restart if running
 
-  @first_click = FirstClick { place: place_below_stage(button) }
+  place = if Window.matches_media(below_the_stage) { page.rect(button) } else { none }
+  @first_click = FirstClick { place }
   await sleep(longest_gap)
   @first_click = none
-}
-
-// A button that's beside the stage is in sight with it, and has no need of a stand-in.
-fn place_below_stage(button: Str) -> Rect? {
-  (place, stage) = (try page.rect(button), try page.rect("#stage"))
-  if place.x < stage.x + stage.width { place } else { none }
 }
 
 // This unseen part of the button stays where the first click was, and takes the second.
