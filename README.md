@@ -96,8 +96,9 @@ proves the claims, and the second runs the tests, which need Chromium.
     stet prove --thorough
     stet test --thorough --scripts
 
-In short, the rules of air, pressure and tears are proved, as is the page's record of jokes, takes
-and the caption. What's really heard and drawn, and when, is only tested.
+In short, it's proved that the air stays within its limits, that the table chooses each burst, and
+that the caption has one word for each burst that's reported to have begun. What's really heard and
+drawn, and when, is only tested. The lists below have the rest.
 
 The *show* is the page's record of the singer: the air, the pressure, the tears and the bursts. Its
 time goes in ticks, 100 to a second. The *speaker* is the code that hands its bursts to the output.

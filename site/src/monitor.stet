@@ -5,7 +5,7 @@ import ./rules/lungs { ticks_a_second }
 import ./rules/show { Show, Speaker }
 import ./theater
 
-// A burst is waiting to begin, or a breath for the last one to end.
+// Whether a burst is waiting to begin, or a breath is waiting for the last burst to end.
 live is_sound_owed = recital.show.has_unheard() or theater.is_breath_due
 
 // A browser takes a moment to start its sound, so a short wait isn't worth mentioning.
